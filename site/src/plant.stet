@@ -1,0 +1,182 @@
+// A plant's life: waking, repaying, budding, scarring and curling up. Only this file can change a
+// Plant, and it does so only in `wake` and `live`.
+import json { Json }
+import ./species { Species }
+import ./weather { Percent, Ticks }
+
+// Moisture, stored sugar and a bud's growth are all measured from nothing to `full`.
+pub const full = 10_000
+pub type Level = Int where 0 <= it <= full
+
+// With this much moisture a plant is green and makes sugar. With less, its fronds are bending.
+pub const green_moisture = 6000
+
+// A bud has to be this large when the plant curls up, or it won't become a whorl.
+pub const ripe_bud = 5000
+
+pub const first_whorls = 2
+pub const fronds_per_whorl = 8
+
+const strain_per_scar = 300
+const bud_lost_per_scar = 800
+
+// A plant gets harder to look after with each whorl that it adds, up to this many.
+const hardest_age = 10
+
+// Cycles are numbered from 1, and a plant's first whorls are from cycle 0.
+pub data Whorl is Json { cycle: Int, size: Level }
+
+// Fronds are numbered from the oldest, so new growth never changes which frond a number means.
+pub data Scar is Json { frond: Int, cycle: Int }
+
+// A completed cycle, with the size that its bud had at the end.
+pub data Cycle is Json { green_ticks: Ticks, was_repaid: Bool, bud: Level }
+
+// The part of a cycle that a plant spends awake. `earned` is all the sugar that it has made.
+pub data Spell is Json {
+  moisture: Level = 0,
+  earned: Int = 0,
+  bud: Level = 0,
+  strain: Int = 0,
+  green_ticks: Ticks = 0,
+}
+
+// What one tick does to a plant: the water that it's offered and loses, and the light it can use.
+pub data Conditions { supply: Level, loss: Level, light: Percent }
+
+pub type Plant {
+  pub readonly species: Species,
+  pub readonly sugar: Level,
+  pub readonly whorls: List<Whorl>,
+  pub readonly scars: List<Scar> = [],
+  pub readonly cycles: List<Cycle> = [],
+  pub readonly spell: Spell? = none,
+}
+  // Each completed cycle has added at most one whorl.
+  claim first_whorls <= @whorls.size <= first_whorls + @cycles.size
+  // Every scar is on a frond that the plant has.
+  claim every scar in @scars { 0 <= scar.frond < @whorls.size * fronds_per_whorl }
+  // The store can't be full again until the whole cost of waking has been earned.
+  claim if @spell is some(spell) { spell.earned + full - @sugar >= waking_cost(@whorls.size) }
+  // There are no new fronds until then, and they're made only of what was earned beyond that cost.
+  claim if @spell is some(spell) and spell.bud > 0 {
+    @sugar == full and spell.earned >= waking_cost(@whorls.size) + spell.bud
+  }
+
+pub Plant is Json
+
+pub fn Plant.new(species: Species) -> Plant {
+  Plant { species, sugar: full, whorls: List.filled(first_whorls, Whorl { cycle: 0, size: full }) }
+}
+
+fn age_with(whorls: Size) -> Int { (whorls - first_whorls).clamp(0, hardest_age) }
+
+pub fn waking_cost(whorls: Size) -> Level {
+  claim 3000 <= result <= 5000
+
+  3000 + 200 * age_with(whorls)
+}
+
+pub fn Plant.is_dormant(self) -> Bool { @spell is none }
+
+pub fn Plant.moisture(self) -> Level { @spell?.moisture else 0 }
+
+pub fn Plant.bud(self) -> Level { @spell?.bud else 0 }
+
+pub fn Plant.scars_from(self, cycle: Int) -> Int { @scars.count(scar => scar.cycle == cycle) }
+
+// How fast it loses water, as a percentage of what a young Rose of Jericho does.
+pub fn Plant.thirst(self) -> Int { Int(@species.thirst) + 2 * age_with(@whorls.size) }
+
+// The most moisture that it can lose in a tick without strain. Longer fronds can bear less.
+pub fn Plant.tolerance(self) -> Int { Int(@species.tolerance) - 2 * age_with(@whorls.size) }
+
+// The strain on the tips if a tick takes the moisture from one level to another.
+pub fn Plant.strain_of(self, from: Level, to: Level) -> Int {
+  if to >= green_moisture { 0 } else { max(0, from - to - @tolerance()) }
+}
+
+// All that time and care may do to a plant's history: every whorl, scar and cycle stays just as it
+// was, and there's at most one more whorl for each cycle that has been completed since.
+pub spec fn grew_from(later: Plant, earlier: Plant) -> Bool {
+  extends(later.whorls, earlier.whorls)
+    and extends(later.scars, earlier.scars)
+    and extends(later.cycles, earlier.cycles)
+    and later.whorls.size - earlier.whorls.size <= later.cycles.size - earlier.cycles.size
+}
+
+spec fn extends<T: Equal>(later: [T], earlier: [T]) -> Bool {
+  later.size >= earlier.size and every i in 0..earlier.size { later[i] == earlier[i] }
+}
+
+// A plant that can't afford to wake spends all that it has, so neglect can never strand it.
+pub fn Plant.wake(edit self) {
+  claim not @is_dormant() and @moisture() == old @moisture()
+  claim @whorls == old @whorls and @scars == old @scars and @cycles == old @cycles
+  claim if old @is_dormant() {
+    @sugar == max(0, old @sugar - waking_cost(@whorls.size))
+  } else {
+    identical(self, old self)
+  }
+
+  if not @is_dormant() { return }
+  @sugar = max(0, @sugar - waking_cost(@whorls.size))
+  @spell = Spell {}
+}
+
+// Lives through one tick.
+pub fn Plant.live(edit self, conditions: Conditions) {
+  claim if old @is_dormant() { identical(self, old self) }
+  claim grew_from(self, old self)
+  claim @sugar >= old @sugar
+
+  // A cycle is completed just when the plant curls up, and adds a whorl just if its bud is ripe.
+  spec was_awake = not old @is_dormant()
+  claim @cycles.size == old @cycles.size + (if was_awake and @is_dormant() { 1 } else { 0 })
+  claim (@whorls.size > old @whorls.size)
+    == (was_awake and @is_dormant() and old @bud() >= ripe_bud)
+
+  // Drying gently never leaves a scar.
+  claim if old @moisture() - @moisture() <= old @tolerance() { @scars == old @scars }
+
+  var spell = @spell else return
+  if spell.moisture == 0 and conditions.supply == 0 { return @curl_up(spell) }
+
+  moisture = (spell.moisture + conditions.supply - conditions.loss).clamp(0, full)
+  strain = @strain_of(spell.moisture, moisture)
+  spell.moisture = moisture
+  if spell.bear(strain) { @scars.push(@next_scar()) }
+  if moisture >= green_moisture { spell.bask(edit @sugar, conditions.light) }
+  @spell = spell
+}
+
+// Sugar refills the store first, and only what's left over goes to the bud.
+fn Spell.bask(edit self, edit store: Level, light: Percent) {
+  made = light * 3 / 2
+  repaid = min(made, full - store)
+  store += repaid
+  @bud = min(full, @bud + made - repaid)
+  @earned += made
+  @green_ticks += 1
+}
+
+// Returns true if this strain is enough, with what came before it, to scar a tip.
+fn Spell.bear(edit self, strain: Int) -> Bool {
+  if strain == 0 { return false }
+  @strain += strain
+  if @strain < strain_per_scar { return false }
+  @strain -= strain_per_scar
+  @bud = max(0, @bud - bud_lost_per_scar)
+  true
+}
+
+// Stepping by a prime scatters the scars round the rosette.
+fn Plant.next_scar(self) -> Scar {
+  Scar { frond: @scars.size * 1013 % (@whorls.size * fronds_per_whorl), cycle: @cycles.size + 1 }
+}
+
+fn Plant.curl_up(edit self, spell: Spell) {
+  @cycles.push(Cycle { green_ticks: spell.green_ticks, was_repaid: @sugar == full, bud: spell.bud })
+  if spell.bud >= ripe_bud { @whorls.push(Whorl { cycle: @cycles.size, size: spell.bud }) }
+  @spell = none
+}

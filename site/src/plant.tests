@@ -1,0 +1,87 @@
+fn soaked() -> Plant {
+  var plant = Plant(:jericho)
+  soak(edit plant)
+  plant
+}
+
+fn soak(edit plant: Plant) {
+  plant.wake()
+  plant.live(Conditions { supply: full, loss: 0, light: 0 })
+}
+
+// Each tick of this makes 150 sugar.
+fn sun(edit plant: Plant, ticks: Int) {
+  for _ in 0..ticks { plant.live(Conditions { supply: 0, loss: 0, light: 100 }) }
+}
+
+fn dry(edit plant: Plant, loss: Level) {
+  while not plant.is_dormant() { plant.live(Conditions { supply: 0, loss, light: 0 }) }
+}
+
+test "waking is paid for once, and repaid before the bud starts" {
+  var plant = soaked()
+  plant.wake()
+  expect plant.sugar == 7000
+  sun(edit plant, 20)
+  expect (plant.sugar, plant.bud()) == (full, 0)
+  sun(edit plant, 1)
+  expect plant.bud() == 150
+}
+
+test "a plant that isn't green makes no sugar" {
+  var plant = Plant(:jericho)
+  plant.wake()
+  plant.live(Conditions { supply: 5999, loss: 0, light: 100 })
+  expect plant.sugar == 7000
+  plant.live(Conditions { supply: 1, loss: 0, light: 100 })
+  expect plant.sugar == 7150
+}
+
+test "however long the green spell, it adds one whorl, and only on curling up" {
+  var plant = soaked()
+  sun(edit plant, 5000)
+  expect plant.whorls.size == 2
+  dry(edit plant, 85)
+  expect plant.whorls[2..] == [Whorl { cycle: 1, size: full }]
+  expect plant.scars.is_empty()
+}
+
+test "an unripe bud adds no whorl" {
+  var plant = soaked()
+  sun(edit plant, 53)
+  dry(edit plant, 80)
+  expect plant.cycles == [Cycle { green_ticks: 104, was_repaid: true, bud: 4950 }]
+  expect plant.whorls.size == 2
+}
+
+test "drying too fast scars tips and shrinks the bud, and the scars outlast new growth" {
+  var plant = soaked()
+  sun(edit plant, 100)
+
+  // Thirty ticks are each 115 over the tolerance, which is 3,450 strain.
+  dry(edit plant, 200)
+  scars = copy plant.scars
+  expect Set.of(scars.map(scar => scar.frond)).size == 11
+  expect plant.cycles[0].bud == 1200
+
+  soak(edit plant)
+  sun(edit plant, 100)
+  dry(edit plant, 50)
+  expect plant.whorls.size == 3 and plant.scars == scars
+  expect (plant.scars_from(1), plant.scars_from(2)) == (11, 0)
+}
+
+test "a plant that has spent all its sugar still wakes, and refills its store before it buds" {
+  var plant = Plant(:jericho)
+  for left in [7000, 4000, 1000, 0, 0] {
+    soak(edit plant)
+    dry(edit plant, 50)
+    expect plant.sugar == left
+  }
+
+  soak(edit plant)
+  sun(edit plant, 67)
+  expect (plant.sugar, plant.bud()) == (full, 50)
+}
+
+expect [2, 3, 12, 500].map(whorls => waking_cost(whorls)) == [3000, 3200, 5000, 5000]

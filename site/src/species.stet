@@ -1,0 +1,12 @@
+// The three spikemosses on the sill. The names are real, and the numbers are made up for the game.
+import json { Json }
+
+// `thirst` scales how fast it loses water, in percent. `tolerance` is the most moisture that a
+// young one can lose in a tick, while it curls, without any strain.
+pub table Species | label: Str        | latin: Str                 | thirst: u8 | tolerance: u8 {
+  jericho         | "Rose of Jericho" | "Selaginella lepidophylla" | 100        | 85
+  iwahiba         | "Iwahiba"         | "Selaginella tamariscina"  | 85         | 62
+  sanjeevani      | "Sanjeevani"      | "Selaginella bryopteris"   | 125        | 80
+}
+
+pub Species is Json
