@@ -17,7 +17,7 @@ pub const ripe_bud = 5000
 pub const first_whorls = 2
 pub const fronds_per_whorl = 8
 
-const strain_per_scar = 300
+const strain_per_scar = 250
 const bud_lost_per_scar = 800
 
 // A plant gets harder to look after with each whorl that it adds, up to this many.
@@ -89,7 +89,7 @@ pub fn Plant.scars_from(self, cycle: Int) -> Int { @scars.count(scar => scar.cyc
 pub fn Plant.thirst(self) -> Int { Int(@species.thirst) + 2 * age_with(@whorls.size) }
 
 // The most moisture that it can lose in a tick without strain. Longer fronds can bear less.
-pub fn Plant.tolerance(self) -> Int { Int(@species.tolerance) - 2 * age_with(@whorls.size) }
+pub fn Plant.tolerance(self) -> Int { Int(@species.tolerance) - age_with(@whorls.size) }
 
 // The strain on the tips if a tick takes the moisture from one level to another.
 pub fn Plant.strain_of(self, from: Level, to: Level) -> Int {

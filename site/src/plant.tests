@@ -41,7 +41,7 @@ test "however long the green spell, it adds one whorl, and only on curling up" {
   var plant = soaked()
   sun(edit plant, 5000)
   expect plant.whorls.size == 2
-  dry(edit plant, 85)
+  dry(edit plant, 68)
   expect plant.whorls[2..] == [Whorl { cycle: 1, size: full }]
   expect plant.scars.is_empty()
 }
@@ -49,8 +49,8 @@ test "however long the green spell, it adds one whorl, and only on curling up" {
 test "an unripe bud adds no whorl" {
   var plant = soaked()
   sun(edit plant, 53)
-  dry(edit plant, 80)
-  expect plant.cycles == [Cycle { green_ticks: 104, was_repaid: true, bud: 4950 }]
+  dry(edit plant, 50)
+  expect plant.cycles == [Cycle { green_ticks: 134, was_repaid: true, bud: 4950 }]
   expect plant.whorls.size == 2
 }
 
@@ -58,17 +58,17 @@ test "drying too fast scars tips and shrinks the bud, and the scars outlast new 
   var plant = soaked()
   sun(edit plant, 100)
 
-  // Thirty ticks are each 115 over the tolerance, which is 3,450 strain.
-  dry(edit plant, 200)
+  // While it curls, 48 ticks are each 57 over the tolerance, which is 2,736 strain.
+  dry(edit plant, 125)
   scars = copy plant.scars
-  expect Set.of(scars.map(scar => scar.frond)).size == 11
-  expect plant.cycles[0].bud == 1200
+  expect Set.of(scars.map(scar => scar.frond)).size == 10
+  expect plant.cycles[0].bud == 2000
 
   soak(edit plant)
   sun(edit plant, 100)
   dry(edit plant, 50)
   expect plant.whorls.size == 3 and plant.scars == scars
-  expect (plant.scars_from(1), plant.scars_from(2)) == (11, 0)
+  expect (plant.scars_from(1), plant.scars_from(2)) == (10, 0)
 }
 
 test "a plant that has spent all its sugar still wakes, and refills its store before it buds" {

@@ -4,8 +4,8 @@ import json { Json }
 // `thirst` scales how fast it loses water, in percent. `tolerance` is the most moisture that a
 // young one can lose in a tick, while it curls, without any strain.
 pub table Species | label: Str        | latin: Str                 | thirst: u8 | tolerance: u8 {
-  jericho         | "Rose of Jericho" | "Selaginella lepidophylla" | 100        | 85
-  iwahiba         | "Iwahiba"         | "Selaginella tamariscina"  | 85         | 62
+  jericho         | "Rose of Jericho" | "Selaginella lepidophylla" | 100        | 68
+  iwahiba         | "Iwahiba"         | "Selaginella tamariscina"  | 85         | 52
   sanjeevani      | "Sanjeevani"      | "Selaginella bryopteris"   | 125        | 80
 }
 

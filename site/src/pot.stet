@@ -1,0 +1,99 @@
+// One plant in its rig, and the water that moves through them.
+import json { Json }
+import ./plant { Conditions, Plant, full, grew_from, waking_cost }
+import ./rig { Rig, Water, drops_per_ml }
+import ./species { Species }
+import ./weather { Air, Ticks, ticks_per_day }
+
+pub const pour_ml = 50
+
+// Left alone, every plant is dormant after this long.
+pub const longest_goodbye = 30 * ticks_per_day
+
+// Even under shut glass, the plant and its saucer each lose this many drops in a tick. That's why
+// every green spell ends.
+const least_loss = 25
+
+pub type Pot { pub readonly plant: Plant, pub readonly rig: Rig, pub readonly water: Water }
+  claim @water <= @rig.saucer.capacity()
+  // A wet wick wakes a plant at once. So no plant can wake, and spend sugar, while nobody's there.
+  claim if @plant.is_dormant() { @water == 0 or @rig.wicks == 0 }
+
+pub Pot is Json
+
+pub fn Pot.new(species: Species) -> Pot { Pot { plant: Plant(species), rig: Rig {}, water: 0 } }
+
+// The things that a person can do to a pot.
+pub type Care = pour | tip_out | saucer(rig.Saucer) | wicks(rig.Wicks) | cover(rig.Cover)
+
+pub fn Pot.tend(edit self, care: Care) {
+  claim @plant.whorls == old @plant.whorls and @plant.scars == old @plant.scars
+  claim @plant.cycles == old @plant.cycles
+  claim if old @plant.is_dormant() and @water > 0 and @rig.wicks > 0 {
+    @plant.sugar == max(0, old @plant.sugar - waking_cost(@plant.whorls.size))
+  } else {
+    identical(@plant, old @plant)
+  }
+
+  var water: Int = @water
+  match care {
+    :pour => water += pour_ml * drops_per_ml
+    :tip_out => water = 0
+    :saucer(saucer) => @rig.saucer = saucer
+    :wicks(wicks) => @rig.wicks = wicks
+    :cover(cover) => @rig.cover = cover
+  }
+
+  // Whatever doesn't fit is spilled.
+  @water = min(water, @rig.saucer.capacity())
+  if @water > 0 and @rig.wicks > 0 { @plant.wake() }
+}
+
+pub fn Pot.is_full(self) -> Bool { @water == @rig.saucer.capacity() }
+
+// Whether more time would change nothing at all.
+fn Pot.is_still(self) -> Bool { @plant.is_dormant() and @water == 0 }
+
+spec fn all_water(pot: Pot) -> Int { pot.water + pot.plant.moisture() }
+
+fn Pot.conditions(self, air: Air) -> Conditions {
+  claim result.supply == @rig.flow(@water) and result.loss >= least_loss
+
+  // A ball shows the air less than a third as much of itself as an open rosette does.
+  exposure = 30 + 70 * @plant.moisture() / full
+  dryness = @rig.cover.dryness(air) * (100 - @rig.saucer.damp) / 100
+  loss = dryness * @plant.thirst() * exposure / (100 * 100)
+  Conditions {
+    supply: @rig.flow(@water),
+    loss: max(least_loss, loss),
+    light: air.light * @rig.cover.fresh_air / 100,
+  }
+}
+
+fn Pot.tick(edit self, air: Air) {
+  claim if old @plant.is_dormant() { identical(@plant, old @plant) }
+  claim grew_from(@plant, old @plant)
+  claim all_water(self) <= max(0, all_water(old self) - least_loss)
+  claim if all_water(old self) == 0 { @plant.is_dormant() }
+
+  conditions = @conditions(air)
+  drunk = min(conditions.supply, full - @plant.moisture() + conditions.loss)
+  @plant.live(conditions)
+  @water = max(0, @water - drunk - least_loss)
+}
+
+// Lets some ticks pass, the first of which is at `from`.
+pub fn Pot.pass(edit self, from: Ticks, ticks: Ticks) {
+  claim if old @plant.is_dormant() { identical(@plant, old @plant) }
+  claim grew_from(@plant, old @plant)
+  claim @plant.sugar >= old @plant.sugar
+  claim if ticks >= longest_goodbye { @plant.is_dormant() }
+
+  for passed in 0..ticks {
+    invariant @plant.is_dormant() or passed * least_loss < all_water(old self) + least_loss
+    invariant all_water(self) <= max(0, all_water(old self) - passed * least_loss)
+
+    if @is_still() { return }
+    @tick(weather.air_at(from + passed))
+  }
+}

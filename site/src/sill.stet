@@ -1,0 +1,62 @@
+// The windowsill: a pot of each species, and the clock that they share. This is all that's saved.
+import json { Json }
+import ./plant { grew_from }
+import ./pot { Care, Pot, longest_goodbye }
+import ./species { Species }
+import ./weather { Ticks, ticks_per_hour }
+
+const ms_per_tick = 60 * 60 * 1000 / ticks_per_hour
+const first_morning = 9 * ticks_per_hour
+
+// `settled_ms` is the real time, in milliseconds since 1970, up to which the sill has lived.
+pub type Sill { pub readonly pots: List<Pot>, pub readonly now: Ticks, settled_ms: Int? = none }
+  claim @pots.size == Species.all.size
+
+pub Sill is Json
+
+pub fn Sill.new() -> Sill {
+  Sill { pots: [Pot(:jericho), Pot(:iwahiba), Pot(:sanjeevani)], now: first_morning }
+}
+
+pub fn Sill.pot(self, species: Species) -> Pot { @pots[Int(species)] }
+
+pub fn Sill.tend(edit self, species: Species, care: Care) {
+  claim every i, pot in old @pots { i == Int(species) or identical(@pots[i], pot) }
+
+  @pots[Int(species)].tend(care)
+}
+
+// What time promises: a dormant plant doesn't change at all, and no plant loses any of its past.
+spec fn kept_safe(later: Pot, earlier: Pot) -> Bool {
+  grew_from(later.plant, earlier.plant)
+    and (not earlier.plant.is_dormant() or identical(later.plant, earlier.plant))
+}
+
+pub fn Sill.pass(edit self, ticks: Ticks) {
+  claim @now == old @now + ticks
+  claim every i, pot in old @pots { kept_safe(@pots[i], pot) }
+  claim if ticks >= longest_goodbye {
+    every pot in @pots { pot.plant.is_dormant() }
+  }
+
+  for edit pot in @pots { pot.pass(@now, ticks) }
+  @now += ticks
+}
+
+// Lives through the real time that has gone by since the last call. If the device's clock has been
+// set back, no time passes, and the sill counts on from the new time.
+pub fn Sill.catch_up(edit self, real_ms: Int) {
+  claim @now >= old @now
+  claim every i, pot in old @pots { kept_safe(@pots[i], pot) }
+
+  since = min(@settled_ms else real_ms, real_ms)
+  ticks = (real_ms - since) / ms_per_tick
+  @settled_ms = since + ticks * ms_per_tick
+  @pass(ticks)
+}
+
+// Whether `catch_up` would change anything.
+pub fn Sill.is_behind(self, real_ms: Int) -> Bool {
+  since = @settled_ms else return true
+  not (since <= real_ms < since + ms_per_tick)
+}

@@ -1,0 +1,40 @@
+const minute = 60_000
+
+test "real time passes in whole ticks, and the minutes left over aren't lost" {
+  var sill = Sill()
+  for minutes in [1000, 1010, 1020, 1030] { sill.catch_up(minutes * minute) }
+  expect sill.now == first_morning + 2
+  expect not sill.is_behind(1044 * minute) and sill.is_behind(1045 * minute)
+}
+
+test "a clock that's set back neither rewinds the sill nor stops it" {
+  var sill = Sill()
+  for minutes in [1000, 100, 115] { sill.catch_up(minutes * minute) }
+  expect sill.now == first_morning + 1
+}
+
+test "after a century, a watered plant has had one cycle and the others are untouched" {
+  var sill = Sill()
+  sill.catch_up(0)
+  sill.tend(:iwahiba, :pour)
+  sill.catch_up(100 * 365 * 24 * 60 * minute)
+  expect sill.pots.map(pot => pot.plant.cycles.size) == [0, 1, 0]
+  expect sill.pot(:jericho) == Pot(:jericho)
+}
+
+test "a sill reads back as it was saved" (steps: List<(Species, Care, u8)>) {
+  var sill = Sill()
+  for (species, care, ticks) in steps {
+    sill.tend(species, care)
+    sill.pass(ticks)
+  }
+
+  expect json.try_decode<Sill>(json.encode(sill)) == sill
+}
+
+test "a save that breaks a rule isn't read" {
+  saved = json.encode(Sill())
+  stray_scar = saved.replace(`"scars":[]`, `"scars":[{"frond":16,"cycle":1}]`)
+  expect json.try_decode<Sill>(stray_scar) is none
+  expect json.try_decode<Sill>(saved.replace(`"water":0`, `"water":9`)) is none
+}
