@@ -28,3 +28,11 @@ test "water turns the brown ball green" {
   wait(9s)
   expect green_points(tab) >= 5
 }
+
+test "the window is blue in the morning and dark at midnight" {
+  tab = open_sill()
+  expect color_at(tab, 640.0, 170.0).b > 180
+  tab.click("Pour 50 ml")
+  wait(15s)
+  expect color_at(tab, 640.0, 170.0).b < 90
+}

@@ -1,6 +1,7 @@
 // Paints a rosette as seen from any height, a joint at a time from the back to the front.
 import browser
 import ./blend { Rgb, mix, ramp, rgb, scatter }
+import ./brush { Pen }
 import ./rosette { Frond, Joint, Point }
 import ./species { Species }
 
@@ -34,7 +35,7 @@ fn Lens.position(self, point: Point) -> (F64, F64) {
 
 fn Lens.nearness(self, point: Point) -> F64 { point.z * @cos + point.y * @sin }
 
-pub fn paint(pen: CanvasRenderingContext2D, portrait: Portrait, camera: Camera) {
+pub fn paint(pen: Pen, portrait: Portrait, camera: Camera) {
   lens = Lens { camera, sin: camera.pitch.sin(), cos: camera.pitch.cos() }
   var joints = portrait.fronds.flat_map(frond => frond.joints(portrait.moisture))
   joints.sort_by(joint => (lens.nearness(joint.to) * 1e6).to_int_clamped())
@@ -62,7 +63,7 @@ fn color_of(joint: Joint, portrait: Portrait) -> Rgb {
   color * (mix(shade, 1.08, joint.place) * mix(0.85, 1.1, scatter(joint.frond.number, 3)))
 }
 
-fn paint_stem(pen: CanvasRenderingContext2D, lens: Lens, joint: Joint, color: Rgb) {
+fn paint_stem(pen: Pen, lens: Lens, joint: Joint, color: Rgb) {
   (from_x, from_y) = lens.position(joint.from)
   (to_x, to_y) = lens.position(joint.to)
   pen.stroke_style = color.toward(rgb(0xd9c48a), 0.22).css()
@@ -74,14 +75,7 @@ fn paint_stem(pen: CanvasRenderingContext2D, lens: Lens, joint: Joint, color: Rg
 }
 
 // Each joint has a sprig on either side, and the last has a third that points ahead.
-fn paint_sprigs(
-  pen: CanvasRenderingContext2D,
-  lens: Lens,
-  sprig: Path2D,
-  joint: Joint,
-  color: Rgb,
-  breadth: F64,
-) {
+fn paint_sprigs(pen: Pen, lens: Lens, sprig: Path2D, joint: Joint, color: Rgb, breadth: F64) {
   taper = mix(0.3, 1.0, ramp(joint.place, 0.0, 0.55)) * mix(1.0, 0.55, ramp(joint.place, 0.6, 1.0))
   length = 0.31 * breadth * taper * joint.frond.length()
   for hand in [-1.0, 1.0, 0.0] {

@@ -1,10 +1,13 @@
 // The canvas that shows the windowsill.
 import browser
 import ./blend { mix }
+import ./brush { Pen }
 import ./home
 import ./paint_plant { Camera, Portrait }
+import ./paint_room
 import ./rosette
 import ./scene { Glide, Pose }
+import ./sky
 
 // The canvas has this many pixels across each of the scene's units, to be sharp on any screen.
 const sharpness = 1.8
@@ -36,13 +39,15 @@ fn animate(canvas: HTMLCanvasElement) {
   }
 }
 
-fn paint(pen: CanvasRenderingContext2D, pose: Pose) {
+fn paint(pen: Pen, pose: Pose) {
   pen.set_transform(sharpness, 0, 0, sharpness, 0, 0)
-  pen.clear_rect(0, 0, scene.width, scene.height)
+  overhead = sky.at(pose.time)
+  paint_room.paint(pen, overhead)
   paint_rosette(pen, pose.moisture)
+  paint_room.paint_lamplight(pen, overhead)
 }
 
-fn paint_rosette(pen: CanvasRenderingContext2D, moisture: F64) {
+fn paint_rosette(pen: Pen, moisture: F64) {
   fronds = rosette.fronds(home.pot.plant)
 
   // The ball is drawn larger than life, or it would be lost in the picture.
