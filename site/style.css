@@ -44,6 +44,23 @@ canvas { display: block; width: 100%; height: auto; border-radius: 14px; }
 
 .panel { display: grid; grid-template-columns: minmax(0, 1fr); gap: 0.8rem; }
 
+.watering { display: flex; gap: 0.5rem; align-items: center; }
+.watering .primary { flex: 1; }
+.watering span { min-width: 6.2rem; text-align: end; font-variant-numeric: tabular-nums; }
+
+.choices {
+  display: grid;
+  grid-template-columns: 3.4rem minmax(0, 1fr);
+  gap: 0.1rem 0;
+  align-items: center;
+}
+
+.choices > span { font-weight: 600; }
+.choices .segmented { display: flex; width: 100%; }
+.choices button { flex: 1; padding-inline: 0.3rem; }
+.choices small { grid-column: 2; font-size: 0.78rem; }
+.segmented { background: light-dark(#e9e0cc, #2a261f); }
+
 @media (max-width: 56rem) {
   main { padding-inline: 0.9rem; }
   h1 { font-size: 1.6rem; }

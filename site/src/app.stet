@@ -1,6 +1,5 @@
 // The Plant That Waits: resurrection plants to wake, and to let dry gently.
-import ./home
-import ./pot { pour_ml }
+import ./controls { Controls }
 import ./stage { Stage }
 
 view Page() {
@@ -14,7 +13,7 @@ view Page() {
     <div class="bench">
       <div class="stage"><Stage/></div>
       <div class="panel">
-        <button class="primary" on.click={home.tend(:pour)}>"Pour {pour_ml} ml"</button>
+        <Controls/>
       </div>
     </div>
   </main>

@@ -36,3 +36,30 @@ test "the window is blue in the morning and dark at midnight" {
   wait(15s)
   expect color_at(tab, 640.0, 170.0).b < 90
 }
+
+fn text_of(tab: BrowserTab, selector: Str) -> Text { tab.texts(css(selector)).join(" | ") }
+
+test "a saucer fills only to its brim, and a smaller one spills the rest" {
+  tab = open_sill()
+  tab.click("None")
+  for _ in 0..5 { tab.click("Pour 50 ml") }
+  expect text_of(tab, "#water") == "250 of 250 ml" and tab.is_disabled("Pour 50 ml")
+  tab.click("Clay dish")
+  tab.click("Tin pan")
+  expect text_of(tab, "#water") == "150 of 300 ml"
+  tab.click("Tip out")
+  expect text_of(tab, "#water") == "0 of 300 ml" and tab.is_disabled("Tip out")
+}
+
+test "the rig and its water are drawn, and are still there after a reload" {
+  tab = open_sill()
+  for choice in ["Clay dish", "None", "Ajar"] { tab.click(choice) }
+  wait(2s)
+  dry = color_at(tab, 540.0, 640.0)
+  expect dry.r > dry.b + 60
+  tab.click("Pour 50 ml")
+  tab.reload()
+  expect text_of(tab, ".choices [aria-pressed=true]") == "Clay dish | None | Ajar"
+  wet = color_at(tab, 540.0, 640.0)
+  expect wet.b > wet.r + 30
+}

@@ -29,8 +29,8 @@ pub fn paint(pen: Pen, now: Sky) {
 pub fn paint_lamplight(pen: Pen, now: Sky) {
   dark = 1.0 - now.daylight
   shade = pen.create_radial_gradient(middle, 480, 130, middle, 440, 600)
-  shade.add_color_stop(0, rgb(0x4a2c10).css(0.08 * dark))
-  shade.add_color_stop(1, rgb(0x0d0c1e).css(mix(0.14, 0.8, dark)))
+  shade.add_color_stop(0, rgb(0x1c1838).css(0.08 * dark))
+  shade.add_color_stop(1, rgb(0x0d0c1e).css(mix(0.12, 0.72, dark)))
   pen.fill_style = shade
   pen.fill_rect(0, 0, width, height)
 }

@@ -1,5 +1,6 @@
 fn tended(steps: [Care]) -> Pot {
   var pot = Pot(:jericho)
+  pot.tend(:cover(:off))
   for care in steps { pot.tend(care) }
   pot
 }

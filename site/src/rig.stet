@@ -32,7 +32,7 @@ pub table Cover | label: Str | shelter: Percent | heat: Percent | fresh_air: Per
 pub Saucer is Json
 pub Cover is Json
 
-pub data Rig is Json { saucer: Saucer = :bowl, wicks: Wicks = 2, cover: Cover = :off }
+pub data Rig is Json { saucer: Saucer = :bowl, wicks: Wicks = 2, cover: Cover = :raised }
 
 pub fn Saucer.capacity(self) -> Water { @ml * drops_per_ml }
 

@@ -1,24 +1,43 @@
 // Where things stand in the picture, and the quantities in it that glide from tick to tick.
 import ./plant { full }
 import ./pot { Pot }
+import ./rig { Cover }
 import ./weather { Ticks }
 
 pub const width = 900.0
 pub const height = 760.0
 pub const middle = width / 2.0
-pub const crown_y = 455.0
+pub const crown_y = 465.0
+pub const floor_y = 648.0
+pub const cover_radius = 328.0
+pub const cover_height = 545.0
 
-// `time` is in ticks, and the rest run from 0 to 1.
-pub data Pose { time: F64, moisture: F64 }
+// A circle that lies on the sill looks this much as tall as it's wide.
+pub const tilt = 0.23
+
+pub table lift_of(cover: Cover) -> F64 {
+  :off    => 625.0
+  :raised => 85.0
+  :ajar   => 32.0
+  :shut   => 0.0
+}
+
+// `time` is in ticks, `lift` is the cover's height above the sill, and the rest run from 0 to 1.
+pub data Pose { time: F64, moisture: F64, water: F64, lift: F64 }
 pub Pose is vector
 
 pub fn pose_of(pot: Pot, now: Ticks) -> Pose {
-  Pose { time: F64(now), moisture: F64(pot.plant.moisture()) / F64(full) }
+  Pose {
+    time: F64(now),
+    moisture: F64(pot.plant.moisture()) / F64(full),
+    water: F64(pot.water) / F64(pot.rig.saucer.capacity()),
+    lift: lift_of(pot.rig.cover),
+  }
 }
 
 fn Pose.is_near(self, other: Pose) -> Bool {
   gap = self - other
-  [gap.time / 10.0, gap.moisture].all(part => part.abs() < 0.001)
+  [gap.time / 10.0, gap.moisture, gap.water, gap.lift / 100.0].all(part => part.abs() < 0.001)
 }
 
 // What's shown chases a lead, which chases the truth. Two stages turn steps into steady motion.

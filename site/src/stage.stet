@@ -4,6 +4,7 @@ import ./blend { mix }
 import ./brush { Pen }
 import ./home
 import ./paint_plant { Camera, Portrait }
+import ./paint_rig
 import ./paint_room
 import ./rosette
 import ./scene { Glide, Pose }
@@ -43,7 +44,9 @@ fn paint(pen: Pen, pose: Pose) {
   pen.set_transform(sharpness, 0, 0, sharpness, 0, 0)
   overhead = sky.at(pose.time)
   paint_room.paint(pen, overhead)
+  paint_rig.paint_base(pen, home.pot.rig, pose)
   paint_rosette(pen, pose.moisture)
+  paint_rig.paint_cover(pen, pose)
   paint_room.paint_lamplight(pen, overhead)
 }
 
