@@ -44,6 +44,23 @@ canvas { display: block; width: 100%; height: auto; border-radius: 14px; }
 
 .panel { display: grid; grid-template-columns: minmax(0, 1fr); gap: 0.8rem; }
 
+.phase h2 { margin: 0 0 0.15rem; }
+.phase p { min-height: 2lh; margin: 0; }
+.phase.urgent h2 { color: var(--scar); }
+
+.gauges { display: grid; grid-template-columns: repeat(3, 1fr); gap: 0.9rem; margin: 0; }
+.gauges > div { display: grid; grid-template-columns: 1fr auto; gap: 0.15rem 0; align-content: start; }
+.gauges dt { color: inherit; font-weight: 600; white-space: nowrap; }
+.gauges dd { margin: 0; font-variant-numeric: tabular-nums; }
+.gauges .moisture { --fill: var(--water); }
+.gauges .sugar { --fill: var(--sugar); }
+.gauges .bud { --fill: var(--leaf); }
+.gauges .note { grid-column: 1 / -1; font-size: 0.78rem; }
+
+.track { position: relative; grid-column: 1 / -1; height: 7px; border-radius: 4px; background: var(--rule); }
+.track span { display: block; height: 100%; border-radius: inherit; background: var(--fill); transition: width 250ms linear; }
+.track i { position: absolute; inset-block: -2px; width: 2px; background: var(--foreground); }
+
 .watering { display: flex; gap: 0.5rem; align-items: center; }
 .watering .primary { flex: 1; }
 .watering span { min-width: 6.2rem; text-align: end; font-variant-numeric: tabular-nums; }

@@ -1,6 +1,7 @@
 // The Plant That Waits: resurrection plants to wake, and to let dry gently.
 import ./controls { Controls }
 import ./stage { Stage }
+import ./vitals { Vitals }
 
 view Page() {
   <main>
@@ -13,6 +14,7 @@ view Page() {
     <div class="bench">
       <div class="stage"><Stage/></div>
       <div class="panel">
+        <Vitals/>
         <Controls/>
       </div>
     </div>

@@ -63,3 +63,38 @@ test "the rig and its water are drawn, and are still there after a reload" {
   wet = color_at(tab, 540.0, 640.0)
   expect wet.b > wet.r + 30
 }
+
+test "waking costs what the page said, once, and only when a wick is wet" {
+  tab = open_sill()
+  expect text_of(tab, ".sugar .note") == "Waking costs 30%"
+  for choice in ["None", "Pour 50 ml"] { tab.click(choice) }
+  expect tab.has_text(css(".phase"), "until a wick carries it")
+  expect text_of(tab, ".figure") == "0% | 100% | 0%"
+  for choice in ["One", "None", "Two", "Pour 50 ml"] { tab.click(choice) }
+  expect text_of(tab, ".phase h2, .figure") == "Unfurling | 0% | 70% | 0%"
+}
+
+test "a plant in the open goes through each phase in turn, and buds only on a full store" {
+  set_time_limit(120s)
+  tab = open_sill()
+  for choice in ["Tin pan", "Off"] { tab.click(choice) }
+  for _ in 0..6 { tab.click("Pour 50 ml") }
+  var titles = List<Text>()
+  for _ in 0..71 {
+    title = text_of(tab, ".phase h2")
+    if not titles.has(title) { titles.push(title) }
+    expect text_of(tab, ".bud .figure") == "0%" or text_of(tab, ".sugar .figure") == "100%"
+    wait(1s)
+  }
+
+  expect titles == [
+    "Unfurling",
+    "Green, and repaying its sugar",
+    "Starting new fronds",
+    "The new whorl is ripe",
+    "Drying too fast",
+  ]
+
+  for choice in ["Clay dish", "Ajar"] { tab.click(choice) }
+  expect text_of(tab, ".phase h2") == "Curling up gently"
+}
