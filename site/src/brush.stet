@@ -5,6 +5,22 @@ import ./blend { Rgb }
 
 pub type Pen = CanvasRenderingContext2D
 
+// Gives the pen's canvas a pixel for each of the screen's, and scales the pen to a picture of this
+// size. Returns true if the canvas had to be resized, which wipes it.
+pub fn fit(pen: Pen, width: F64, height: F64) -> Bool {
+  canvas = pen.canvas
+  pixels = (F64(canvas.client_width) * window.device_pixel_ratio).round().to_int_clamped(1, 1800)
+  scale = F64(pixels) / width
+  is_resized = canvas.width != pixels
+  if is_resized {
+    canvas.width = pixels
+    canvas.height = (height * scale).to_int_clamped()
+  }
+
+  pen.set_transform(scale, 0, 0, scale, 0, 0)
+  is_resized
+}
+
 // Starts a path that is one ellipse.
 pub fn oval(pen: Pen, x: F64, y: F64, radius_x: F64, radius_y: F64) {
   pen.begin_path()

@@ -6,18 +6,16 @@ import ./home
 import ./paint_plant { Camera, Portrait }
 import ./paint_rig
 import ./paint_room
+import ./pot { Pot }
 import ./rosette
 import ./scene { Glide, Pose }
 import ./sky
 
-// The canvas has this many pixels across each of the scene's units, to be sharp on any screen.
-const sharpness = 1.8
-
 pub view Stage() {
   <canvas
     id="sill"
-    width={scene.width * sharpness}
-    height={scene.height * sharpness}
+    width={scene.width}
+    height={scene.height}
     role="img"
     aria-label="{home.chosen.label} on a windowsill"
     on.mount={await animate(element)}
@@ -27,21 +25,22 @@ pub view Stage() {
 // A frame is painted only if something has changed, so a dormant plant costs almost nothing.
 fn animate(canvas: HTMLCanvasElement) {
   pen = canvas.get_context("2d") else return
-  var glide = Glide(scene.pose_of(home.pot, home.now)), painted = (glide.shown, home.pot)
-  paint(pen, glide.shown)
-  var last_frame = await Window.next_frame()
+  var glide = Glide(scene.pose_of(home.pot, home.now))
+  var painted: (Pose, Pot)? = none, last_frame: F64? = none
   loop {
+    was_wiped = brush.fit(pen, scene.width, scene.height)
+    if was_wiped or painted != some((glide.shown, home.pot)) {
+      paint(pen, glide.shown)
+      painted = (glide.shown, home.pot)
+    }
+
     frame = await Window.next_frame()
-    glide.follow(scene.pose_of(home.pot, home.now), (frame - last_frame) / 1000.0)
+    glide.follow(scene.pose_of(home.pot, home.now), (frame - (last_frame else frame)) / 1000.0)
     last_frame = frame
-    if painted.0 == glide.shown and painted.1 == home.pot { continue }
-    painted = (glide.shown, home.pot)
-    paint(pen, glide.shown)
   }
 }
 
 fn paint(pen: Pen, pose: Pose) {
-  pen.set_transform(sharpness, 0, 0, sharpness, 0, 0)
   overhead = sky.at(pose.time)
   paint_room.paint(pen, overhead)
   paint_rig.paint_base(pen, home.pot.rig, pose)
