@@ -78,6 +78,28 @@ canvas { display: block; width: 100%; height: auto; border-radius: 14px; }
 .choices small { grid-column: 2; font-size: 0.78rem; }
 .segmented { background: light-dark(#e9e0cc, #2a261f); }
 
+.outlook { padding-top: 0.6rem; border-top: 1px solid var(--rule); }
+.outlook h3 { margin: 0; font-size: 1.15rem; font-weight: 500; }
+.outlook p { min-height: 2lh; margin: 0.1rem 0 0.4rem; }
+.outlook .good { color: var(--primary-text); }
+.outlook .bad { color: var(--scar); }
+
+.chart { position: relative; overflow: hidden; padding-top: 1.6rem; border: 1px solid var(--rule); border-radius: 8px; }
+.chart ol { position: absolute; inset: 0; display: flex; margin: 0; padding: 0; list-style: none; }
+.chart li { overflow: hidden; margin: 0; padding: 0.2rem 0; text-align: center; color: var(--muted-foreground); }
+.chart li + li { box-shadow: -1px 0 var(--rule); }
+.chart > svg { position: relative; display: block; width: 100%; pointer-events: none; }
+.chart > svg line { stroke: var(--leaf); stroke-dasharray: 3 4; }
+.chart > svg polygon { fill: var(--water); opacity: 0.16; }
+.chart .course { fill: none; stroke: var(--water); stroke-width: 2; }
+.chart .strained { fill: none; stroke: var(--scar); stroke-width: 4; stroke-linecap: round; }
+
+.legend { display: flex; gap: 1rem; margin: 0.2rem 0 0; padding: 0; font-size: 0.78rem; }
+.legend li { display: flex; gap: 0.35rem; align-items: center; margin: 0; }
+.legend li::before { content: ""; width: 1rem; border-top: 2px solid var(--water); }
+.legend .green::before { border-top: 1px dashed var(--leaf); }
+.legend .strained::before { border-top: 4px solid var(--scar); }
+
 @media (max-width: 56rem) {
   main { padding-inline: 0.9rem; }
   h1 { font-size: 1.6rem; }

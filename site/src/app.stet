@@ -1,5 +1,7 @@
 // The Plant That Waits: resurrection plants to wake, and to let dry gently.
+import widgets/tooltips
 import ./controls { Controls }
+import ./outlook { Outlook }
 import ./stage { Stage }
 import ./vitals { Vitals }
 
@@ -16,7 +18,9 @@ view Page() {
       <div class="panel">
         <Vitals/>
         <Controls/>
+        <Outlook/>
       </div>
     </div>
+    <tooltips.Tooltips/>
   </main>
 }

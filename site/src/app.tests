@@ -74,11 +74,15 @@ test "waking costs what the page said, once, and only when a wick is wet" {
   expect text_of(tab, ".phase h2, .figure") == "Unfurling | 0% | 70% | 0%"
 }
 
+fn fill_pan(tab: BrowserTab, cover: Str) {
+  for choice in ["Tin pan", cover] { tab.click(choice) }
+  for _ in 0..6 { tab.click("Pour 50 ml") }
+}
+
 test "a plant in the open goes through each phase in turn, and buds only on a full store" {
   set_time_limit(120s)
   tab = open_sill()
-  for choice in ["Tin pan", "Off"] { tab.click(choice) }
-  for _ in 0..6 { tab.click("Pour 50 ml") }
+  fill_pan(tab, "Off")
   var titles = List<Text>()
   for _ in 0..71 {
     title = text_of(tab, ".phase h2")
@@ -97,4 +101,20 @@ test "a plant in the open goes through each phase in turn, and buds only on a fu
 
   for choice in ["Clay dish", "Ajar"] { tab.click(choice) }
   expect text_of(tab, ".phase h2") == "Curling up gently"
+}
+
+test "the forecast and its chart follow the rig" {
+  tab = open_sill()
+  expect text_of(tab, "#forecast") == "It stays just as it is, however long you're away."
+  expect text_of(tab, ".chart li") == "Sunny | Cloudy | Sunny | Dry wind | Cloudy"
+  fill_pan(tab, "Off")
+  expect text_of(tab, "#forecast strong") == "no new whorl and 13 new scars."
+
+  // It starts to curl 69 hours into the chart's 96, just under the green line, which is at 28.6.
+  expect (tab.attribute(css("polyline.strained"), "points") else "").starts_with("286.5,27.")
+  expect (tab.attribute(css("polyline.course"), "points") else "").contains(" 287.5,28.7 ")
+
+  tab.click("Ajar")
+  expect text_of(tab, "#forecast")
+    == "Green for 5 days, and dormant in 7 days, with a new whorl at 78% and no new scars."
 }

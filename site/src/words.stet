@@ -10,3 +10,21 @@ pub fn clock(now: Ticks) -> Text {
   minute = now % ticks_per_hour * 60 / ticks_per_hour
   "Day {(now / ticks_per_day + 1).with_commas()}, {hour.zero_pad(2)}:{minute.zero_pad(2)}"
 }
+
+// A length of time, to the nearest of whichever unit suits it.
+pub fn span(ticks: Ticks) -> Text {
+  hours = nearest(ticks, ticks_per_hour)
+  days = nearest(ticks, ticks_per_day)
+  if ticks < ticks_per_hour { return "under an hour" }
+  if hours < 48 { return hours.with_noun("hour", "hours") }
+  if days < 60 { return "{days} days" }
+  if days < 730 { "{nearest(days, 30)} months" } else { "{nearest(days, 365)} years" }
+}
+
+fn nearest(amount: Int, unit: Int) -> Int { (amount + unit / 2) / unit }
+
+pub fn outcome(whorl: Level?, scars: Int) -> Text {
+  growth = if whorl is some(size) { "a new whorl at {percent(size)}" } else { "no new whorl" }
+  harm = if scars == 0 { "no new scars" } else { scars.with_noun("new scar", "new scars") }
+  "{growth} and {harm}"
+}

@@ -1,0 +1,60 @@
+// What will become of a plant if nobody touches it again. A copy of the pot lives out its cycle, so
+// the forecast has no model of its own that could be wrong.
+import ./plant { Level, green_moisture }
+import ./pot { Pot }
+import ./weather { Ticks, Weather, ticks_per_day }
+
+// Ticks are counted from the start of the forecast.
+pub data Stretch { from: Int, to: Int }
+
+// `moistures` has the present one, and then one for each tick until the plant is dormant. `whorl`
+// is the size of the one that it will add, and `scars` counts only those still to come.
+pub data Forecast { moistures: List<Level>, strained: List<Stretch>, whorl: Level?, scars: Int }
+
+pub data Day { key number: Int, weather: Weather, stretch: Stretch }
+
+pub fn of(pot: Pot, now: Ticks) -> Forecast {
+  var future = copy pot
+  var moistures: List<Level> = [pot.plant.moisture()], strained = List<Stretch>()
+  while not future.plant.is_dormant() {
+    tick = moistures.size - 1
+    future.pass(now + tick, 1)
+    moistures.push(future.plant.moisture())
+    if pot.plant.strain_of(moistures[tick], moistures[tick + 1]) > 0 {
+      include(edit strained, tick)
+    }
+  }
+
+  Forecast {
+    moistures,
+    strained,
+    whorl: future.plant.whorls.get(pot.plant.whorls.size)?.size,
+    scars: future.plant.scars.size - pot.plant.scars.size,
+  }
+}
+
+fn include(edit stretches: List<Stretch>, tick: Int) {
+  if stretches.last()?.to == tick {
+    stretches[stretches.size - 1].to += 1
+  } else {
+    stretches.push(Stretch { from: tick, to: tick + 1 })
+  }
+}
+
+pub fn Forecast.ticks(self) -> Ticks { @moistures.size - 1 }
+
+pub fn Forecast.green_ticks(self) -> Ticks {
+  @moistures[1..].count(level => level >= green_moisture)
+}
+
+// The days that some ticks from now fall in. The first and the last may be cut short.
+pub fn days(now: Ticks, ticks: Ticks) -> List<Day> {
+  var found = List<Day>()
+  for number in now / ticks_per_day..(now + ticks).ceil_div(ticks_per_day) {
+    midnight = number * ticks_per_day - now
+    stretch = Stretch { from: max(0, midnight), to: min(ticks, midnight + ticks_per_day) }
+    found.push(Day { number, weather: weather.on_day(number), stretch })
+  }
+
+  found
+}

@@ -1,0 +1,86 @@
+// The forecast, in a sentence and as a chart of moisture under the coming weather.
+import icons { Icon }
+import ./forecast { Forecast, Stretch }
+import ./home
+import ./plant { Level, full, green_moisture }
+import ./weather { Weather, ticks_per_day }
+import ./words
+
+const chart_width = 400.0
+const chart_height = 70.0
+const fewest_days = 4
+
+pub view Outlook() {
+  live ahead = forecast.of(home.pot, home.now)
+
+  <section class="outlook">
+    <h3>"If you leave it now"</h3>
+    <p id="forecast">
+      if home.pot.plant.is_dormant() {
+        "It stays just as it is, however long you're away."
+      } else {
+        green = @ahead.green_ticks()
+        if green > 0 { "Green for {words.span(green)}, and dormant" } else { "Dormant" }
+        " in {words.span(@ahead.ticks())}, with "
+        <strong class.good={@ahead.whorl is not none} class.bad={@ahead.scars > 0}>
+          "{words.outcome(@ahead.whorl, @ahead.scars)}."
+        </strong>
+      }
+    </p>
+    <Chart ahead={@ahead}/>
+  </section>
+}
+
+view Chart(ahead: Forecast) {
+  live span = max(fewest_days, ahead.ticks().ceil_div(ticks_per_day)) * ticks_per_day
+  live course = points(ahead, Stretch { from: 0, to: ahead.ticks() }, @span)
+
+  <div class="chart">
+    <ol aria-label="The coming weather">
+      for day in forecast.days(home.now, @span) {
+        share = 100.0 * F64(day.stretch.to - day.stretch.from) / F64(@span)
+        <li style.width="{share}%" data-tip="Day {day.number + 1}: {day.weather.label}">
+          <WeatherIcon today={day.weather}/>
+          <span class="sr-only">{day.weather.label}</span>
+        </li>
+      }
+    </ol>
+    <svg viewBox="0 0 {chart_width} {chart_height}" role="img" aria-label="Moisture from now on">
+      <line x2={chart_width} y1={y_of(green_moisture)} y2={y_of(green_moisture)}/>
+      <polygon points="0,{y_of(0)} {@course}"/>
+      <polyline class="course" points={@course}/>
+      for stretch in ahead.strained key stretch.from {
+        <polyline class="strained" points={points(ahead, stretch, @span)}/>
+      }
+    </svg>
+  </div>
+  <ul class="legend muted" aria-hidden="true">
+    <li class="course">"Moisture"</li>
+    <li class="green">"Green above this"</li>
+    <li class="strained">"Too fast"</li>
+  </ul>
+}
+
+fn y_of(moisture: Level) -> F64 {
+  3.0 + (chart_height - 6.0) * F64(full - moisture) / F64(full)
+}
+
+// The part of the line for a stretch, in a chart that's `span` ticks wide.
+fn points(ahead: Forecast, stretch: Stretch, span: Int) -> Text {
+  var pairs = List<Text>()
+  for tick in stretch.from..=stretch.to {
+    x = chart_width * F64(tick) / F64(span)
+    pairs.push("{x.to_fixed(1)},{y_of(ahead.moistures[tick]).to_fixed(1)}")
+  }
+
+  pairs.join(" ")
+}
+
+pub view WeatherIcon(today: Weather) {
+  match today {
+    :sunny => <Icon name={icons.sun}/>
+    :cloudy => <Icon name={icons.cloud}/>
+    :rainy => <Icon name={icons.cloud_rain}/>
+    :windy => <Icon name={icons.wind}/>
+  }
+}
