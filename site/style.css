@@ -42,6 +42,21 @@ hgroup p { margin: 0; }
 
 canvas { display: block; width: 100%; height: auto; border-radius: 14px; }
 
+/* The picture gives up width on a short screen, so that the clock under it stays in view. */
+.stage { justify-self: center; width: min(100%, max(34rem, (100dvh - 9.2rem) * 900 / 760)); }
+
+.clock { display: flex; flex-wrap: wrap; gap: 0.5rem 0.75rem; align-items: center; margin-top: 0.7rem; }
+.clock p { display: flex; flex: 1; gap: 0.45rem; align-items: center; margin: 0; white-space: nowrap; }
+.clock strong { font-variant-numeric: tabular-nums; }
+
+/* On a wide screen the welcome stands to one side, so that the plant can be seen curling. */
+.welcome { width: min(24rem, 100vw - 2rem); margin-inline-end: max(1rem, 50vw - 38rem); }
+.welcome::backdrop { background: rgb(20 14 5 / 0.25); backdrop-filter: none; }
+.welcome dl { display: grid; grid-template-columns: 1fr; gap: 0.7rem; margin: 1rem 0; }
+.welcome dl > div { display: block; }
+.welcome dt { color: inherit; font-weight: 600; }
+.welcome dd { margin: 0; }
+
 .panel { display: grid; grid-template-columns: minmax(0, 1fr); gap: 0.8rem; }
 
 .phase h2 { margin: 0 0 0.15rem; }

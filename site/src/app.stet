@@ -1,5 +1,7 @@
 // The Plant That Waits: resurrection plants to wake, and to let dry gently.
+import widgets/toasts
 import widgets/tooltips
+import ./clock { ClockBar }
 import ./controls { Controls }
 import ./outlook { Outlook }
 import ./stage { Stage }
@@ -14,13 +16,14 @@ view Page() {
       </hgroup>
     </header>
     <div class="bench">
-      <div class="stage"><Stage/></div>
+      <div class="stage"><Stage/><ClockBar/></div>
       <div class="panel">
         <Vitals/>
         <Controls/>
         <Outlook/>
       </div>
     </div>
+    <toasts.ToastList/>
     <tooltips.Tooltips/>
   </main>
 }

@@ -1,19 +1,7 @@
-import test_tabs { BrowserTab, TestColor, css, open_tab, wait }
+import test_tabs { BrowserTab, css, wait }
+import ./helpers { color_at, fill_pan, open_sill, text_of }
 
 with test_tabs
-
-// The canvas is repainted on every frame, so a low frame rate keeps long waits quick.
-fn open_sill() -> BrowserTab {
-  tab = open_tab("/")
-  tab.set_frame_rate(1)
-  tab
-}
-
-// The color at a point of the scene, which is 900 wide.
-fn color_at(tab: BrowserTab, x: F64, y: F64) -> TestColor {
-  scale = tab.bounding_box(css("#sill")).width / 900.0
-  tab.color_at(css("#sill"), x * scale, y * scale)
-}
 
 // How many of seven points across the plant's middle are green.
 fn green_points(tab: BrowserTab) -> Int {
@@ -36,8 +24,6 @@ test "the window is blue in the morning and dark at midnight" {
   wait(15s)
   expect color_at(tab, 640.0, 170.0).b < 90
 }
-
-fn text_of(tab: BrowserTab, selector: Str) -> Text { tab.texts(css(selector)).join(" | ") }
 
 test "a saucer fills only to its brim, and a smaller one spills the rest" {
   tab = open_sill()
@@ -72,11 +58,6 @@ test "waking costs what the page said, once, and only when a wick is wet" {
   expect text_of(tab, ".figure") == "0% | 100% | 0%"
   for choice in ["One", "None", "Two", "Pour 50 ml"] { tab.click(choice) }
   expect text_of(tab, ".phase h2, .figure") == "Unfurling | 0% | 70% | 0%"
-}
-
-fn fill_pan(tab: BrowserTab, cover: Str) {
-  for choice in ["Tin pan", cover] { tab.click(choice) }
-  for _ in 0..6 { tab.click("Pour 50 ml") }
 }
 
 test "a plant in the open goes through each phase in turn, and buds only on a full store" {

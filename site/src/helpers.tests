@@ -1,4 +1,5 @@
-// Plants with a known past, for the tests of other files.
+// Plants with a known past, and steps on the page, for the tests of other files.
+import test_tabs { BrowserTab, TestColor, css, open_tab }
 import ./plant { Conditions, Level, Plant, full }
 
 // A whole cycle that fills the bud, and then loses this much moisture in each tick.
@@ -13,4 +14,24 @@ pub fn veteran() -> Plant {
   var plant = Plant(:jericho)
   for loss in [75, 147, 50] { run_cycle(edit plant, loss) }
   plant
+}
+
+// The canvas is repainted on every frame, so a low frame rate keeps long waits quick.
+pub fn open_sill() -> BrowserTab {
+  tab = open_tab("/")
+  tab.set_frame_rate(1)
+  tab
+}
+
+// The color at a point of the scene, which is 900 wide.
+pub fn color_at(tab: BrowserTab, x: F64, y: F64) -> TestColor {
+  scale = tab.bounding_box(css("#sill")).width / 900.0
+  tab.color_at(css("#sill"), x * scale, y * scale)
+}
+
+pub fn text_of(tab: BrowserTab, selector: Str) -> Text { tab.texts(css(selector)).join(" | ") }
+
+pub fn fill_pan(tab: BrowserTab, cover: Str) {
+  for choice in ["Tin pan", cover] { tab.click(choice) }
+  for _ in 0..6 { tab.click("Pour 50 ml") }
 }

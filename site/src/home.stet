@@ -1,28 +1,76 @@
 // The page's state: the sill, which is saved at every change, and the passing of time.
 import storage
+import widgets/toasts
+import ./news { Absence }
 import ./pot { Care }
 import ./sill { Sill }
 import ./species { Species }
+import ./weather { Ticks, ticks_per_day, ticks_per_hour }
 
 const beat = 250ms
+const trip = 90 * ticks_per_day
+
+// A shorter absence than this isn't worth a welcome back.
+const shortest_absence = 2 * ticks_per_hour
+
+// Real time always passes. While someone watches, a pace adds this many ticks on each beat.
+pub table Pace | label: Str   | ticks: Ticks | hint: Str {
+  real         | "Real time"  | 0            | "An hour takes an hour, as it does while you're away"
+  lapse        | "Time-lapse" | 1            | "An hour a second, while this plant is awake"
+  fast         | "Fast"       | 4            | "Four hours a second, while this plant is awake"
+}
 
 live saved = storage.slot("sill", Sill())
 
 pub var chosen = Species.jericho
+pub var pace = Pace.lapse
+pub var absence: Absence? = none
 
 pub live now = @saved.value.now
 pub live pot = @saved.value.pot(@chosen)
 
+// The time-lapse runs on until morning, so that nobody is left with a dormant plant in the dark.
+live is_lapsing =
+  @absence is none and (not @pot.plant.is_dormant() or weather.sun_height(@now) < 50)
+
+pub fn set_pace(next: Pace) { @pace = next }
+
 pub fn tend(care: Care) {
+  catch_up()
   target = @chosen
   @saved.change(it => it.tend(target, care))
 }
 
-task time_lapse {
-  run while not @pot.plant.is_dormant()
+pub fn take_trip() { pass(trip) }
 
+pub fn dismiss_absence() { @absence = none }
+
+task keep_time {
   loop {
+    while not Window.is_visible() { await Window.wait_for(["visibilitychange"]) }
+    catch_up()
     await sleep(beat)
-    @saved.change(it => it.pass(1))
+    if Window.is_visible() and @is_lapsing and @pace.ticks > 0 { pass(@pace.ticks) }
+  }
+}
+
+fn catch_up() {
+  if @saved.value.is_behind(Clock.now().ms()) { pass(0) }
+}
+
+// Lets the real time that's due pass, and then some more ticks, and says what came of them.
+fn pass(ticks: Ticks) {
+  real_ms = Clock.now().ms()
+  (before, after) = @saved.change(it => {
+    earlier = copy it
+    it.catch_up(real_ms)
+    it.pass(ticks)
+    (earlier, copy it)
+  })
+
+  if after.now - before.now >= shortest_absence {
+    @absence = news.of_absence(before, after)
+  } else {
+    for sentence in news.of_cycles(before, after) { toasts.show(sentence, duration: 8s) }
   }
 }

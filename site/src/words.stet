@@ -25,6 +25,9 @@ fn nearest(amount: Int, unit: Int) -> Int { (amount + unit / 2) / unit }
 
 pub fn outcome(whorl: Level?, scars: Int) -> Text {
   growth = if whorl is some(size) { "a new whorl at {percent(size)}" } else { "no new whorl" }
-  harm = if scars == 0 { "no new scars" } else { scars.with_noun("new scar", "new scars") }
-  "{growth} and {harm}"
+  "{growth} and {new_scars(scars)}"
+}
+
+pub fn new_scars(count: Int) -> Text {
+  if count == 0 { "no new scars" } else { count.with_noun("new scar", "new scars") }
 }

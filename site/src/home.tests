@@ -1,0 +1,81 @@
+import test_tabs { css, wait }
+import ./helpers { fill_pan, open_sill, text_of }
+
+with test_tabs
+
+test "each pace is as fast as it says, and a dormant plant's day isn't hurried" {
+  tab = open_sill()
+  wait(2s)
+  expect text_of(tab, "#date, #weather") == "Day 1, 09:00 | Sunny"
+  tab.click("Pour 50 ml")
+  for (pace, time) in [("Time-lapse", "11:00"), ("Real time", "11:00"), ("Fast", "19:00")] {
+    tab.click(pace)
+    wait(2s)
+    expect text_of(tab, "#date") == "Day 1, {time}"
+  }
+}
+
+test "a trip ends as it was forecast to, and a second one changes nothing" {
+  tab = open_sill()
+  fill_pan(tab, "Ajar")
+  promised = text_of(tab, "#forecast strong")
+  tab.click("Leave for 3 months")
+  expect tab.is_visible("You were away for 3 months")
+  expect tab.texts(css(".welcome dd"))[0] == "Curled up, with {promised}"
+  tab.click("Back to the sill")
+  expect text_of(tab, "#date, .sugar .note") == "Day 91, 09:00 | Waking costs 32%"
+
+  tab.click("Leave for 3 months")
+  expect tab.texts(css(".welcome dd")) == List.filled(3, "Just as you left it.")
+  tab.press("escape")
+  expect text_of(tab, ".figure") == "0% | 100% | 0%"
+}
+
+test "a plant finishes its cycle while the page is closed for years" {
+  first = open_sill()
+  fill_pan(first, "Off")
+  first.close()
+  wait(24h * 1100)
+  tab = open_sill()
+  expect tab.is_visible("You were away for 3 years")
+  expect tab.is_visible("Curled up, with no new whorl and 13 new scars.")
+}
+
+test "behind another tab an hour takes an hour, and the sill waits while the news is read" {
+  tab = open_sill()
+  fill_pan(tab, "Off")
+  tab.hide()
+  wait(3h)
+  tab.show()
+  wait(2s)
+  expect tab.is_visible("Still awake, with 33% moisture and no new scars.")
+  tab.click("Back to the sill")
+  expect text_of(tab, "#date") == "Day 1, 12:00"
+}
+
+test "a cycle that ends in view is announced, and its sugar stays spent" {
+  tab = open_sill()
+  for step in ["Pour 50 ml", "Tip out"] { tab.click(step) }
+  wait(1s)
+  expect tab.is_visible("Rose of Jericho has curled up, with no new whorl and no new scars.")
+  expect text_of(tab, ".figure") == "0% | 70% | 0%"
+}
+
+test "two windows tend the same plant, and it pays to wake only once" {
+  (one, two) = (open_sill(), open_sill())
+  for tab in [one, two, one] { tab.click("Pour 50 ml") }
+  for tab in [one, two] {
+    expect text_of(tab, ".sugar .figure, #water") == "70% | 150 of 250 ml"
+  }
+
+  wait(2s)
+  expect text_of(one, "#date, .figure, #water") == text_of(two, "#date, .figure, #water")
+}
+
+test "the plant still lives when the browser has no room to save it" {
+  tab = open_sill()
+  tab.set_storage_full(true)
+  fill_pan(tab, "Off")
+  wait(3s)
+  expect text_of(tab, ".figure") == "33% | 70% | 0%"
+}

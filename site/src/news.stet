@@ -1,0 +1,41 @@
+// What to tell someone about the time between two states of the sill.
+import ./plant { Level, Plant }
+import ./sill { Sill }
+import ./species { Species }
+import ./words
+
+pub data Item { key species: Species, text: Text }
+pub data Absence { span: Text, items: List<Item> }
+
+pub fn of_absence(before: Sill, after: Sill) -> Absence {
+  items = Species.all.map(species => {
+    Item { species, text: while_away(before.pot(species).plant, after.pot(species).plant) }
+  })
+
+  Absence { span: words.span(after.now - before.now), items }
+}
+
+fn while_away(before: Plant, after: Plant) -> Text {
+  if before.is_dormant() { return "Just as you left it." }
+  scars = after.scars.size - before.scars.size
+  if after.is_dormant() {
+    return "Curled up, with {words.outcome(new_whorl(before, after), scars)}."
+  }
+
+  "Still awake, with {words.percent(after.moisture())} moisture and {words.new_scars(scars)}."
+}
+
+// A sentence for each plant that has completed a cycle, which covers the whole of that cycle.
+pub fn of_cycles(before: Sill, after: Sill) -> List<Text> {
+  var sentences = List<Text>()
+  for species in Species.all {
+    (earlier, later) = (before.pot(species).plant, after.pot(species).plant)
+    if later.cycles.size == earlier.cycles.size { continue }
+    outcome = words.outcome(new_whorl(earlier, later), later.scars_from(later.cycles.size))
+    sentences.push("{species.label} has curled up, with {outcome}.")
+  }
+
+  sentences
+}
+
+fn new_whorl(before: Plant, after: Plant) -> Level? { after.whorls.get(before.whorls.size)?.size }
