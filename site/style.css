@@ -33,6 +33,14 @@ hgroup p { margin: 0; }
   margin-bottom: 1rem;
 }
 
+[role="tabpanel"] { padding: 0; }
+[role="tab"] { display: grid; gap: 0; justify-items: start; height: auto; min-width: 5.5rem; padding-block: 0.3rem; }
+[role="tab"] small { --dot: var(--leaf); font-size: 0.78rem; font-weight: 400; }
+[role="tab"] small::before { content: ""; display: inline-block; width: 0.55rem; height: 0.55rem; margin-inline-end: 0.3rem; border-radius: 50%; background: var(--dot); }
+[role="tab"] :is(.is-dormant, .is-unwicked) { --dot: #a9814f; }
+[role="tab"] :is(.is-waking, .is-curling) { --dot: var(--water); }
+[role="tab"] .is-straining { --dot: var(--scar); color: var(--scar); }
+
 .bench {
   display: grid;
   grid-template-columns: minmax(0, 1fr) 25rem;

@@ -1,9 +1,13 @@
 // The Plant That Waits: resurrection plants to wake, and to let dry gently.
+import widgets/tabs
 import widgets/toasts
 import widgets/tooltips
 import ./clock { ClockBar }
 import ./controls { Controls }
+import ./home
 import ./outlook { Outlook }
+import ./phase
+import ./species { Species }
 import ./stage { Stage }
 import ./vitals { Vitals }
 
@@ -14,16 +18,32 @@ view Page() {
         <h1>"The Plant That Waits"</h1>
         <p>"A houseplant for people who disappear for months."</p>
       </hgroup>
+      <PlantTabs/>
     </header>
-    <div class="bench">
-      <div class="stage"><Stage/><ClockBar/></div>
-      <div class="panel">
-        <Vitals/>
-        <Controls/>
-        <Outlook/>
+    <tabs.Panel id="plants">
+      <div class="bench">
+        <div class="stage"><Stage key={home.chosen}/><ClockBar/></div>
+        <div class="panel"><Vitals/><Controls/><Outlook/></div>
       </div>
-    </div>
+    </tabs.Panel>
     <toasts.ToastList/>
     <tooltips.Tooltips/>
   </main>
+}
+
+// Each tab says how its plant is doing, since time passes for all three.
+view PlantTabs() {
+  <tabs.Tabs
+    id="plants"
+    aria-label="Plants"
+    items={Species.all}
+    selected={home.chosen}
+    on.select={home.choose(value)}
+  >
+    view label(species) {
+      current = phase.of(home.sill.pot(species), home.now)
+      <span>{species.label}</span>
+      <small class="is-{current.name}">{phase.summary(current)}</small>
+    }
+  </tabs.Tabs>
 }

@@ -99,3 +99,16 @@ test "the forecast and its chart follow the rig" {
   expect text_of(tab, "#forecast")
     == "Green for 5 days, and dormant in 7 days, with a new whorl at 78% and no new scars."
 }
+
+test "each plant has its own rig and water, and the page remembers which one was chosen" {
+  tab = open_sill()
+  fill_pan(tab, "Shut")
+  wait(8s)
+  tab.click(css("[role=tab] span", text: "Sanjeevani"))
+  expect green_points(tab) == 0
+  tab.click("Clay dish")
+  tab.reload()
+  expect text_of(tab, "[role=tab] small, #water") == "Green | Dormant | Dormant | 0 of 150 ml"
+  tab.click(css("[role=tab] span", text: "Rose of Jericho"))
+  expect text_of(tab, ".choices [aria-pressed=true]") == "Tin pan | Two | Shut"
+}

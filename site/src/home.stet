@@ -21,17 +21,21 @@ pub table Pace | label: Str   | ticks: Ticks | hint: Str {
 }
 
 live saved = storage.slot("sill", Sill())
+live saved_choice = storage.slot("chosen", Species.jericho)
 
-pub var chosen = Species.jericho
 pub var pace = Pace.lapse
 pub var absence: Absence? = none
 
-pub live now = @saved.value.now
-pub live pot = @saved.value.pot(@chosen)
+pub live sill = @saved.value
+pub live chosen = @saved_choice.value
+pub live now = @sill.now
+pub live pot = @sill.pot(@chosen)
 
 // The time-lapse runs on until morning, so that nobody is left with a dormant plant in the dark.
 live is_lapsing =
   @absence is none and (not @pot.plant.is_dormant() or weather.sun_height(@now) < 50)
+
+pub fn choose(species: Species) { @saved_choice.set(species) }
 
 pub fn set_pace(next: Pace) { @pace = next }
 
@@ -55,7 +59,7 @@ task keep_time {
 }
 
 fn catch_up() {
-  if @saved.value.is_behind(Clock.now().ms()) { pass(0) }
+  if @sill.is_behind(Clock.now().ms()) { pass(0) }
 }
 
 // Lets the real time that's due pass, and then some more ticks, and says what came of them.

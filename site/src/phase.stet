@@ -25,6 +25,14 @@ pub table title(phase: Phase) -> Str {
   :straining            => "Drying too fast"
 }
 
+pub table summary(phase: Phase) -> Str {
+  :dormant or :unwicked                    => "Dormant"
+  :waking                                  => "Unfurling"
+  :repaying or :budding or :ripe or :grown => "Green"
+  :curling                                 => "Curling"
+  :straining                               => "Straining"
+}
+
 pub table advice(phase: Phase) -> Str {
   :dormant   => "It can wait like this forever. Fill the saucer when you're ready to wake it."
   :unwicked  => "There's water in the saucer, but it won't wake until a wick carries it up."
