@@ -123,8 +123,26 @@ canvas { display: block; width: 100%; height: auto; border-radius: 14px; }
 .legend .green::before { border-top: 1px dashed var(--leaf); }
 .legend .strained::before { border-top: 4px solid var(--scar); }
 
+.history {
+  display: grid;
+  grid-template-columns: 26rem minmax(0, 1fr);
+  gap: 2.5rem;
+  margin-top: 2.5rem;
+  padding-top: 2.5rem;
+  border-top: 1px solid var(--rule);
+}
+
+.history h2 i { font-size: 1.05rem; letter-spacing: 0; white-space: nowrap; }
+.history p { margin: 0.4rem 0 1.2rem; }
+.history .blank { padding: 3rem 1.5rem; border: 1px dashed var(--rule); border-radius: 14px; text-align: center; }
+
+.spiral { display: grid; gap: 0.5rem; align-content: start; width: min(100%, 26rem); margin: 0 auto; text-align: center; }
+.spiral canvas { background: radial-gradient(#2b3a33, #1a2420); }
+.spiral figcaption { color: inherit; font-size: inherit; }
+.spiral input { width: 100%; }
+
 @media (max-width: 56rem) {
   main { padding-inline: 0.9rem; }
   h1 { font-size: 1.6rem; }
-  .bench { grid-template-columns: minmax(0, 1fr); gap: 1rem; }
+  .bench, .history { grid-template-columns: minmax(0, 1fr); gap: 1rem; }
 }

@@ -4,6 +4,7 @@ import widgets/toasts
 import widgets/tooltips
 import ./clock { ClockBar }
 import ./controls { Controls }
+import ./history { History }
 import ./home
 import ./outlook { Outlook }
 import ./phase
@@ -25,6 +26,7 @@ view Page() {
         <div class="stage"><Stage key={home.chosen}/><ClockBar/></div>
         <div class="panel"><Vitals/><Controls/><Outlook/></div>
       </div>
+      <History plant={home.pot.plant}/>
     </tabs.Panel>
     <toasts.ToastList/>
     <tooltips.Tooltips/>

@@ -10,3 +10,14 @@ pub table Species | label: Str        | latin: Str                 | thirst: u8 
 }
 
 pub Species is Json
+
+pub fn Species.character(self) -> Str {
+  match self {
+    :jericho =>
+      "From the Chihuahuan Desert. It's the most forgiving of the three, and the one to learn on."
+    :iwahiba =>
+      "From the cliffs of Japan. It sips its water slowly, but its tips are the most tender."
+    :sanjeevani =>
+      "From the hills of India. It has tough tips, and it empties a saucer the soonest."
+  }
+}
