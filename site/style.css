@@ -53,6 +53,10 @@ canvas { display: block; width: 100%; height: auto; border-radius: 14px; }
 /* The picture gives up width on a short screen, so that the clock under it stays in view. */
 .stage { justify-self: center; width: min(100%, max(34rem, (100dvh - 9.2rem) * 900 / 760)); }
 
+#sill { touch-action: manipulation; user-select: none; }
+#sill.over-saucer { cursor: pointer; }
+#sill.over-cover { cursor: grab; }
+
 .clock { display: flex; flex-wrap: wrap; gap: 0.5rem 0.75rem; align-items: center; margin-top: 0.7rem; }
 .clock p { display: flex; flex: 1; gap: 0.45rem; align-items: center; margin: 0; white-space: nowrap; }
 .clock strong { font-variant-numeric: tabular-nums; }

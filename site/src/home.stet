@@ -30,6 +30,7 @@ pub live sill = @saved.value
 pub live chosen = @saved_choice.value
 pub live now = @sill.now
 pub live pot = @sill.pot(@chosen)
+pub live is_pouring = hold_can.running
 
 // The time-lapse runs on until morning, so that nobody is left with a dormant plant in the dark.
 live is_lapsing =
@@ -41,8 +42,16 @@ pub fn set_pace(next: Pace) { @pace = next }
 
 pub fn tend(care: Care) {
   catch_up()
+  if care == :pour and not @pot.is_full() { hold_can() }
   target = @chosen
   @saved.change(it => it.tend(target, care))
+}
+
+// The watering can is in the picture for as long as this runs.
+action hold_can() {
+  restart if running
+
+  await sleep(1s)
 }
 
 pub fn take_trip() { pass(trip) }

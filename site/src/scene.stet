@@ -23,7 +23,7 @@ pub table lift_of(cover: Cover) -> F64 {
 }
 
 // `time` is in ticks, `lift` is the cover's height above the sill, and the rest run from 0 to 1.
-pub data Pose { time: F64, moisture: F64, water: F64, lift: F64 }
+pub data Pose { time: F64, moisture: F64, water: F64, lift: F64, pouring: F64 = 0.0 }
 pub Pose is vector
 
 pub fn pose_of(pot: Pot, now: Ticks) -> Pose {
@@ -37,7 +37,7 @@ pub fn pose_of(pot: Pot, now: Ticks) -> Pose {
 
 fn Pose.is_near(self, other: Pose) -> Bool {
   gap = self - other
-  [gap.time / 10.0, gap.moisture, gap.water, gap.lift / 100.0].all(part => part.abs() < 0.001)
+  [gap.time / 10.0, gap.moisture, gap.water, gap.lift / 100.0, gap.pouring].all(part => part.abs() < 0.001)
 }
 
 // What's shown chases a lead, which chases the truth. Two stages turn steps into steady motion.

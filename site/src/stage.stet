@@ -2,7 +2,9 @@
 import browser
 import ./blend { mix }
 import ./brush { Pen }
+import ./gesture { Grip, Part }
 import ./home
+import ./paint_can
 import ./paint_plant { Camera, Portrait }
 import ./paint_rig
 import ./paint_room
@@ -11,6 +13,10 @@ import ./rosette
 import ./scene { Glide, Pose }
 import ./sky
 
+var hovered = Part.nothing
+var is_saucer_pressed = false
+var grip: Grip? = none
+
 pub view Stage() {
   <canvas
     id="sill"
@@ -18,14 +24,67 @@ pub view Stage() {
     height={scene.height}
     role="img"
     aria-label="{home.chosen.label} on a windowsill"
-    on.mount={await animate(element)}
+    class="over-{@hovered.name}"
+    on.pointerdown={press(event)}
+    on.pointermove={move(event)}
+    on.pointerup={release(event)}
+    on.pointercancel={let_go()}
+    on.mount={
+      let_go()
+      await animate(element)
+    }
   ></canvas>
+}
+
+fn position(event: PointerEvent) -> (F64, F64) {
+  scale = scene.width / event.width
+  (event.x * scale, event.y * scale)
+}
+
+fn press(event: PointerEvent) {
+  if event.button != 0 or @grip is not none { return }
+  (x, y) = position(event)
+  match gesture.part_at(x, y, home.pot.rig.cover) {
+    :saucer => @is_saucer_pressed = true
+    :cover => @grip = Grip { pointer: event.id, cover: home.pot.rig.cover, from_y: y, y }
+    :nothing => {}
+  }
+}
+
+fn move(event: PointerEvent) {
+  (x, y) = position(event)
+  @hovered = gesture.part_at(x, y, home.pot.rig.cover)
+  if edit @grip is some(held) and held.pointer == event.id { held.y = y }
+}
+
+fn release(event: PointerEvent) {
+  move(event)
+  if @grip is some(held) {
+    if held.pointer != event.id { return }
+    home.tend(:cover(held.resting_place()))
+  } else if @is_saucer_pressed and @hovered == :saucer {
+    home.tend(:pour)
+  }
+
+  let_go()
+}
+
+fn let_go() {
+  @grip = none
+  @is_saucer_pressed = false
+}
+
+// The pot's own pose, but for a cover that's in someone's hand or is making way for the can.
+fn wanted_pose() -> Pose {
+  pose = scene.pose_of(home.pot, home.now)
+  if @grip is some(held) { return Pose { ..pose, lift: held.lift() } }
+  if home.is_pouring { Pose { ..pose, lift: max(pose.lift, 150.0), pouring: 1.0 } } else { pose }
 }
 
 // A frame is painted only if something has changed, so a dormant plant costs almost nothing.
 fn animate(canvas: HTMLCanvasElement) {
   pen = canvas.get_context("2d") else return
-  var glide = Glide(scene.pose_of(home.pot, home.now))
+  var glide = Glide(wanted_pose())
   var painted: (Pose, Pot)? = none, last_frame: F64? = none
   loop {
     was_wiped = brush.fit(pen, scene.width, scene.height)
@@ -35,7 +94,7 @@ fn animate(canvas: HTMLCanvasElement) {
     }
 
     frame = await Window.next_frame()
-    glide.follow(scene.pose_of(home.pot, home.now), (frame - (last_frame else frame)) / 1000.0)
+    glide.follow(wanted_pose(), (frame - (last_frame else frame)) / 1000.0)
     last_frame = frame
   }
 }
@@ -46,6 +105,7 @@ fn paint(pen: Pen, pose: Pose) {
   paint_rig.paint_base(pen, home.pot.rig, pose)
   paint_rosette(pen, pose.moisture)
   paint_rig.paint_cover(pen, pose)
+  paint_can.paint(pen, pose.pouring)
   paint_room.paint_lamplight(pen, overhead)
 }
 

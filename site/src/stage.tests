@@ -1,0 +1,56 @@
+import test_tabs { BrowserTab, css, wait }
+import ./helpers { open_sill, text_of }
+
+with test_tabs
+
+fn point(tab: BrowserTab, x: F64, y: F64) {
+  scale = tab.bounding_box(css("#sill")).width / 900.0
+  tab.point_at(css("#sill"), x * scale, y * scale)
+}
+
+fn start_drag(tab: BrowserTab, from_y: F64, to_y: F64) {
+  point(tab, 450.0, from_y)
+  tab.pointer_down()
+  point(tab, 450.0, to_y)
+}
+
+fn water_and_cover(tab: BrowserTab) -> Text {
+  text_of(tab, "#water, [aria-label=Cover] [aria-pressed=true]")
+}
+
+test "a click on the saucer pours, and one on the glass or the wall does nothing" {
+  tab = open_sill()
+  for (x, y) in [(560.0, 630.0), (450.0, 200.0), (20.0, 300.0)] {
+    point(tab, x, y)
+    tab.pointer_down()
+    tab.pointer_up()
+    expect water_and_cover(tab) == "50 of 250 ml | Raised"
+  }
+}
+
+test "a dragged cover settles at the nearest height, and a drag that ends on the saucer doesn't pour" {
+  tab = open_sill()
+  drags = [(200.0, 250.0, "Ajar"), (400.0, 100.0, "Off"), (20.0, 650.0, "Shut")]
+  for (from, to, cover) in drags {
+    start_drag(tab, from, to)
+    tab.pointer_up()
+    expect water_and_cover(tab) == "0 of 250 ml | {cover}"
+  }
+}
+
+test "sliding off the saucer before letting go doesn't wake the plant" {
+  tab = open_sill()
+  start_drag(tab, 640.0, 300.0)
+  tab.pointer_up()
+  expect water_and_cover(tab) == "0 of 250 ml | Raised"
+}
+
+test "a finger that scrolls the page moves nothing in the picture" {
+  tab = open_sill()
+  tab.resize(390, 700)
+  tab.finger_down(css("#sill"), 180.0, each(150.0, 255.0))
+  tab.finger_move(css("#sill"), 180.0, 40.0)
+  tab.finger_up()
+  wait(1s)
+  expect water_and_cover(tab) == "0 of 250 ml | Raised"
+}
