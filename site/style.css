@@ -145,6 +145,23 @@ canvas { display: block; width: 100%; height: auto; border-radius: 14px; }
 .spiral figcaption { color: inherit; font-size: inherit; }
 .spiral input { width: 100%; }
 
+.guide {
+  display: grid;
+  grid-template-columns: repeat(auto-fit, minmax(15rem, 1fr));
+  gap: 1rem 2rem;
+  margin-top: 2.5rem;
+  padding-block: 2rem;
+  border-block: 1px solid var(--rule);
+}
+
+.guide h2 { font-size: 1.25rem; }
+.guide p { margin: 0.3rem 0 0; line-height: 1.55; }
+
+.backup { display: flex; flex-wrap: wrap; gap: 0.5rem; align-items: center; margin-top: 1.25rem; }
+.backup p { flex: 1 1 20rem; margin: 0; }
+.backup label { position: relative; }
+.backup label:has(:focus-visible) { outline: 2px solid var(--primary); outline-offset: 2px; }
+
 @media (max-width: 56rem) {
   main { padding-inline: 0.9rem; }
   h1 { font-size: 1.6rem; }

@@ -2,8 +2,10 @@
 import widgets/tabs
 import widgets/toasts
 import widgets/tooltips
+import ./backup { Backup }
 import ./clock { ClockBar }
 import ./controls { Controls }
+import ./guide { Guide }
 import ./history { History }
 import ./home
 import ./outlook { Outlook }
@@ -28,6 +30,8 @@ view Page() {
       </div>
       <History plant={home.pot.plant}/>
     </tabs.Panel>
+    <Guide/>
+    <Backup/>
     <toasts.ToastList/>
     <tooltips.Tooltips/>
   </main>

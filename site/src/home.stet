@@ -56,9 +56,20 @@ action hold_can() {
 
 pub fn take_trip() { pass(trip) }
 
+// The copy then lives through the real time since it was saved.
+pub fn restore(copied: Sill) {
+  @saved.set(copied)
+  catch_up()
+}
+
 pub fn dismiss_absence() { @absence = none }
 
 task keep_time {
+  if @saved.is_unreadable {
+    notice = "Your saved plants couldn't be read, so these are new. You can restore a copy below."
+    toasts.show(notice, kind: :error, duration: 0s)
+  }
+
   loop {
     while not Window.is_visible() { await Window.wait_for(["visibilitychange"]) }
     catch_up()

@@ -1,0 +1,57 @@
+// Saving the sill to a file and bringing it back. A browser may clear the storage of a site that
+// hasn't been visited for months, which is just how this page is meant to be used.
+import browser
+import json
+import widgets/dialog
+import widgets/toasts
+import ./home
+import ./sill { Sill }
+
+var files_read = 0
+
+action restore(file: File) {
+  queue if running
+
+  text = await Files.read_text(file)
+
+  // A new key replaces the field, so that the same file can be chosen again.
+  @files_read += 1
+  Window.focus("restore")
+  sill = json.try_decode<Sill>(text else "") else {
+    toasts.show("That isn't a copy of a sill, so nothing has changed.", kind: :error)
+    return
+  }
+
+  detail = "The three plants here will be replaced by those in the copy."
+  if await dialog.confirm(
+    "Restore this copy?",
+    detail: detail,
+    accept: "Restore",
+    is_destructive: true,
+  ) {
+    home.restore(sill)
+  }
+}
+
+pub view Backup() {
+  <footer class="backup">
+    <p class="muted">
+      "Your plants are kept in this browser, which may forget a site after a long absence."
+    </p>
+    <button on.click={Files.download(File([json.encode(home.sill)], "windowsill.json"))}>
+      "Save a copy"
+    </button>
+    <label class="button">
+      "Restore a copy"
+      <input
+        type="file"
+        id="restore"
+        class="sr-only"
+        accept=".json"
+        key={@files_read}
+        on.change={for file in event.files { restore(file) }}
+      />
+    </label>
+  </footer>
+  <dialog.ConfirmDialog/>
+}
