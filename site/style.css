@@ -10,12 +10,16 @@
   --sugar: light-dark(#b57d12, #e3b452);
   --scar: light-dark(#b23c17, #f58a63);
   --rule: light-dark(#dcd1ba, #3a352c);
+  --well: light-dark(#e9e0cc, #2a261f);
+
+  /* The picture gives up width on a short screen, so that the clock under it stays in view. */
+  --stage-width: clamp(38rem, (100dvh - 9.2rem) * 900 / 760, 64rem);
 }
 
 body { background: var(--paper); }
 
 main {
-  max-width: 80rem;
+  max-width: calc(var(--stage-width) + 30.25rem);
   margin: 0 auto;
   padding: 1rem 1.75rem 3rem;
 }
@@ -50,9 +54,6 @@ hgroup p { margin: 0; }
 
 canvas { display: block; width: 100%; height: auto; border-radius: 14px; }
 
-/* The picture gives up width on a short screen, so that the clock under it stays in view. */
-.stage { justify-self: center; width: min(100%, max(34rem, (100dvh - 9.2rem) * 900 / 760)); }
-
 #sill { touch-action: manipulation; user-select: none; }
 #sill.over-saucer { cursor: pointer; }
 #sill.over-cover { cursor: grab; }
@@ -69,15 +70,15 @@ canvas { display: block; width: 100%; height: auto; border-radius: 14px; }
 .welcome dt { color: inherit; font-weight: 600; }
 .welcome dd { margin: 0; }
 
-.panel { display: grid; grid-template-columns: minmax(0, 1fr); gap: 0.8rem; }
+.panel { display: grid; grid-template-columns: minmax(0, 1fr); gap: clamp(0.6rem, 5dvh - 1.4rem, 1.5rem); }
 
 .phase h2 { margin: 0 0 0.15rem; }
 .phase p { min-height: 2lh; margin: 0; }
 .phase.urgent h2 { color: var(--scar); }
 
-.gauges { display: grid; grid-template-columns: repeat(3, 1fr); gap: 0.9rem; margin: 0; }
+.gauges { display: grid; grid-template-columns: repeat(3, 1fr); gap: 0.75rem; margin: 0; }
 .gauges > div { display: grid; grid-template-columns: 1fr auto; gap: 0.15rem 0; align-content: start; }
-.gauges dt { color: inherit; font-weight: 600; white-space: nowrap; }
+.gauges dt { color: inherit; font-size: inherit; font-weight: 600; white-space: nowrap; }
 .gauges dd { margin: 0; font-variant-numeric: tabular-nums; }
 .gauges .moisture { --fill: var(--water); }
 .gauges .sugar { --fill: var(--sugar); }
@@ -103,7 +104,9 @@ canvas { display: block; width: 100%; height: auto; border-radius: 14px; }
 .choices .segmented { display: flex; width: 100%; }
 .choices button { flex: 1; padding-inline: 0.3rem; }
 .choices small { grid-column: 2; font-size: 0.78rem; }
-.segmented { background: light-dark(#e9e0cc, #2a261f); }
+
+.segmented,
+:is(.clock, .watering, .backup) > :is(button, .button):not(.primary, :hover) { background: var(--well); }
 
 .outlook { padding-top: 0.6rem; border-top: 1px solid var(--rule); }
 .outlook h3 { margin: 0; font-size: 1.15rem; font-weight: 500; }
@@ -115,7 +118,8 @@ canvas { display: block; width: 100%; height: auto; border-radius: 14px; }
 .chart ol { position: absolute; inset: 0; display: flex; margin: 0; padding: 0; list-style: none; }
 .chart li { overflow: hidden; margin: 0; padding: 0.2rem 0; text-align: center; color: var(--muted-foreground); }
 .chart li + li { box-shadow: -1px 0 var(--rule); }
-.chart > svg { position: relative; display: block; width: 100%; pointer-events: none; }
+.chart > svg { position: relative; display: block; width: 100%; height: clamp(4.5rem, 40dvh - 11.5rem, 12rem); pointer-events: none; }
+.chart > svg * { vector-effect: non-scaling-stroke; }
 .chart > svg line { stroke: var(--leaf); stroke-dasharray: 3 4; }
 .chart > svg polygon { fill: var(--water); opacity: 0.16; }
 .chart .course { fill: none; stroke: var(--water); stroke-width: 2; }
@@ -131,14 +135,16 @@ canvas { display: block; width: 100%; height: auto; border-radius: 14px; }
   display: grid;
   grid-template-columns: 26rem minmax(0, 1fr);
   gap: 2.5rem;
+  --background: var(--paper);
   margin-top: 2.5rem;
   padding-top: 2.5rem;
   border-top: 1px solid var(--rule);
 }
 
 .history h2 i { font-size: 1.05rem; letter-spacing: 0; white-space: nowrap; }
+.history :is(th, td):last-child { padding-inline-end: 1rem; }
 .history p { margin: 0.4rem 0 1.2rem; }
-.history .blank { padding: 3rem 1.5rem; border: 1px dashed var(--rule); border-radius: 14px; text-align: center; }
+.history .blank { padding: clamp(3rem, 12vw, 9.7rem) 1.5rem; border: 1px dashed var(--rule); border-radius: 14px; text-align: center; }
 
 .spiral { display: grid; gap: 0.5rem; align-content: start; width: min(100%, 26rem); margin: 0 auto; text-align: center; }
 .spiral canvas { background: radial-gradient(#2b3a33, #1a2420); }
@@ -165,5 +171,12 @@ canvas { display: block; width: 100%; height: auto; border-radius: 14px; }
 @media (max-width: 56rem) {
   main { padding-inline: 0.9rem; }
   h1 { font-size: 1.6rem; }
+  .gauges { font-size: 0.8rem; }
+  .clock p { flex-basis: 100%; }
+  .clock button { padding-inline: 0.5rem; }
+  .clock > button svg { display: none; }
+  .panel { gap: 0.8rem; }
+  .chart > svg { height: 6rem; }
+  .clock { justify-content: space-between; column-gap: 0.25rem; }
   .bench, .history { grid-template-columns: minmax(0, 1fr); gap: 1rem; }
 }

@@ -112,3 +112,15 @@ test "each plant has its own rig and water, and the page remembers which one was
   tab.click(css("[role=tab] span", text: "Rose of Jericho"))
   expect text_of(tab, ".choices [aria-pressed=true]") == "Tin pan | Two | Shut"
 }
+
+test "the page fits a phone, with a journal to show" {
+  tab = open_sill()
+  tab.resize(360, 740)
+  for step in ["Pour 50 ml", "Leave for 3 months", "Back to the sill"] { tab.click(step) }
+  expect not tab.overflows_horizontally(css("html"))
+}
+
+test "nothing that's pressed at random breaks it" {
+  set_time_limit(120s)
+  open_sill().run_random_steps(40)
+}

@@ -9,12 +9,15 @@ import ./words
 
 pub view ClockBar() {
   live today = weather.on_day(home.now / ticks_per_day)
+  live is_clear_night = @today == :sunny and weather.sun_height(home.now) == 0
 
   <div class="clock">
     <p>
-      <WeatherIcon today={@today}/>
+      if @is_clear_night { <Icon name={icons.moon}/> } else { <WeatherIcon today={@today}/> }
       <strong id="date">{words.clock(home.now)}</strong>
-      <span id="weather" class="muted">{@today.label}</span>
+      <span id="weather" class="muted">
+        if @is_clear_night { "Clear" } else { {@today.label} }
+      </span>
     </p>
     <div class="segmented" role="group" aria-label="Pace">
       for pace in Pace.all {

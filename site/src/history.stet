@@ -27,15 +27,20 @@ view Spiral(plant: Plant) {
   live when = if @cycle == 0 { "As it came to you" } else { "After cycle {@cycle}" }
   live scars = @fronds.sum(frond => frond.scars).with_noun("scar", "scars")
 
+  task repaint {
+    restart on @portrait
+
+    await next_draw()
+    paint(document.element("canvas#spiral"), @portrait)
+  }
+
   <figure class="spiral">
     <canvas
       id="spiral"
-      key={@cycle}
       width={picture_size * 2.0}
       height={picture_size * 2.0}
       role="img"
       aria-label="The open rosette from above"
-      on.mount={paint(element, @portrait)}
     ></canvas>
     <figcaption>"{@when}: {@fronds.size / fronds_per_whorl} whorls, {@scars}"</figcaption>
     if not plant.cycles.is_empty() {
@@ -50,18 +55,19 @@ view Spiral(plant: Plant) {
   </figure>
 }
 
-// It's painted only once, so it can afford twice the pixels whatever the screen.
+// It's seldom painted, so it can afford twice the pixels whatever the screen.
 fn paint(canvas: HTMLCanvasElement, portrait: Portrait) {
   pen = canvas.get_context("2d") else return
-  pen.scale(2, 2)
+  pen.set_transform(2, 0, 0, 2, 0, 0)
+  pen.clear_rect(0, 0, picture_size, picture_size)
   middle = picture_size / 2.0
-  scale = 0.94 * middle * rosette.spread(portrait.fronds)
+  scale = 0.96 * middle * rosette.spread(portrait.fronds)
   paint_plant.paint(pen, portrait, Camera { x: middle, y: middle, scale, pitch: pi / 2.0 })
 }
 
 view Journal(entries: List<journal.Entry>) {
   live columns = [
-    data_table.column("cycle", "Cycle"),
+    data_table.column("cycle", "Cycle", width: 80),
     data_table.column("green", "Green for", sortable: false),
     data_table.column("whorl", "New whorl", sortable: false),
     data_table.column("scars", "Scars", numeric: true),

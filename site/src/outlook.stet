@@ -45,7 +45,12 @@ view Chart(ahead: Forecast) {
         </li>
       }
     </ol>
-    <svg viewBox="0 0 {chart_width} {chart_height}" role="img" aria-label="Moisture from now on">
+    <svg
+      viewBox="0 0 {chart_width} {chart_height}"
+      preserveAspectRatio="none"
+      role="img"
+      aria-label="Moisture from now on"
+    >
       <line x2={chart_width} y1={y_of(green_moisture)} y2={y_of(green_moisture)}/>
       <polygon points="0,{y_of(0)} {@course}"/>
       <polyline class="course" points={@course}/>

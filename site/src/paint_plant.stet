@@ -13,7 +13,7 @@ pub data Portrait { species: Species, fronds: List<Frond>, moisture: F64 }
 const dry_color = rgb(0xa9814f)
 const wet_color = rgb(0x5d5226)
 const new_color = rgb(0xc4e86b)
-const scar_color = rgb(0xd4502a)
+const scar_color = rgb(0xa8512a)
 
 table green_of(species: Species) -> Int {
   :jericho    => 0x62a83f
@@ -53,13 +53,16 @@ pub fn paint(pen: Pen, portrait: Portrait, camera: Camera) {
 
 fn color_of(joint: Joint, portrait: Portrait) -> Rgb {
   green = rgb(green_of(portrait.species))
-  leaf = if joint.frond.is_new { green.toward(new_color, 0.75) } else { green }
+
+  // Younger fronds are paler, which brings out the spiral.
+  freshness = if joint.frond.is_new { 0.85 } else { 0.5 * joint.frond.youth }
+  leaf = (green * 0.88).toward(new_color, freshness)
 
   // A joint darkens as the water arrives, and turns green a little later.
   greenness = ramp(joint.wetness, 0.3, 1.0) * mix(0.45, 1.0, ramp(portrait.moisture, 0.25, 0.65))
   living = dry_color.toward(wet_color, ramp(joint.wetness, 0.0, 0.4)).toward(leaf, greenness)
   color = if joint.is_scarred { scar_color } else { living }
-  shade = if joint.frond.is_new { 0.75 } else { 0.5 }
+  shade = if joint.frond.is_new { 0.7 } else { 0.42 }
   color * (mix(shade, 1.08, joint.place) * mix(0.85, 1.1, scatter(joint.frond.number, 3)))
 }
 
@@ -77,7 +80,8 @@ fn paint_stem(pen: Pen, lens: Lens, joint: Joint, color: Rgb) {
 // Each joint has a sprig on either side, and the last has a third that points ahead.
 fn paint_sprigs(pen: Pen, lens: Lens, sprig: Path2D, joint: Joint, color: Rgb, breadth: F64) {
   taper = mix(0.3, 1.0, ramp(joint.place, 0.0, 0.55)) * mix(1.0, 0.55, ramp(joint.place, 0.6, 1.0))
-  length = 0.31 * breadth * taper * joint.frond.length()
+  shrivel = if joint.is_scarred { 0.8 } else { 1.0 }
+  length = 0.31 * breadth * taper * shrivel * joint.frond.length()
   for hand in [-1.0, 1.0, 0.0] {
     if hand == 0.0 and joint.place < 1.0 { continue }
 

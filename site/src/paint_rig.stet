@@ -38,7 +38,7 @@ pub fn paint_base(pen: Pen, rig: Rig, pose: Pose) {
 
   // The cover's shadow shows how far it is from the sill.
   oval(pen, middle, floor_y + 4.0, cover_radius, cover_radius * tilt)
-  stroke(pen, rgb(0x3a2009).css(0.24 * (1.0 - ramp(pose.lift, 0.0, 170.0))), 8.0 + pose.lift / 20.0)
+  stroke(pen, rgb(0x3a2009).css(0.15 * (1.0 - ramp(pose.lift, 0.0, 170.0))), 8.0 + pose.lift / 20.0)
   paint_dish(pen, dish)
   paint_water(pen, dish, pose)
   paint_cup(pen, dish.rim_y() + 6.0)

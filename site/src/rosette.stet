@@ -67,8 +67,10 @@ pub fn spread(all: [Frond]) -> F64 {
   1.0 - 1.5 / (whorls + 4.0)
 }
 
+// A bud grows quickly at first, and then more and more slowly.
 pub fn Frond.length(self) -> F64 {
-  (1.0 - 0.66 * @youth.pow(1.25)) * @vigor.sqrt() * mix(0.93, 1.0, scatter(@number, 1))
+  (1.0 - 0.66 * @youth.pow(1.25)) * (@vigor * (2.0 - @vigor)).sqrt()
+    * mix(0.93, 1.0, scatter(@number, 1))
 }
 
 // Water creeps from the crown to the tip, and reaches the outer fronds first.

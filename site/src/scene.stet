@@ -37,7 +37,9 @@ pub fn pose_of(pot: Pot, now: Ticks) -> Pose {
 
 fn Pose.is_near(self, other: Pose) -> Bool {
   gap = self - other
-  [gap.time / 10.0, gap.moisture, gap.water, gap.lift / 100.0, gap.pouring].all(part => part.abs() < 0.001)
+  [gap.time / 10.0, gap.moisture, gap.water, gap.lift / 100.0, gap.pouring].all(
+    part => part.abs() < 0.001
+  )
 }
 
 // What's shown chases a lead, which chases the truth. Two stages turn steps into steady motion.

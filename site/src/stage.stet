@@ -113,7 +113,7 @@ fn paint_rosette(pen: Pen, moisture: F64) {
   fronds = rosette.fronds(home.pot.plant)
 
   // The ball is drawn larger than life, or it would be lost in the picture.
-  scale = 325.0 * rosette.spread(fronds) * mix(1.4, 1.0, blend.ramp(moisture, 0.0, 0.55))
+  scale = 335.0 * rosette.spread(fronds) * mix(1.4, 1.0, blend.ramp(moisture, 0.0, 0.55))
   camera = Camera { x: scene.middle, y: scene.crown_y, scale, pitch: 0.6 }
   paint_plant.paint(pen, Portrait { species: home.chosen, fronds, moisture }, camera)
 }
