@@ -2,7 +2,7 @@
 import browser
 import ./blend { Rgb, mix, ramp, rgb, scatter }
 import ./brush { Pen }
-import ./rosette { Frond, Joint, Point }
+import ./rosette { Frond, Joint, Point, Sprig }
 import ./species { Species }
 
 // The crown is drawn at `x` and `y`. `pitch` is how far down the viewer looks, in radians.
@@ -14,6 +14,16 @@ const dry_color = rgb(0xa9814f)
 const wet_color = rgb(0x5d5226)
 const new_color = rgb(0xc4e86b)
 const scar_color = rgb(0xa8512a)
+
+// One side of a sprig, which points along x and is 1 long.
+const lobed_edge: List<(F64, F64)> = [
+  (0.1, 0.04), (0.3, 0.19), (0.37, 0.17), (0.29, 0.05), (0.52, 0.22), (0.59, 0.19), (0.5, 0.05),
+  (0.72, 0.17), (0.78, 0.14), (0.7, 0.04), (0.9, 0.09), (0.88, 0.03), (1.0, 0.015),
+]
+
+// Most of an old plant's sprigs are buried under others, and get a shape that's quicker to fill.
+const plain_edge: List<(F64, F64)> = [(0.5, 0.18), (1.0, 0.0)]
+const most_detailed_fronds = 96
 
 table green_of(species: Species) -> Int {
   :jericho    => 0x62a83f
@@ -40,14 +50,24 @@ pub fn paint(pen: Pen, portrait: Portrait, camera: Camera) {
   var joints = portrait.fronds.flat_map(frond => frond.joints(portrait.moisture))
   joints.sort_by(joint => (lens.nearness(joint.to) * 1e6).to_int_clamped())
 
-  // In a crowded rosette the fronds are narrower, so that each can still be told apart.
+  // The more fronds there are, the narrower they're drawn, so that each can still be told apart.
   breadth = (16.0 / F64(portrait.fronds.size)).pow(0.28)
-  sprig = sprig_outline()
+  is_crowded = portrait.fronds.size > most_detailed_fronds
+  (plain, lobed) = (mirrored(plain_edge), mirrored(lobed_edge))
   pen.line_cap = :round
   for joint in joints {
     color = color_of(joint, portrait)
-    paint_sprigs(pen, lens, sprig, joint, color, breadth)
-    paint_stem(pen, lens, joint, color)
+    sprigs = joint.sprigs(breadth)
+    is_buried = is_crowded and joint.place < 0.65
+    outline = if is_buried { plain } else { lobed }
+
+    // A dark copy just below each sprig sets it off from those behind.
+    for (drop, tone) in [(1.8, 0.42), (0.0, 1.0)] {
+      pen.fill_style = (color * tone).css()
+      for sprig in sprigs { stamp(pen, lens, outline, sprig, drop) }
+    }
+
+    if not is_buried { paint_stem(pen, lens, joint, color) }
   }
 }
 
@@ -77,42 +97,17 @@ fn paint_stem(pen: Pen, lens: Lens, joint: Joint, color: Rgb) {
   pen.stroke()
 }
 
-// Each joint has a sprig on either side, and the last has a third that points ahead.
-fn paint_sprigs(pen: Pen, lens: Lens, sprig: Path2D, joint: Joint, color: Rgb, breadth: F64) {
-  taper = mix(0.3, 1.0, ramp(joint.place, 0.0, 0.55)) * mix(1.0, 0.55, ramp(joint.place, 0.6, 1.0))
-  shrivel = if joint.is_scarred { 0.8 } else { 1.0 }
-  length = 0.31 * breadth * taper * shrivel * joint.frond.length()
-  for hand in [-1.0, 1.0, 0.0] {
-    if hand == 0.0 and joint.place < 1.0 { continue }
-
-    // Dry sprigs fold forward and cup inward, like fingers.
-    splay = mix(0.62, 0.78, joint.wetness) * hand
-    cup = mix(0.3, 0.1, joint.wetness)
-    axis = (joint.along * splay.cos() + joint.side * splay.sin() + joint.face * cup) * length
-    across =
-      (joint.side * splay.cos() - joint.along * splay.sin() + joint.face * (0.3 * hand)) * length
-    (axis_x, axis_y) = lens.offset(axis)
-    (across_x, across_y) = lens.offset(across)
-    (x, y) = lens.position(joint.from + (joint.to - joint.from) * (0.35 + 0.25 * hand))
-
-    // A dark copy just below each sprig sets it off from those behind.
-    for (drop, tone) in [(1.8, 0.42), (0.0, 1.0 - 0.07 * hand)] {
-      pen.save()
-      pen.transform(axis_x, axis_y, across_x, across_y, x, y + drop)
-      pen.fill_style = (color * tone).css()
-      pen.fill(sprig)
-      pen.restore()
-    }
-  }
+fn stamp(pen: Pen, lens: Lens, outline: Path2D, sprig: Sprig, drop: F64) {
+  (axis_x, axis_y) = lens.offset(sprig.axis)
+  (across_x, across_y) = lens.offset(sprig.across)
+  (x, y) = lens.position(sprig.root)
+  pen.save()
+  pen.transform(axis_x, axis_y, across_x, across_y, x, y + drop)
+  pen.fill(outline)
+  pen.restore()
 }
 
-// A spray of scaly lobes, which points along x and is 1 long.
-fn sprig_outline() -> Path2D {
-  edge = [
-    (0.1, 0.04), (0.3, 0.19), (0.37, 0.17), (0.29, 0.05), (0.52, 0.22), (0.59, 0.19), (0.5, 0.05),
-    (0.72, 0.17), (0.78, 0.14), (0.7, 0.04), (0.9, 0.09), (0.88, 0.03), (1.0, 0.015),
-  ]
-
+fn mirrored(edge: [(F64, F64)]) -> Path2D {
   outline = Path2D()
   outline.move_to(0, 0)
   for (x, y) in edge { outline.line_to(x, y) }

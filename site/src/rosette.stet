@@ -112,3 +112,26 @@ pub fn Frond.joints(self, moisture: F64) -> List<Joint> {
 fn Frond.scarred_joints(self) -> Int {
   if @scars == 0 { 0 } else { min(@scars + 1, 5) }
 }
+
+// A flat spray of scales. `axis` reaches from its root to its tip, and `across` is just as long.
+pub data Sprig { root: Point, axis: Point, across: Point }
+
+// Each joint has a sprig on either side, and the last has a third that points ahead.
+pub fn Joint.sprigs(self, breadth: F64) -> List<Sprig> {
+  taper = mix(0.3, 1.0, ramp(@place, 0.0, 0.55)) * mix(1.0, 0.55, ramp(@place, 0.6, 1.0))
+  shrivel = if @is_scarred { 0.8 } else { 1.0 }
+  length = 0.31 * breadth * taper * shrivel * @frond.length()
+  hands: List<F64> = if @place < 1.0 { [-1.0, 1.0] } else { [-1.0, 1.0, 0.0] }
+  hands.map(hand => @sprig(hand, length))
+}
+
+// Dry sprigs fold forward and cup inward, like fingers.
+fn Joint.sprig(self, hand: F64, length: F64) -> Sprig {
+  splay = mix(0.62, 0.78, @wetness) * hand
+  cup = mix(0.3, 0.1, @wetness)
+  Sprig {
+    root: @from + (@to - @from) * (0.35 + 0.25 * hand),
+    axis: (@along * splay.cos() + @side * splay.sin() + @face * cup) * length,
+    across: (@side * splay.cos() - @along * splay.sin() + @face * (0.3 * hand)) * length,
+  }
+}
