@@ -58,6 +58,7 @@ test "waking costs what the page said, once, and only when a wick is wet" {
   expect text_of(tab, ".figure") == "0% | 100% | 0%"
   for choice in ["One", "None", "Two", "Pour 50 ml"] { tab.click(choice) }
   expect text_of(tab, ".phase h2, .figure") == "Unfurling | 0% | 70% | 0%"
+  expect (tab.attribute(css(".sugar .track span"), "style") else "").contains("width: 70%")
 }
 
 test "a plant in the open goes through each phase in turn, and buds only on a full store" {

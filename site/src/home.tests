@@ -23,7 +23,8 @@ test "a trip ends as it was forecast to, and a second one changes nothing" {
   expect tab.is_visible("You were away for 3 months")
   expect tab.texts(css(".welcome dd"))[0] == "Curled up, with {promised}"
   tab.click("Back to the sill")
-  expect text_of(tab, "#date, .sugar .note") == "Day 91, 09:00 | Waking costs 32%"
+  expect text_of(tab, "#date, #weather, .sugar .note")
+    == "Day 91, 09:00 | Cloudy | Waking costs 32%"
 
   tab.click("Leave for 3 months")
   expect tab.texts(css(".welcome dd")) == List.filled(3, "Just as you left it.")
@@ -39,6 +40,17 @@ test "a plant finishes its cycle while the page is closed for years" {
   tab = open_sill()
   expect tab.is_visible("You were away for 3 years")
   expect tab.is_visible("Curled up, with no new whorl and 13 new scars.")
+}
+
+test "old scars aren't reported as new" {
+  tab = open_sill()
+  fill_pan(tab, "Off")
+  for step in ["Leave for 3 months", "Back to the sill", "Pour 50 ml", "Tip out"] {
+    tab.click(step)
+  }
+
+  tab.click("Leave for 3 months")
+  expect tab.is_visible("Curled up, with no new whorl and no new scars.")
 }
 
 test "behind another tab an hour takes an hour, and the sill waits while the news is read" {

@@ -1,4 +1,5 @@
 import ./helpers { veteran }
+import ./plant { Conditions }
 
 fn tip(frond: Frond, moisture: F64) -> Point { frond.joints(moisture)[joints_per_frond - 1].to }
 
@@ -29,6 +30,15 @@ test "a scarred frond keeps its scar and its bearing as the spiral grows" {
   }
 
   expect now[24..].all(frond => frond.scars == 0)
+}
+
+test "new fronds are drawn from the first tick after waking is repaid" {
+  var plant = Plant(:jericho)
+  plant.wake()
+  for tick in 1..=21 {
+    plant.live(Conditions { supply: full, loss: 0, light: 100 })
+    expect fronds(plant).size == (if tick <= 20 { 16 } else { 24 })
+  }
 }
 
 test "only a cycle that added a whorl has new fronds" {

@@ -53,4 +53,10 @@ test "a finger that scrolls the page moves nothing in the picture" {
   tab.finger_up()
   wait(1s)
   expect water_and_cover(tab) == "0 of 250 ml | Raised"
+
+  // The canceled gesture doesn't get in the way of the next one.
+  point(tab, 560.0, 630.0)
+  tab.pointer_down()
+  tab.pointer_up()
+  expect water_and_cover(tab) == "50 of 250 ml | Raised"
 }
