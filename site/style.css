@@ -38,9 +38,28 @@ hgroup p { margin: 0; }
 }
 
 [role="tabpanel"] { padding: 0; }
-[role="tab"] { display: grid; gap: 0; justify-items: start; height: auto; min-width: 5.5rem; padding-block: 0.3rem; }
+
+[role="tab"] {
+  display: grid;
+  gap: 0;
+  justify-items: start;
+  height: auto;
+  min-width: 5.5rem;
+  padding-block: 0.3rem;
+}
+
 [role="tab"] small { --dot: var(--leaf); font-size: 0.78rem; font-weight: 400; }
-[role="tab"] small::before { content: ""; display: inline-block; width: 0.55rem; height: 0.55rem; margin-inline-end: 0.3rem; border-radius: 50%; background: var(--dot); }
+
+[role="tab"] small::before {
+  content: "";
+  display: inline-block;
+  width: 0.55rem;
+  height: 0.55rem;
+  margin-inline-end: 0.3rem;
+  border-radius: 50%;
+  background: var(--dot);
+}
+
 [role="tab"] :is(.is-dormant, .is-unwicked) { --dot: #a9814f; }
 [role="tab"] :is(.is-waking, .is-curling) { --dot: var(--water); }
 [role="tab"] .is-straining { --dot: var(--scar); color: var(--scar); }
@@ -58,26 +77,52 @@ canvas { display: block; width: 100%; height: auto; border-radius: 14px; }
 #sill.over-saucer { cursor: pointer; }
 #sill.over-cover { cursor: grab; }
 
-.clock { display: flex; flex-wrap: wrap; gap: 0.5rem 0.75rem; align-items: center; margin-top: 0.7rem; }
-.clock p { display: flex; flex: 1; gap: 0.45rem; align-items: center; margin: 0; white-space: nowrap; }
+.clock {
+  display: flex;
+  flex-wrap: wrap;
+  gap: 0.5rem 0.75rem;
+  align-items: center;
+  margin-top: 0.7rem;
+}
+
+.clock p {
+  display: flex;
+  flex: 1;
+  gap: 0.45rem;
+  align-items: center;
+  margin: 0;
+  white-space: nowrap;
+}
+
 .clock strong { font-variant-numeric: tabular-nums; }
 
 /* On a wide screen the welcome stands to one side, so that the plant can be seen curling. */
-.welcome { width: min(24rem, 100vw - 2rem); margin-inline-end: max(1rem, 50vw - 38rem); }
+.welcome { width: min(24rem, 100vw - 2rem); margin-inline-end: max(1rem, 50vw - var(--stage-width) / 2 - 13rem); }
 .welcome::backdrop { background: rgb(20 14 5 / 0.25); backdrop-filter: none; }
 .welcome dl { display: grid; grid-template-columns: 1fr; gap: 0.7rem; margin: 1rem 0; }
 .welcome dl > div { display: block; }
 .welcome dt { color: inherit; font-weight: 600; }
 .welcome dd { margin: 0; }
 
-.panel { display: grid; grid-template-columns: minmax(0, 1fr); gap: clamp(0.6rem, 5dvh - 1.4rem, 1.5rem); }
+.panel {
+  display: grid;
+  grid-template-columns: minmax(0, 1fr);
+  gap: clamp(0.6rem, 5dvh - 1.4rem, 1.5rem);
+}
 
 .phase h2 { margin: 0 0 0.15rem; }
 .phase p { min-height: 2lh; margin: 0; }
 .phase.urgent h2 { color: var(--scar); }
 
 .gauges { display: grid; grid-template-columns: repeat(3, 1fr); gap: 0.75rem; margin: 0; }
-.gauges > div { display: grid; grid-template-columns: 1fr auto; gap: 0.15rem 0; align-content: start; }
+
+.gauges > div {
+  display: grid;
+  grid-template-columns: 1fr auto;
+  gap: 0.15rem 0;
+  align-content: start;
+}
+
 .gauges dt { color: inherit; font-size: inherit; font-weight: 600; white-space: nowrap; }
 .gauges dd { margin: 0; font-variant-numeric: tabular-nums; }
 .gauges .moisture { --fill: var(--water); }
@@ -85,8 +130,22 @@ canvas { display: block; width: 100%; height: auto; border-radius: 14px; }
 .gauges .bud { --fill: var(--leaf); }
 .gauges .note { grid-column: 1 / -1; font-size: 0.78rem; }
 
-.track { position: relative; grid-column: 1 / -1; height: 7px; border-radius: 4px; background: var(--rule); }
-.track span { display: block; height: 100%; border-radius: inherit; background: var(--fill); transition: width 250ms linear; }
+.track {
+  position: relative;
+  grid-column: 1 / -1;
+  height: 7px;
+  border-radius: 4px;
+  background: var(--rule);
+}
+
+.track span {
+  display: block;
+  height: 100%;
+  border-radius: inherit;
+  background: var(--fill);
+  transition: width 250ms linear;
+}
+
 .track i { position: absolute; inset-block: -2px; width: 2px; background: var(--foreground); }
 
 .watering { display: flex; gap: 0.5rem; align-items: center; }
@@ -106,7 +165,9 @@ canvas { display: block; width: 100%; height: auto; border-radius: 14px; }
 .choices small { grid-column: 2; font-size: 0.78rem; }
 
 .segmented,
-:is(.clock, .watering, .backup) > :is(button, .button):not(.primary, :hover) { background: var(--well); }
+:is(.clock, .watering, .backup) > :is(button, .button):not(.primary, :hover) {
+  background: var(--well);
+}
 
 .outlook { padding-top: 0.6rem; border-top: 1px solid var(--rule); }
 .outlook h3 { margin: 0; font-size: 1.15rem; font-weight: 500; }
@@ -114,11 +175,34 @@ canvas { display: block; width: 100%; height: auto; border-radius: 14px; }
 .outlook .good { color: var(--primary-text); }
 .outlook .bad { color: var(--scar); }
 
-.chart { position: relative; overflow: hidden; padding-top: 1.6rem; border: 1px solid var(--rule); border-radius: 8px; }
+.chart {
+  position: relative;
+  overflow: hidden;
+  padding-top: 1.6rem;
+  border: 1px solid var(--rule);
+  border-radius: 8px;
+}
+
 .chart ol { position: absolute; inset: 0; display: flex; margin: 0; padding: 0; list-style: none; }
-.chart li { overflow: hidden; margin: 0; padding: 0.2rem 0; text-align: center; color: var(--muted-foreground); }
+
+.chart li {
+  overflow: hidden;
+  margin: 0;
+  padding: 0.2rem 0;
+  text-align: center;
+  color: var(--muted-foreground);
+}
+
 .chart li + li { box-shadow: -1px 0 var(--rule); }
-.chart > svg { position: relative; display: block; width: 100%; height: clamp(4.5rem, 40dvh - 11.5rem, 12rem); pointer-events: none; }
+
+.chart > svg {
+  position: relative;
+  display: block;
+  width: 100%;
+  height: clamp(4.5rem, 40dvh - 11.5rem, 12rem);
+  pointer-events: none;
+}
+
 .chart > svg * { vector-effect: non-scaling-stroke; }
 .chart > svg line { stroke: var(--leaf); stroke-dasharray: 3 4; }
 .chart > svg polygon { fill: var(--water); opacity: 0.16; }
@@ -135,7 +219,6 @@ canvas { display: block; width: 100%; height: auto; border-radius: 14px; }
   display: grid;
   grid-template-columns: 26rem minmax(0, 1fr);
   gap: 2.5rem;
-  --background: var(--paper);
   margin-top: 2.5rem;
   padding-top: 2.5rem;
   border-top: 1px solid var(--rule);
@@ -144,9 +227,23 @@ canvas { display: block; width: 100%; height: auto; border-radius: 14px; }
 .history h2 i { font-size: 1.05rem; letter-spacing: 0; white-space: nowrap; }
 .history :is(th, td):last-child { padding-inline-end: 1rem; }
 .history p { margin: 0.4rem 0 1.2rem; }
-.history .blank { padding: clamp(3rem, 12vw, 9.7rem) 1.5rem; border: 1px dashed var(--rule); border-radius: 14px; text-align: center; }
 
-.spiral { display: grid; gap: 0.5rem; align-content: start; width: min(100%, 26rem); margin: 0 auto; text-align: center; }
+.history .blank {
+  padding: clamp(3rem, 12vw, 9.7rem) 1.5rem;
+  border: 1px dashed var(--rule);
+  border-radius: 14px;
+  text-align: center;
+}
+
+.spiral {
+  display: grid;
+  gap: 0.5rem;
+  align-content: start;
+  width: min(100%, 26rem);
+  margin: 0 auto;
+  text-align: center;
+}
+
 .spiral canvas { background: radial-gradient(#2b3a33, #1a2420); }
 .spiral figcaption { color: inherit; font-size: inherit; }
 .spiral input { width: 100%; }

@@ -14,7 +14,7 @@ table saucer_hint(saucer: Saucer) -> Str {
 
 table wicks_hint(wicks: Wicks) -> Str {
   0    => "No water reaches the plant."
-  1    => "A trickle, which fades away slowly."
+  1    => "A trickle, which may not keep up on a dry day."
   2    => "A steady drink, which suits most days."
   else => "The quickest waking, and the sharpest ending."
 }
