@@ -22,6 +22,7 @@ pub fn Sill.pot(self, species: Species) -> Pot { @pots[Int(species)] }
 
 pub fn Sill.tend(edit self, species: Species, care: Care) {
   claim every i, pot in old @pots { i == Int(species) or identical(@pots[i], pot) }
+  claim every i, pot in old @pots { grew_from(@pots[i].plant, pot.plant) }
 
   @pots[Int(species)].tend(care)
 }
