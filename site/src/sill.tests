@@ -1,4 +1,5 @@
 const minute = 60_000
+const first_release: [u8] = embed "golden/first_release.json"
 
 test "real time passes in whole ticks, and the minutes left over aren't lost" {
   var sill = Sill()
@@ -30,6 +31,13 @@ test "a sill reads back as it was saved" (steps: List<(Species, Care, u8)>) {
   }
 
   expect json.try_decode<Sill>(json.encode(sill)) == sill
+}
+
+// This was played, and not written by hand. Its old Sanjeevani was kept just green in a dry wind,
+// which leaves it with more strain than a scar takes.
+test "a save from the first release still reads, and loses nothing" {
+  text = first_release.utf8_lossy()
+  expect json.encode(json.decode<Sill>(text)) == text.trim()
 }
 
 test "a save that breaks a rule isn't read" {
