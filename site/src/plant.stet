@@ -99,7 +99,8 @@ pub fn Plant.strain_of(self, from: Level, to: Level) -> Int {
 // All that time and care may do to a plant's history: every whorl, scar and cycle stays just as it
 // was, and there's at most one more whorl for each cycle that has been completed since.
 pub spec fn grew_from(later: Plant, earlier: Plant) -> Bool {
-  extends(later.whorls, earlier.whorls)
+  later.species == earlier.species
+    and extends(later.whorls, earlier.whorls)
     and extends(later.scars, earlier.scars)
     and extends(later.cycles, earlier.cycles)
     and later.whorls.size - earlier.whorls.size <= later.cycles.size - earlier.cycles.size

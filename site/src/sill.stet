@@ -11,6 +11,8 @@ const first_morning = 9 * ticks_per_hour
 // `settled_ms` is the real time, in milliseconds since 1970, up to which the sill has lived.
 pub type Sill { pub readonly pots: List<Pot>, pub readonly now: Ticks, settled_ms: Int? = none }
   claim @pots.size == Species.all.size
+  // Each plant is in its own pot, and so under its own tab.
+  claim every i, pot in @pots { Int(pot.plant.species) == i }
 
 pub Sill is Json
 
@@ -18,7 +20,11 @@ pub fn Sill.new() -> Sill {
   Sill { pots: [Pot(:jericho), Pot(:iwahiba), Pot(:sanjeevani)], now: first_morning }
 }
 
-pub fn Sill.pot(self, species: Species) -> Pot { @pots[Int(species)] }
+pub fn Sill.pot(self, species: Species) -> Pot {
+  claim result.plant.species == species
+
+  @pots[Int(species)]
+}
 
 pub fn Sill.tend(edit self, species: Species, care: Care) {
   claim every i, pot in old @pots { i == Int(species) or identical(@pots[i], pot) }

@@ -46,3 +46,12 @@ test "a save that breaks a rule isn't read" {
   expect json.try_decode<Sill>(stray_scar) is none
   expect json.try_decode<Sill>(saved.replace(`"water":0`, `"water":9`)) is none
 }
+
+fn is_read_with(part: Str, replacement: Str) -> Bool {
+  json.try_decode<Sill>(first_release.utf8_lossy().replace(part, replacement)) is not none
+}
+
+test "a save with a plant in another's pot isn't read" {
+  expect not is_read_with("jericho", "iwahiba")
+  expect not is_read_with("sanjeevani", "jericho")
+}
