@@ -25,6 +25,7 @@ const hardest_age = 10
 
 // Cycles are numbered from 1, and a plant's first whorls are from cycle 0.
 pub data Whorl is Json { cycle: Int, size: Level }
+const first_whorl = Whorl { cycle: 0, size: full }
 
 // Fronds are numbered from the oldest, so new growth never changes which frond a number means.
 pub data Scar is Json { frond: Int, cycle: Int }
@@ -56,6 +57,22 @@ pub type Plant {
   claim first_whorls <= @whorls.size <= first_whorls + @cycles.size
   // Every scar is on a frond that the plant has.
   claim every scar in @scars { 0 <= scar.frond < @whorls.size * fronds_per_whorl }
+  // It still has the whorls that it came with. Each of the others is the ripe bud of the cycle that
+  // it names, they're in the order of those cycles, and no ripe bud is missing.
+  claim every i, whorl in @whorls {
+    if i < first_whorls { whorl == first_whorl } else { is_ripe_bud(whorl, @cycles) }
+  }
+  claim every i in first_whorls..@whorls.size { @whorls[i - 1].cycle < @whorls[i].cycle }
+  // allow(slow-guard): the journal makes this same search whenever it's drawn.
+  claim every i, cycle in @cycles {
+    cycle.bud < ripe_bud or any whorl in @whorls { whorl.cycle == i + 1 }
+  }
+  // Scars are in order. Each names a cycle that has begun, and that came after its frond grew.
+  claim every i in 1..@scars.size { @scars[i - 1].cycle <= @scars[i].cycle }
+  claim every scar in @scars {
+    @whorls[scar.frond / fronds_per_whorl].cycle < scar.cycle
+      and scar.cycle <= @cycles.size + (if @spell is none { 0 } else { 1 })
+  }
   // The store can't be full again until the whole cost of waking has been earned.
   claim if @spell is some(spell) { spell.earned + full - @sugar >= waking_cost(@whorls.size) }
   // There are no new fronds until then, and they're made only of what was earned beyond that cost.
@@ -66,7 +83,19 @@ pub type Plant {
 pub Plant is Json
 
 pub fn Plant.new(species: Species) -> Plant {
-  Plant { species, sugar: full, whorls: List.filled(first_whorls, Whorl { cycle: 0, size: full }) }
+  Plant { species, sugar: full, whorls: List.filled(first_whorls, first_whorl) }
+}
+
+fn is_ripe_bud(whorl: Whorl, cycles: [Cycle]) -> Bool {
+  1 <= whorl.cycle <= cycles.size
+    and whorl.size == cycles[whorl.cycle - 1].bud
+    and whorl.size >= ripe_bud
+}
+
+pub proof fn no_whorls_share_a_cycle(plant: Plant) {
+  claim every later in first_whorls..plant.whorls.size {
+    every earlier in 0..later { plant.whorls[earlier].cycle < plant.whorls[later].cycle }
+  }
 }
 
 fn age_with(whorls: Size) -> Int { (whorls - first_whorls).clamp(0, hardest_age) }
@@ -97,13 +126,20 @@ pub fn Plant.strain_of(self, from: Level, to: Level) -> Int {
 }
 
 // All that time and care may do to a plant's history: every whorl, scar and cycle stays just as it
-// was, and there's at most one more whorl for each cycle that has been completed since.
+// was, there's at most one more whorl for each cycle that has been completed since, and nothing new
+// is put down to a cycle that was already over.
 pub spec fn grew_from(later: Plant, earlier: Plant) -> Bool {
   later.species == earlier.species
     and extends(later.whorls, earlier.whorls)
     and extends(later.scars, earlier.scars)
     and extends(later.cycles, earlier.cycles)
     and later.whorls.size - earlier.whorls.size <= later.cycles.size - earlier.cycles.size
+    and every i in earlier.whorls.size..later.whorls.size {
+      later.whorls[i].cycle > earlier.cycles.size
+    }
+    and every i in earlier.scars.size..later.scars.size {
+      later.scars[i].cycle > earlier.cycles.size
+    }
 }
 
 spec fn extends<T: Equal>(later: [T], earlier: [T]) -> Bool {
@@ -136,6 +172,10 @@ pub fn Plant.live(edit self, conditions: Conditions) {
   claim @cycles.size == old @cycles.size + (if was_awake and @is_dormant() { 1 } else { 0 })
   claim (@whorls.size > old @whorls.size)
     == (was_awake and @is_dormant() and old @bud() >= ripe_bud)
+
+  claim every cycle in @cycles[old @cycles.size..] {
+    cycle.bud == old @bud() and cycle.was_repaid == (@sugar == full)
+  }
 
   // Drying gently never leaves a scar.
   claim if old @moisture() - @moisture() <= old @tolerance() { @scars == old @scars }

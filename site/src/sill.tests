@@ -55,3 +55,23 @@ test "a save with a plant in another's pot isn't read" {
   expect not is_read_with("jericho", "iwahiba")
   expect not is_read_with("sanjeevani", "jericho")
 }
+
+test "a save whose whorls don't match its cycles isn't read" {
+  last_whorl = `,{"cycle":10,"size":10000}`
+  for cycle in [-1, 0, 9, 11] {
+    expect not is_read_with(last_whorl, ",\{\"cycle\":{cycle},\"size\":10000\}")
+  }
+
+  expect not is_read_with(last_whorl, `,{"cycle":10,"size":9000}`)
+  expect not is_read_with(`{"cycle":0,"size":10000}`, `{"cycle":0,"size":0}`)
+  expect not is_read_with(`"was_repaid":true,"bud":0`, `"was_repaid":true,"bud":5000`)
+}
+
+test "a save with a scar from the wrong cycle isn't read" {
+  expect is_read_with(`{"frond":0,"cycle":11}`, `{"frond":16,"cycle":2}`)
+
+  // This scar is older than its frond, so the replay would have nowhere to draw it.
+  expect not is_read_with(`{"frond":0,"cycle":11}`, `{"frond":32,"cycle":2}`)
+  expect not is_read_with(`{"frond":4,"cycle":1}`, `{"frond":4,"cycle":2}`)
+  expect not is_read_with(`{"frond":7,"cycle":11}`, `{"frond":7,"cycle":10}`)
+}
