@@ -9,7 +9,7 @@ pub fn run_cycle(edit plant: Plant, loss: Level) {
   while not plant.is_dormant() { plant.live(Conditions { supply: 0, loss, light: 0 }) }
 }
 
-// Its first cycle adds a whorl and two scars, its second fifteen scars, and its third a whorl.
+// Its first cycle adds a whorl and two scars, its second thirteen scars, and its third a whorl.
 pub fn veteran() -> Plant {
   var plant = Plant(:jericho)
   for loss in [75, 147, 50] { run_cycle(edit plant, loss) }

@@ -114,6 +114,34 @@ pub fn Plant.bud(self) -> Level { @spell?.bud else 0 }
 
 pub fn Plant.scars_from(self, cycle: Int) -> Int { @scars.count(scar => scar.cycle == cycle) }
 
+// The whorls and the scars that it had at the end of a cycle.
+pub fn Plant.whorls_after(self, cycle: Int) -> List<Whorl> {
+  @whorls.filter(whorl => whorl.cycle <= cycle)
+}
+
+pub fn Plant.scars_after(self, cycle: Int) -> List<Scar> {
+  @scars.filter(scar => scar.cycle <= cycle)
+}
+
+// However a plant has grown since a cycle, looking back finds just what it had when that one ended.
+pub proof fn replay_is_true(now: Plant, then: Plant) {
+  require then.is_dormant() and grew_from(now, then)
+  claim now.whorls_after(then.cycles.size) == then.whorls
+  claim now.scars_after(then.cycles.size) == then.scars
+
+  keeps_front(now.whorls, then.whorls.size, whorl => whorl.cycle <= then.cycles.size)
+  keeps_front(now.scars, then.scars.size, scar => scar.cycle <= then.cycles.size)
+}
+
+proof fn keeps_front<T: Exact + Copy>(items: [T], front: Int, is_kept: fn(T) -> Bool) {
+  require 0 <= front <= items.size and every i, item in items { is_kept(item) == (i < front) }
+  claim items.filter(is_kept) == items[..front]
+
+  if items.size > 0 {
+    keeps_front(items[..items.size - 1], min(front, items.size - 1), is_kept)
+  }
+}
+
 // How fast it loses water, as a percentage of what a young Rose of Jericho does.
 pub fn Plant.thirst(self) -> Int { Int(@species.thirst) + 2 * age_with(@whorls.size) }
 

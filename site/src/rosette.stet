@@ -31,6 +31,11 @@ pub data Joint {
 
 // The fronds that a plant has now, with its bud as the new ones.
 pub fn fronds(plant: Plant) -> List<Frond> {
+  claim result.size == (plant.whorls.size + Int(plant.bud() > 0)) * fronds_per_whorl
+  claim every number, frond in result {
+    frond.number == number and frond.scars == plant.scars.count(scar => scar.frond == number)
+  }
+
   var sizes = plant.whorls.map(whorl => Int(whorl.size))
   if plant.bud() > 0 { sizes.push(plant.bud()) }
   spiral(sizes, plant.scars.map(scar => scar.frond), plant.bud() > 0)
@@ -38,13 +43,24 @@ pub fn fronds(plant: Plant) -> List<Frond> {
 
 // The fronds that it had at the end of a cycle, with that cycle's whorl as the new ones.
 pub fn fronds_after(plant: Plant, cycle: Int) -> List<Frond> {
-  whorls = plant.whorls.filter(whorl => whorl.cycle <= cycle)
-  scarred = plant.scars.filter(scar => scar.cycle <= cycle).map(scar => scar.frond)
+  claim result.size == plant.whorls_after(cycle).size * fronds_per_whorl
+  claim every number, frond in result {
+    frond.number == number
+      and frond.scars == plant.scars_after(cycle).count(scar => scar.frond == number)
+  }
+
+  whorls = plant.whorls_after(cycle)
+  scarred = plant.scars_after(cycle).map(scar => scar.frond)
   has_new = cycle > 0 and whorls.any(whorl => whorl.cycle == cycle)
   spiral(whorls.map(whorl => Int(whorl.size)), scarred, has_new)
 }
 
 fn spiral(whorl_sizes: [Int], scarred: [Int], is_last_new: Bool) -> List<Frond> {
+  claim result.size == whorl_sizes.size * fronds_per_whorl
+  claim every number, frond in result {
+    frond.number == number and frond.scars == scarred.count(other => other == number)
+  }
+
   // Each frond takes room in proportion to its size, so a bud pushes the others out gradually.
   room = F64(whorl_sizes.sum() * fronds_per_whorl)
   var all = List<Frond>(), taken = 0
