@@ -17,8 +17,9 @@ pub const ripe_bud = 5000
 pub const first_whorls = 2
 pub const fronds_per_whorl = 8
 
-const strain_per_scar = 250
+pub const strain_per_scar = 250
 const bud_lost_per_scar = 800
+const most_sugar_per_tick = 150
 
 // A plant gets harder to look after with each whorl that it adds, up to this many.
 const hardest_age = 10
@@ -79,6 +80,12 @@ pub type Plant {
   claim if @spell is some(spell) and spell.bud > 0 {
     @sugar == full and spell.earned >= waking_cost(@whorls.size) + spell.bud
   }
+  // The same was true in every earlier cycle, and a dormant plant's store is as its last one says.
+  claim every cycle in @cycles { cycle.bud == 0 or cycle.was_repaid }
+  claim if @spell is none { (@sugar == full) == (@cycles.last()?.was_repaid else true) }
+  // Sugar is earned only while it's green.
+  claim if @spell is some(spell) { 0 <= spell.earned <= most_sugar_per_tick * spell.green_ticks }
+  claim if @spell is some(spell) { spell.strain >= 0 }
 
 pub Plant is Json
 
@@ -111,6 +118,11 @@ pub fn Plant.is_dormant(self) -> Bool { @spell is none }
 pub fn Plant.moisture(self) -> Level { @spell?.moisture else 0 }
 
 pub fn Plant.bud(self) -> Level { @spell?.bud else 0 }
+
+// How long a plant has been green, in all of its cycles.
+pub spec fn time_green(plant: Plant) -> Int {
+  plant.cycles.sum(cycle => cycle.green_ticks) + (plant.spell?.green_ticks else 0)
+}
 
 pub fn Plant.scars_from(self, cycle: Int) -> Int { @scars.count(scar => scar.cycle == cycle) }
 
@@ -194,6 +206,7 @@ pub fn Plant.live(edit self, conditions: Conditions) {
   claim if old @is_dormant() { identical(self, old self) }
   claim grew_from(self, old self)
   claim @sugar >= old @sugar
+  claim time_green(self) <= time_green(old self) + 1
 
   // A cycle is completed just when the plant curls up, and adds a whorl just if its bud is ripe.
   spec was_awake = not old @is_dormant()
@@ -245,6 +258,8 @@ fn Plant.next_scar(self) -> Scar {
 }
 
 fn Plant.curl_up(edit self, spell: Spell) {
+  proved require @spell == spell
+
   @cycles.push(Cycle { green_ticks: spell.green_ticks, was_repaid: @sugar == full, bud: spell.bud })
   if spell.bud >= ripe_bud { @whorls.push(Whorl { cycle: @cycles.size, size: spell.bud }) }
   @spell = none

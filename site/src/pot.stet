@@ -1,6 +1,6 @@
 // One plant in its rig, and the water that moves through them.
 import json { Json }
-import ./plant { Conditions, Plant, full, grew_from, waking_cost }
+import ./plant { Conditions, Plant, full, grew_from, strain_per_scar, time_green, waking_cost }
 import ./rig { Rig, Water, drops_per_ml }
 import ./species { Species }
 import ./weather { Air, Ticks, ticks_per_day }
@@ -14,10 +14,17 @@ pub const longest_goodbye = 30 * ticks_per_day
 // every green spell ends.
 const least_loss = 25
 
+// No air can take more than this from any plant in a tick.
+const most_loss = 625
+
 pub type Pot { pub readonly plant: Plant, pub readonly rig: Rig, pub readonly water: Water }
   claim @water <= @rig.saucer.capacity()
   // A wet wick wakes a plant at once. So no plant can wake, and spend sugar, while nobody's there.
   claim if @plant.is_dormant() { @water == 0 or @rig.wicks == 0 }
+  // A tick scars only one tip, so a very harsh one leaves strain over. Nothing else builds it up.
+  claim if @plant.spell is some(spell) {
+    spell.strain < strain_per_scar + most_loss * @plant.scars_from(@plant.cycles.size + 1)
+  }
 
 pub Pot is Json
 
@@ -57,7 +64,7 @@ fn Pot.is_still(self) -> Bool { @plant.is_dormant() and @water == 0 }
 spec fn all_water(pot: Pot) -> Int { pot.water + pot.plant.moisture() }
 
 fn Pot.conditions(self, air: Air) -> Conditions {
-  claim result.supply == @rig.flow(@water) and result.loss >= least_loss
+  claim result.supply == @rig.flow(@water) and least_loss <= result.loss <= most_loss
 
   // A ball shows the air less than a third as much of itself as an open rosette does.
   exposure = 30 + 70 * @plant.moisture() / full
@@ -73,6 +80,7 @@ fn Pot.conditions(self, air: Air) -> Conditions {
 fn Pot.tick(edit self, air: Air) {
   claim if old @plant.is_dormant() { identical(@plant, old @plant) }
   claim grew_from(@plant, old @plant)
+  claim time_green(@plant) <= time_green(old @plant) + 1
   claim all_water(self) <= max(0, all_water(old self) - least_loss)
   claim if all_water(old self) == 0 { @plant.is_dormant() }
 
@@ -87,6 +95,7 @@ pub fn Pot.pass(edit self, from: Ticks, ticks: Ticks) {
   claim if old @plant.is_dormant() { identical(@plant, old @plant) }
   claim grew_from(@plant, old @plant)
   claim @plant.sugar >= old @plant.sugar
+  claim time_green(@plant) <= time_green(old @plant) + ticks
   claim if ticks >= longest_goodbye { @plant.is_dormant() }
 
   for passed in 0..ticks {

@@ -1,6 +1,6 @@
 // The windowsill: a pot of each species, and the clock that they share. This is all that's saved.
 import json { Json }
-import ./plant { grew_from }
+import ./plant { grew_from, time_green }
 import ./pot { Care, Pot, longest_goodbye }
 import ./species { Species }
 import ./weather { Ticks, ticks_per_hour }
@@ -13,6 +13,8 @@ pub type Sill { pub readonly pots: List<Pot>, pub readonly now: Ticks, settled_m
   claim @pots.size == Species.all.size
   // Each plant is in its own pot, and so under its own tab.
   claim every i, pot in @pots { Int(pot.plant.species) == i }
+  // No plant has been green for longer than the sill has been there.
+  claim every pot in @pots { time_green(pot.plant) <= @now - first_morning }
 
 pub Sill is Json
 

@@ -75,3 +75,22 @@ test "a save with a scar from the wrong cycle isn't read" {
   expect not is_read_with(`{"frond":4,"cycle":1}`, `{"frond":4,"cycle":2}`)
   expect not is_read_with(`{"frond":7,"cycle":11}`, `{"frond":7,"cycle":10}`)
 }
+
+test "a save with more strain than its scars could leave, or less than none, isn't read" {
+  expect not is_read_with(`"strain":255`, `"strain":1000000`)
+  expect not is_read_with(`"strain":255`, `"strain":-1`)
+
+  var unscarred = Sill()
+  unscarred.tend(:jericho, :pour)
+  strain = each(249, 250)
+  saved = json.encode(unscarred).replace(`"strain":0`, "\"strain\":{strain}")
+  expect (json.try_decode<Sill>(saved) is none) == (strain == 250)
+}
+
+test "a save with sugar or green time that its plant never had isn't read" {
+  expect not is_read_with(`"earned":816`, `"earned":9223372036854775807`)
+  expect not is_read_with(`"green_ticks":15`, `"green_ticks":9223372036854775807`)
+  expect not is_read_with(`"green_ticks":121`, `"green_ticks":9223372036854775807`)
+  expect not is_read_with(`"sugar":7000`, `"sugar":10000`)
+  expect not is_read_with(`"was_repaid":false,"bud":0`, `"was_repaid":false,"bud":1`)
+}
