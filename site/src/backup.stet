@@ -5,7 +5,7 @@ import json
 import widgets/dialog
 import widgets/toasts
 import ./home
-import ./sill { Sill }
+import ./sill { from_copy }
 
 var files_read = 0
 
@@ -17,7 +17,7 @@ action restore(file: File) {
   // A new key replaces the field, so that the same file can be chosen again.
   @files_read += 1
   Window.focus("restore")
-  sill = json.try_decode<Sill>(text else "") else {
+  sill = from_copy(text else "") else {
     toasts.show("That isn't a copy of a sill, so nothing has changed.", kind: :error)
     return
   }

@@ -1,5 +1,7 @@
-import test_tabs { css, wait }
+import json
+import test_tabs { BrowserTab, css, wait }
 import ./helpers { fill_pan, open_sill, text_of }
+import ./sill { Sill }
 
 with test_tabs
 
@@ -34,4 +36,52 @@ test "a damaged save is set aside, and the person is told" {
   expect tab.count(css(".toast")) == 1
   expect tab.has_text(css(".toasts"), "couldn't be read")
   expect tab.stored(:local, "sill.unread") == "damaged"
+}
+
+fn new_sill_with(part: Str, replacement: Str) -> Text {
+  json.encode(Sill()).replace(part, replacement)
+}
+
+fn impossible_sills() -> List<Text> {
+  [
+    new_sill_with("jericho", "iwahiba"),
+    new_sill_with(`"now":36`, `"now":9223372036854775800`),
+    new_sill_with(`"now":36`, `"now":36,"settled_ms":9223372036854775800`),
+    new_sill_with(`"now":36`, `"now":36,"settled_ms":-9223372036854775800`),
+  ]
+}
+
+fn offer_copy(tab: BrowserTab, text: Str) {
+  tab.add_file("copy.json", "application/json", text.bytes)
+  tab.type(css("#restore"), "copy.json")
+}
+
+test "an impossible copy is refused, and the plants stay as they were" {
+  tab = open_sill()
+  for step in ["Real time", "Pour 50 ml"] { tab.click(step) }
+  saved = tab.stored(:local, "sill")
+  offer_copy(tab, impossible_sills()[each(0..4)])
+  expect tab.is_visible("That isn't a copy of a sill, so nothing has changed.")
+  expect tab.stored(:local, "sill") == saved
+}
+
+test "an impossible save is set aside, as a damaged one is" {
+  text = impossible_sills()[each(0..4)]
+  tab = open_sill()
+  tab.store(:local, "sill", text)
+  tab.reload()
+  wait(1s)
+  expect tab.has_text(css(".toasts"), "couldn't be read")
+  expect tab.stored(:local, "sill.unread") == text
+}
+
+test "the oldest copy that's taken can be played, and is still there after a reload" {
+  tab = open_sill()
+  offer_copy(tab, new_sill_with(`"now":36`, `"now":35040000000,"settled_ms":-9007199254740992`))
+  for step in ["Restore", "Back to the sill", "Pour 50 ml", "Leave for 3 months"] {
+    tab.click(step)
+  }
+
+  tab.reload()
+  expect text_of(tab, "figcaption").starts_with("After cycle 1:")
 }

@@ -3,7 +3,7 @@ import storage
 import widgets/toasts
 import ./news { Absence }
 import ./pot { Care }
-import ./sill { Sill }
+import ./sill { Sill, from_save }
 import ./species { Species }
 import ./weather { Ticks, ticks_per_day, ticks_per_hour }
 
@@ -20,7 +20,7 @@ pub table Pace | label: Str   | ticks: Ticks | hint: Str {
   fast         | "Fast"       | 4            | "Four hours a second, while this plant is awake"
 }
 
-live saved = storage.slot("sill", Sill())
+live saved = storage.slot("sill", Sill(), from_text: from_save)
 live saved_choice = storage.slot("chosen", Species.jericho)
 
 pub var pace = Pace.lapse

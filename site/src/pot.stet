@@ -10,6 +10,9 @@ pub const pour_ml = 50
 // Left alone, every plant is dormant after this long.
 pub const longest_goodbye = 30 * ticks_per_day
 
+// Nothing overflows before this date, which is some 250 billion years away.
+const end_of_time = 1 << 53
+
 // Even under shut glass, the plant and its saucer each lose this many drops in a tick. That's why
 // every green spell ends.
 const least_loss = 25
@@ -92,6 +95,8 @@ fn Pot.tick(edit self, air: Air) {
 
 // Lets some ticks pass, the first of which is at `from`.
 pub fn Pot.pass(edit self, from: Ticks, ticks: Ticks) {
+  require (@plant.spell?.green_ticks else 0) <= from and from + ticks <= end_of_time
+  claim never panics
   claim if old @plant.is_dormant() { identical(@plant, old @plant) }
   claim grew_from(@plant, old @plant)
   claim @plant.sugar >= old @plant.sugar
@@ -100,6 +105,7 @@ pub fn Pot.pass(edit self, from: Ticks, ticks: Ticks) {
 
   for passed in 0..ticks {
     invariant @plant.is_dormant() or passed * least_loss < all_water(old self) + least_loss
+    invariant (@plant.spell?.green_ticks else 0) <= from + passed
     invariant all_water(self) <= max(0, all_water(old self) - passed * least_loss)
 
     if @is_still() { return }

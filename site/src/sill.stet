@@ -3,10 +3,15 @@ import json { Json }
 import ./plant { grew_from, time_green }
 import ./pot { Care, Pot, longest_goodbye }
 import ./species { Species }
-import ./weather { Ticks, ticks_per_hour }
+import ./weather { Ticks, ticks_per_day, ticks_per_hour }
 
 const ms_per_tick = 60 * 60 * 1000 / ticks_per_hour
 const first_morning = 9 * ticks_per_hour
+
+// A sill's date has to go on growing, so it's limited where it's read, and not by its type. The
+// browser's own save gets more room than a copy does, so that a restored sill can't outgrow it.
+const oldest_copy = 1_000_000 * 365 * ticks_per_day
+const oldest_save = 2 * oldest_copy
 
 // `settled_ms` is the real time, in milliseconds since 1970, up to which the sill has lived.
 pub type Sill { pub readonly pots: List<Pot>, pub readonly now: Ticks, settled_ms: Int? = none }
@@ -15,11 +20,24 @@ pub type Sill { pub readonly pots: List<Pot>, pub readonly now: Ticks, settled_m
   claim every i, pot in @pots { Int(pot.plant.species) == i }
   // No plant has been green for longer than the sill has been there.
   claim every pot in @pots { time_green(pot.plant) <= @now - first_morning }
+  // It was settled at a time that a clock can show.
+  claim if @settled_ms is some(ms) { SafeInt.of(ms) is not none }
 
 pub Sill is Json
 
 pub fn Sill.new() -> Sill {
   Sill { pots: [Pot(:jericho), Pot(:iwahiba), Pot(:sanjeevani)], now: first_morning }
+}
+
+pub fn from_copy(text: Str) -> Sill? { read_up_to(oldest_copy, text) }
+
+pub fn from_save(text: Str) -> Sill? { read_up_to(oldest_save, text) }
+
+fn read_up_to(last_date: Ticks, text: Str) -> Sill? {
+  claim if result is some(sill) { sill.now <= last_date }
+
+  sill = try json.try_decode<Sill>(text)
+  if sill.now <= last_date { sill } else { none }
 }
 
 pub fn Sill.pot(self, species: Species) -> Pot {
@@ -54,7 +72,7 @@ pub fn Sill.pass(edit self, ticks: Ticks) {
 
 // Lives through the real time that has gone by since the last call. If the device's clock has been
 // set back, no time passes, and the sill counts on from the new time.
-pub fn Sill.catch_up(edit self, real_ms: Int) {
+pub fn Sill.catch_up(edit self, real_ms: SafeInt) {
   claim @now >= old @now
   claim every i, pot in old @pots { kept_safe(@pots[i], pot) }
 
@@ -65,7 +83,19 @@ pub fn Sill.catch_up(edit self, real_ms: Int) {
 }
 
 // Whether `catch_up` would change anything.
-pub fn Sill.is_behind(self, real_ms: Int) -> Bool {
+pub fn Sill.is_behind(self, real_ms: SafeInt) -> Bool {
   since = @settled_ms else return true
   not (since <= real_ms < since + ms_per_tick)
+}
+
+// Nothing calls this. It proves that any sill that can be read is safe to play, whatever the clock
+// says, until it's a thousand times as old as a save may be.
+pub fn play_is_safe(edit sill: Sill, real_ms: SafeInt, ticks: Ticks, species: Species, care: Care) {
+  require sill.now + ticks <= 1000 * oldest_save
+  claim never panics
+  claim terminates
+
+  if sill.is_behind(real_ms) { sill.catch_up(real_ms) }
+  sill.tend(species, care)
+  sill.pass(ticks)
 }

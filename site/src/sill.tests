@@ -30,7 +30,7 @@ test "a sill reads back as it was saved" (steps: List<(Species, Care, u8)>) {
     sill.pass(ticks)
   }
 
-  expect json.try_decode<Sill>(json.encode(sill)) == sill
+  expect from_save(json.encode(sill)) == sill and from_copy(json.encode(sill)) == sill
 }
 
 // This was played, and not written by hand. Its old Sanjeevani was kept just green in a dry wind,
@@ -93,4 +93,13 @@ test "a save with sugar or green time that its plant never had isn't read" {
   expect not is_read_with(`"green_ticks":121`, `"green_ticks":9223372036854775807`)
   expect not is_read_with(`"sugar":7000`, `"sugar":10000`)
   expect not is_read_with(`"was_repaid":false,"bud":0`, `"was_repaid":false,"bud":1`)
+}
+
+test "a copy may be a million years old, and no more" {
+  var sill = Sill()
+  sill.pass(1_000_000 * 365 * 96 - sill.now)
+  expect from_copy(json.encode(sill)) == sill
+  sill.pass(1)
+  expect from_copy(json.encode(sill)) is none
+  expect from_save(json.encode(sill)) == sill
 }
