@@ -1,6 +1,6 @@
 // The windowsill: a pot of each species, and the clock that they share. This is all that's saved.
 import json { Json }
-import ./plant { grew_from, time_green }
+import ./plant { full, grew_from, time_green, waking_cost }
 import ./pot { Care, Pot, longest_goodbye }
 import ./species { Species }
 import ./weather { Ticks, ticks_per_day, ticks_per_hour }
@@ -49,13 +49,34 @@ pub fn Sill.pot(self, species: Species) -> Pot {
 pub fn Sill.tend(edit self, species: Species, care: Care) {
   claim every i, pot in old @pots { i == Int(species) or identical(@pots[i], pot) }
   claim every i, pot in old @pots { grew_from(@pots[i].plant, pot.plant) }
+  claim every i, pot in old @pots { @pots[i].plant.scars == pot.plant.scars }
+  claim @now == old @now and @settled_ms == old @settled_ms
+  claim pays_only_to_wake(@pot(species), old @pot(species))
+  claim if care == :pour and old @pot(species).rig.wicks > 0 {
+    not @pot(species).plant.is_dormant()
+  }
 
   @pots[Int(species)].tend(care)
 }
 
-// What time promises: a dormant plant doesn't change at all, and no plant loses any of its past.
+// A dormant plant with a wet wick wakes, and pays for it. No other care changes a plant at all.
+spec fn pays_only_to_wake(later: Pot, earlier: Pot) -> Bool {
+  (was, now) = (earlier.plant, later.plant)
+  if not (was.is_dormant() and later.water > 0 and later.rig.wicks > 0) {
+    return identical(now, was)
+  }
+
+  not now.is_dormant()
+    and now.bud() == 0
+    and now.sugar == max(0, was.sugar - waking_cost(was.whorls.size))
+    and min(was.sugar, full * 30 / 100) <= was.sugar - now.sugar <= full * 50 / 100
+}
+
+// What time promises: a dormant plant doesn't change at all, and no plant loses any of its past
+// or its sugar. So the only thing that costs sugar is waking.
 spec fn kept_safe(later: Pot, earlier: Pot) -> Bool {
   grew_from(later.plant, earlier.plant)
+    and later.plant.sugar >= earlier.plant.sugar
     and (not earlier.plant.is_dormant() or identical(later.plant, earlier.plant))
 }
 
