@@ -91,3 +91,21 @@ test "the plant still lives when the browser has no room to save it" {
   wait(3s)
   expect text_of(tab, ".figure") == "33% | 70% | 0%"
 }
+
+test "the slowest goodbyes are over after 30 real days, even if someone looks in" {
+  set_time_limit(120s)
+  var tab = open_sill()
+  for name in ["Rose of Jericho", "Iwahiba", "Sanjeevani"] {
+    tab.click(css("[role=tab] span", text: name))
+    fill_pan(tab, "Shut")
+  }
+
+  for (days, state) in [(2, "Green"), (28, "Dormant")] {
+    tab.close()
+    wait(24h * days)
+    tab = open_sill()
+    expect tab.is_visible("You were away for {days} days")
+    tab.click("Back to the sill")
+    expect tab.texts(css("[role=tab] small")) == List<Text>.filled(3, state)
+  }
+}

@@ -66,6 +66,14 @@ fn Pot.is_still(self) -> Bool { @plant.is_dormant() and @water == 0 }
 
 spec fn all_water(pot: Pot) -> Int { pot.water + pot.plant.moisture() }
 
+// The longest that a plant could stay awake on the water that it has. Every tick brings this down,
+// so it doesn't matter in how many pieces the time passes.
+pub spec fn most_ticks_awake(pot: Pot) -> Int {
+  claim 0 <= result <= longest_goodbye and (result == 0) == pot.plant.is_dormant()
+
+  if pot.plant.is_dormant() { 0 } else { all_water(pot).ceil_div(least_loss) + 1 }
+}
+
 fn Pot.conditions(self, air: Air) -> Conditions {
   claim result.supply == @rig.flow(@water) and least_loss <= result.loss <= most_loss
 
@@ -101,6 +109,7 @@ pub fn Pot.pass(edit self, from: Ticks, ticks: Ticks) {
   claim grew_from(@plant, old @plant)
   claim @plant.sugar >= old @plant.sugar
   claim time_green(@plant) <= time_green(old @plant) + ticks
+  claim most_ticks_awake(self) <= max(0, most_ticks_awake(old self) - ticks)
   claim if ticks >= longest_goodbye { @plant.is_dormant() }
 
   for passed in 0..ticks {

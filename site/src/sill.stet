@@ -1,9 +1,11 @@
 // The windowsill: a pot of each species, and the clock that they share. This is all that's saved.
 import json { Json }
 import ./plant { full, grew_from, time_green, waking_cost }
-import ./pot { Care, Pot, longest_goodbye }
+import ./pot { Care, Pot, longest_goodbye, most_ticks_awake }
 import ./species { Species }
 import ./weather { Ticks, ticks_per_day, ticks_per_hour }
+
+part sill_proofs
 
 const ms_per_tick = 60 * 60 * 1000 / ticks_per_hour
 const first_morning = 9 * ticks_per_hour
@@ -80,8 +82,15 @@ spec fn kept_safe(later: Pot, earlier: Pot) -> Bool {
     and (not earlier.plant.is_dormant() or identical(later.plant, earlier.plant))
 }
 
+spec fn is_nearer_sleep(later: Sill, earlier: Sill) -> Bool {
+  every i, pot in earlier.pots {
+    most_ticks_awake(later.pots[i]) <= max(0, most_ticks_awake(pot) - (later.now - earlier.now))
+  }
+}
+
 pub fn Sill.pass(edit self, ticks: Ticks) {
-  claim @now == old @now + ticks
+  claim @now == old @now + ticks and @settled_ms == old @settled_ms
+  claim is_nearer_sleep(self, old self)
   claim every i, pot in old @pots { kept_safe(@pots[i], pot) }
   claim if ticks >= longest_goodbye {
     every pot in @pots { pot.plant.is_dormant() }
@@ -96,6 +105,16 @@ pub fn Sill.pass(edit self, ticks: Ticks) {
 pub fn Sill.catch_up(edit self, real_ms: SafeInt) {
   claim @now >= old @now
   claim every i, pot in old @pots { kept_safe(@pots[i], pot) }
+  claim is_nearer_sleep(self, old self)
+
+  // A tick passes for each whole quarter of an hour, and the rest is kept for next time.
+  spec away_ms = max(0, real_ms - (old @settled_ms else real_ms))
+  claim @now == old @now + away_ms / 15m.ms()
+  claim @settled_ms == real_ms - away_ms % 15m.ms()
+  claim not @is_behind(real_ms)
+  claim if away_ms >= 30 * 24h.ms() {
+    every pot in @pots { pot.plant.is_dormant() }
+  }
 
   since = min(@settled_ms else real_ms, real_ms)
   ticks = (real_ms - since) / ms_per_tick
@@ -105,18 +124,8 @@ pub fn Sill.catch_up(edit self, real_ms: SafeInt) {
 
 // Whether `catch_up` would change anything.
 pub fn Sill.is_behind(self, real_ms: SafeInt) -> Bool {
+  claim result != (@settled_ms is some(ms) and 0 <= real_ms - ms < 15m.ms())
+
   since = @settled_ms else return true
   not (since <= real_ms < since + ms_per_tick)
-}
-
-// Nothing calls this. It proves that any sill that can be read is safe to play, whatever the clock
-// says, until it's a thousand times as old as a save may be.
-pub fn play_is_safe(edit sill: Sill, real_ms: SafeInt, ticks: Ticks, species: Species, care: Care) {
-  require sill.now + ticks <= 1000 * oldest_save
-  claim never panics
-  claim terminates
-
-  if sill.is_behind(real_ms) { sill.catch_up(real_ms) }
-  sill.tend(species, care)
-  sill.pass(ticks)
 }
