@@ -158,7 +158,12 @@ proof fn keeps_front<T: Exact + Copy>(items: [T], front: Int, is_kept: fn(T) -> 
 pub fn Plant.thirst(self) -> Int { Int(@species.thirst) + 2 * age_with(@whorls.size) }
 
 // The most moisture that it can lose in a tick without strain. Longer fronds can bear less.
-pub fn Plant.tolerance(self) -> Int { Int(@species.tolerance) - age_with(@whorls.size) }
+pub fn Plant.tolerance(self) -> Int {
+  // However old it gets, there's a pace that's gentle enough: 0.4% of its moisture in a tick.
+  claim result >= full * 4 / 1000
+
+  Int(@species.tolerance) - age_with(@whorls.size)
+}
 
 // The strain on the tips if a tick takes the moisture from one level to another.
 pub fn Plant.strain_of(self, from: Level, to: Level) -> Int {

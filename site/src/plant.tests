@@ -85,3 +85,22 @@ test "a plant that has spent all its sugar still wakes, and refills its store be
 }
 
 expect [2, 3, 12, 500].map(whorls => waking_cost(whorls)) == [3000, 3200, 5000, 5000]
+
+test "each species bears just its tolerance, and each of ten whorls makes it harder to keep" {
+  (species, tolerance, thirst) =
+    each((Species.jericho, 68, 100), (Species.iwahiba, 52, 85), (Species.sanjeevani, 80, 125))
+  var plant = Plant(species)
+  for age in [0, 1, 2, 3, 4, 5, 6, 7, 8, 9, 10, 10] {
+    expect (plant.tolerance(), plant.thirst()) == (tolerance - age, thirst + 2 * age)
+    soak(edit plant)
+    sun(edit plant, 100)
+    var hurried = copy plant
+    dry(edit plant, tolerance - age)
+    expect plant.scars.is_empty()
+
+    // Once it has lost 4,000 it starts to curl, and each whole tick from then on adds 4 strain.
+    loss = tolerance - age + 4
+    dry(edit hurried, loss)
+    expect hurried.scars.size == (10_000 / loss - 4000 / loss) * 4 / 250
+  }
+}

@@ -101,6 +101,31 @@ fn Pot.tick(edit self, air: Air) {
   @water = max(0, @water - drunk - least_loss)
 }
 
+fn ticked(pot: Pot, now: Ticks) -> Pot? {
+  var next = copy pot
+  next.tick(weather.air_at(now))
+  next
+}
+
+// A pot after some ticks, taken one at a time, each in its own weather.
+pub spec fn left_for(pot: Pot, from: Ticks, ticks: Int) -> Pot? {
+  if ticks <= 0 { return pot }
+  ticked(try left_for(pot, from, ticks - 1), try Ticks.of(from + ticks - 1))
+}
+
+// Whether none of those ticks takes more moisture than the plant can bear.
+pub spec fn dries_gently(pot: Pot, from: Ticks, ticks: Int) -> Bool {
+  every tick in 0..ticks { is_gentle(pot, from, tick) }
+}
+
+spec fn is_gentle(pot: Pot, from: Ticks, tick: Int) -> Bool {
+  if left_for(pot, from, tick) is some(before) and left_for(pot, from, tick + 1) is some(after) {
+    before.plant.moisture() - after.plant.moisture() <= before.plant.tolerance()
+  } else {
+    true
+  }
+}
+
 // Lets some ticks pass, the first of which is at `from`.
 pub fn Pot.pass(edit self, from: Ticks, ticks: Ticks) {
   require (@plant.spell?.green_ticks else 0) <= from and from + ticks <= end_of_time
@@ -111,13 +136,21 @@ pub fn Pot.pass(edit self, from: Ticks, ticks: Ticks) {
   claim time_green(@plant) <= time_green(old @plant) + ticks
   claim most_ticks_awake(self) <= max(0, most_ticks_awake(old self) - ticks)
   claim if ticks >= longest_goodbye { @plant.is_dormant() }
+  claim left_for(old self, from, ticks) == self
+  claim if dries_gently(old self, from, ticks) { @plant.scars == old @plant.scars }
 
   for passed in 0..ticks {
     invariant @plant.is_dormant() or passed * least_loss < all_water(old self) + least_loss
     invariant (@plant.spell?.green_ticks else 0) <= from + passed
     invariant all_water(self) <= max(0, all_water(old self) - passed * least_loss)
+    invariant left_for(old self, from, passed) == self
+    invariant if dries_gently(old self, from, ticks) { @plant.scars == old @plant.scars }
 
-    if @is_still() { return }
+    if @is_still() {
+      prove every later in passed..ticks + 1 { left_for(old self, from, later) == self }
+      return
+    }
+
     @tick(weather.air_at(from + passed))
   }
 }

@@ -1,7 +1,7 @@
 // The windowsill: a pot of each species, and the clock that they share. This is all that's saved.
 import json { Json }
 import ./plant { full, grew_from, time_green, waking_cost }
-import ./pot { Care, Pot, longest_goodbye, most_ticks_awake }
+import ./pot { Care, Pot, dries_gently, left_for, longest_goodbye, most_ticks_awake }
 import ./species { Species }
 import ./weather { Ticks, ticks_per_day, ticks_per_hour }
 
@@ -88,9 +88,25 @@ spec fn is_nearer_sleep(later: Sill, earlier: Sill) -> Bool {
   }
 }
 
+// Every pot has lived through just the ticks between the two dates, in the weather of each.
+spec fn lived_each_tick(later: Sill, earlier: Sill) -> Bool {
+  every i, pot in earlier.pots {
+    left_for(pot, earlier.now, later.now - earlier.now) == later.pots[i]
+  }
+}
+
+spec fn gentleness_left_no_scar(later: Sill, earlier: Sill) -> Bool {
+  every i, pot in earlier.pots {
+    not dries_gently(pot, earlier.now, later.now - earlier.now)
+      or later.pots[i].plant.scars == pot.plant.scars
+  }
+}
+
 pub fn Sill.pass(edit self, ticks: Ticks) {
   claim @now == old @now + ticks and @settled_ms == old @settled_ms
   claim is_nearer_sleep(self, old self)
+  claim lived_each_tick(self, old self)
+  claim gentleness_left_no_scar(self, old self)
   claim every i, pot in old @pots { kept_safe(@pots[i], pot) }
   claim if ticks >= longest_goodbye {
     every pot in @pots { pot.plant.is_dormant() }
@@ -106,6 +122,8 @@ pub fn Sill.catch_up(edit self, real_ms: SafeInt) {
   claim @now >= old @now
   claim every i, pot in old @pots { kept_safe(@pots[i], pot) }
   claim is_nearer_sleep(self, old self)
+  claim lived_each_tick(self, old self)
+  claim gentleness_left_no_scar(self, old self)
 
   // A tick passes for each whole quarter of an hour, and the rest is kept for next time.
   spec away_ms = max(0, real_ms - (old @settled_ms else real_ms))
