@@ -1,4 +1,5 @@
 // The Plant That Waits: resurrection plants to wake, and to let dry gently.
+import widgets/dialog
 import widgets/tabs
 import widgets/toasts
 import widgets/tooltips
@@ -10,9 +11,16 @@ import ./history { History }
 import ./home
 import ./outlook { Outlook }
 import ./phase
+import ./sill { keeps_past }
 import ./species { Species }
 import ./stage { Stage }
 import ./vitals { Vitals }
+
+// No handler or task can save a sill in which a plant has lost any of its past. The one exception
+// is to restore a copy, and the person has to agree to that.
+claim before home.about_to_save(earlier, later) { keeps_past(later, earlier) }
+claim never uses Storage.set except [home.change_sill, home.restore, home.choose]
+claim before home.restore(_) { dialog.confirm returned true }
 
 view Page() {
   <main>

@@ -44,7 +44,7 @@ pub fn tend(care: Care) {
   catch_up()
   if care == :pour and not @pot.is_full() { hold_can() }
   target = @chosen
-  @saved.change(it => it.tend(target, care))
+  _ = change_sill(it => it.tend(target, care))
 }
 
 // The watering can is in the picture for as long as this runs.
@@ -85,11 +85,9 @@ fn catch_up() {
 // Lets the real time that's due pass, and then some more ticks, and says what came of them.
 fn pass(ticks: Ticks) {
   real_ms = Clock.now().ms()
-  (before, after) = @saved.change(it => {
-    earlier = copy it
+  (before, after) = change_sill(it => {
     it.catch_up(real_ms)
     it.pass(ticks)
-    (earlier, copy it)
   })
 
   if after.now - before.now >= shortest_absence {
@@ -98,3 +96,15 @@ fn pass(ticks: Ticks) {
     for sentence in news.of_cycles(before, after) { toasts.show(sentence, duration: 8s) }
   }
 }
+
+// Every change but a restore is saved here. Returns the sill as it was before, and as it is after.
+fn change_sill(change: pure fn(edit Sill)) -> (Sill, Sill) {
+  @saved.change(it => {
+    before = copy it
+    change(edit it)
+    about_to_save(before, it)
+  })
+}
+
+// This gives the page's claim, in app.stet, a call that has both sills.
+fn about_to_save(take before: Sill, take after: Sill) -> (Sill, Sill) { (before, after) }

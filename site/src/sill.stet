@@ -24,8 +24,14 @@ pub type Sill { pub readonly pots: List<Pot>, pub readonly now: Ticks, settled_m
   claim every pot in @pots { time_green(pot.plant) <= @now - first_morning }
   // It was settled at a time that a clock can show.
   claim if @settled_ms is some(ms) { SafeInt.of(ms) is not none }
+  claim every method { keeps_past(self, old self) }
 
 pub Sill is Json
+
+pub spec fn keeps_past(later: Sill, earlier: Sill) -> Bool {
+  later.now >= earlier.now
+    and every i, pot in earlier.pots { grew_from(later.pots[i].plant, pot.plant) }
+}
 
 pub fn Sill.new() -> Sill {
   Sill { pots: [Pot(:jericho), Pot(:iwahiba), Pot(:sanjeevani)], now: first_morning }
