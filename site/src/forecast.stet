@@ -1,7 +1,7 @@
 // What will become of a plant if nobody touches it again. A copy of the pot lives out its cycle, so
 // the forecast has no model of its own that could be wrong.
 import ./plant { Level, green_moisture }
-import ./pot { Pot }
+import ./pot { Pot, left_for }
 import ./weather { Ticks, Weather, ticks_per_day }
 
 // Ticks are counted from the start of the forecast.
@@ -14,9 +14,28 @@ pub data Forecast { moistures: List<Level>, strained: List<Stretch>, whorl: Leve
 pub data Day { key number: Int, weather: Weather, stretch: Stretch }
 
 pub fn of(pot: Pot, now: Ticks) -> Forecast {
+  // The sill's own time is proved to follow `left_for` too, so this is just what leaving does.
+  claim every tick, level in result.moistures {
+    left_for(pot, now, tick) is some(then)
+      and then.plant.moisture() == level
+      and then.plant.is_dormant() == (tick == result.moistures.size - 1)
+  }
+
+  claim result.moistures.size > 0
+    and left_for(pot, now, result.moistures.size - 1) is some(end)
+    and result.scars == end.plant.scars.size - pot.plant.scars.size
+    and result.whorl == end.plant.whorls.get(pot.plant.whorls.size)?.size
+
   var future = copy pot
   var moistures: List<Level> = [pot.plant.moisture()], strained = List<Stretch>()
   while not future.plant.is_dormant() {
+    invariant moistures.size > 0 and left_for(pot, now, moistures.size - 1) == future
+    invariant every at, level in moistures {
+      left_for(pot, now, at) is some(then)
+        and then.plant.moisture() == level
+        and (at == moistures.size - 1 or not then.plant.is_dormant())
+    }
+
     tick = moistures.size - 1
     future.pass(now + tick, 1)
     moistures.push(future.plant.moisture())
