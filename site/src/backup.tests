@@ -5,7 +5,10 @@ import ./sill { Sill }
 
 with test_tabs
 
+const first_release: [u8] = embed "golden/first_release.json"
+
 test "a saved copy brings the plants back, but only if the person agrees" {
+  set_time_limit(120s)
   tab = open_sill()
   tab.click("Real time")
   fill_pan(tab, "Ajar")
@@ -57,6 +60,7 @@ fn offer_copy(tab: BrowserTab, text: Str) {
 }
 
 test "an impossible copy is refused, and the plants stay as they were" {
+  set_time_limit(120s)
   tab = open_sill()
   for step in ["Real time", "Pour 50 ml"] { tab.click(step) }
   saved = tab.stored(:local, "sill")
@@ -66,6 +70,7 @@ test "an impossible copy is refused, and the plants stay as they were" {
 }
 
 test "an impossible save is set aside, as a damaged one is" {
+  set_time_limit(120s)
   text = impossible_sills()[each(0..4)]
   tab = open_sill()
   tab.store(:local, "sill", text)
@@ -76,6 +81,7 @@ test "an impossible save is set aside, as a damaged one is" {
 }
 
 test "the oldest copy that's taken can be played, and is still there after a reload" {
+  set_time_limit(120s)
   tab = open_sill()
   offer_copy(tab, new_sill_with(`"now":36`, `"now":35040000000,"settled_ms":-9007199254740992`))
   for step in ["Restore", "Back to the sill", "Pour 50 ml", "Leave for 3 months"] {
@@ -84,4 +90,20 @@ test "the oldest copy that's taken can be played, and is still there after a rel
 
   tab.reload()
   expect text_of(tab, "figcaption").starts_with("After cycle 1:")
+}
+
+// It was saved on the 15th of January, and a test's clock starts on the 1st of March.
+test "a copy from the first release keeps its past, and lives through the time since it was saved" {
+  set_time_limit(120s)
+  tab = open_sill()
+  offer_copy(tab, first_release.utf8_lossy())
+  tab.click("Restore")
+  expect tab.is_visible("You were away for 45 days")
+  tab.click("Back to the sill")
+  expect text_of(tab, "figcaption") == "After cycle 1: 2 whorls, 5 scars"
+  tab.click(css("[role=tab] span", text: "Sanjeevani"))
+  expect text_of(tab, ".history h2") == "Sanjeevani Selaginella bryopteris"
+  expect text_of(tab, "figcaption").starts_with("After cycle 11: 12 whorls")
+  tab.type("Cycle to show", "4")
+  expect text_of(tab, "figcaption") == "After cycle 4: 6 whorls, 0 scars"
 }

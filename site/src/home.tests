@@ -16,6 +16,7 @@ test "each pace is as fast as it says, and a dormant plant's day isn't hurried" 
 }
 
 test "a trip ends as it was forecast to, and a second one changes nothing" {
+  set_time_limit(120s)
   tab = open_sill()
   fill_pan(tab, "Ajar")
   promised = text_of(tab, "#forecast strong")
@@ -33,6 +34,7 @@ test "a trip ends as it was forecast to, and a second one changes nothing" {
 }
 
 test "a plant finishes its cycle while the page is closed for years" {
+  set_time_limit(120s)
   first = open_sill()
   fill_pan(first, "Off")
   first.close()
@@ -43,6 +45,7 @@ test "a plant finishes its cycle while the page is closed for years" {
 }
 
 test "old scars aren't reported as new" {
+  set_time_limit(120s)
   tab = open_sill()
   fill_pan(tab, "Off")
   for step in ["Leave for 3 months", "Back to the sill", "Pour 50 ml", "Tip out"] {
@@ -74,6 +77,7 @@ test "a cycle that ends in view is announced, and its sugar stays spent" {
 }
 
 test "two windows tend the same plant, and it pays to wake only once" {
+  set_time_limit(120s)
   (one, two) = (open_sill(), open_sill())
   for tab in [one, two, one] { tab.click("Pour 50 ml") }
   for tab in [one, two] {
@@ -107,5 +111,18 @@ test "the slowest goodbyes are over after 30 real days, even if someone looks in
     expect tab.is_visible("You were away for {days} days")
     tab.click("Back to the sill")
     expect tab.texts(css("[role=tab] small")) == List<Text>.filled(3, state)
+  }
+}
+
+test "a window that was left behind doesn't undo the whorl that grew in another" {
+  set_time_limit(120s)
+  (behind, front) = (open_sill(), open_sill())
+  behind.hide()
+  fill_pan(front, "Ajar")
+  for step in ["Leave for 3 months", "Back to the sill"] { front.click(step) }
+  behind.show()
+  behind.click("Pour 50 ml")
+  for tab in [behind, front] {
+    expect text_of(tab, ".sugar .figure, figcaption") == "68% | After cycle 1: 3 whorls, 0 scars"
   }
 }

@@ -45,3 +45,25 @@ test "only a cycle that added a whorl has new fronds" {
   counts = [0, 1, 2, 3].map(cycle => fronds_after(veteran(), cycle).count(frond => frond.is_new))
   expect counts == [0, 8, 0, 8]
 }
+
+fn shapes(all: [Frond]) -> List<Frond> { all.map(frond => Frond { ..frond, is_new: false }) }
+
+test "the replay has the fronds that were on the sill after each cycle" (cycles: List<(u8, u8)>) {
+  var plant = Plant(:iwahiba)
+  var seen: List<List<Frond>> = [fronds(plant)]
+  for (sunny_ticks, haste) in cycles {
+    plant.wake()
+    for _ in 0..sunny_ticks { plant.live(Conditions { supply: full, loss: 0, light: 100 }) }
+    while not plant.is_dormant() {
+      plant.live(Conditions { supply: 0, loss: 40 + Int(haste) / 4, light: 0 })
+    }
+
+    seen.push(fronds(plant))
+  }
+
+  // A cycle that's still going, with its bud and its scar, is no part of the replay.
+  plant.wake()
+  for _ in 0..100 { plant.live(Conditions { supply: full, loss: 0, light: 100 }) }
+  plant.live(Conditions { supply: 0, loss: 5000, light: 0 })
+  for cycle, then in seen { expect shapes(fronds_after(plant, cycle)) == then }
+}
