@@ -11,7 +11,7 @@ import ./history { History }
 import ./home
 import ./outlook { Outlook }
 import ./phase
-import ./sill { keeps_past }
+import ./sill { Sill, keeps_past }
 import ./species { Species }
 import ./stage { Stage }
 import ./vitals { Vitals }
@@ -21,6 +21,9 @@ import ./vitals { Vitals }
 claim before home.about_to_save(earlier, later) { keeps_past(later, earlier) }
 claim never uses Storage.set except [home.change_sill, home.restore, home.choose]
 claim before home.restore(_) { dialog.confirm returned true }
+
+// Time catches up first, or an absence would use up the water that's poured on coming back.
+claim before Sill.tend(_, _, _) { home.catch_up returned _ }
 
 view Page() {
   <main>

@@ -213,6 +213,11 @@ pub fn Plant.live(edit self, conditions: Conditions) {
   claim @sugar >= old @sugar
   claim time_green(self) <= time_green(old self) + 1
 
+  // Waking can't be repaid for nothing. Sugar and the bud grow only on a green plant in the light.
+  claim if @sugar > old @sugar or @bud() > old @bud() {
+    @moisture() >= green_moisture and conditions.light > 0
+  }
+
   // A cycle is completed just when the plant curls up, and adds a whorl just if its bud is ripe.
   spec was_awake = not old @is_dormant()
   claim @cycles.size == old @cycles.size + (if was_awake and @is_dormant() { 1 } else { 0 })
