@@ -26,27 +26,77 @@ an hour takes an hour. The plants are saved in your browser, and "Save a copy" k
 
 ## The rules
 
-These are proved, for the code in `plant.stet`, `pot.stet` and `sill.stet`:
+### Proved
+
+These hold of every plant, through `Sill.tend`, `Sill.pass` and `Sill.catch_up`, which are what the
+page calls:
 
 - **A dormant plant loses nothing.** No length of time changes it in any way, or wakes it.
-- **Left alone for 30 days, every plant is dormant,** whatever its rig and the weather.
-- **Waking costs sugar:** from 30% to 50% of a full store, or all that's left if that's less.
-- **New fronds start only after that's repaid.** A plant has a bud only if its store is full again.
+- **Left alone for 30 real days, every plant is dormant,** whatever its rig and the weather, and
+  however often you look in.
+- **A tick passes for each whole quarter of an hour** on the device's clock, and the minutes left
+  over are kept. If the clock is set back, no time passes, and the sill counts on from there.
+- **Waking costs sugar:** from 30% to 50% of a full store, or all that's left if that's less. A wet
+  wick always wakes a plant, and nothing else costs sugar.
+- **New fronds start only after that's repaid.** A plant has a bud only if its store is full again,
+  and it makes sugar only while it's green and has light.
 - **Each completed cycle adds at most one whorl.** It adds one just if the bud is ripe when the plant
   goes dormant.
 - **Old scars stay on their original fronds.** Neither time nor care changes or removes a scar or a
   whorl.
-- **Gentle drying never scars.** A quarter of an hour in which a plant loses no more than its
-  tolerance adds no scar.
+- **Gentle drying never scars.** However long an absence is, it adds no scar unless some quarter of
+  an hour in it takes more moisture than the plant's tolerance. Care itself adds none.
+- **Every whorl and scar has the number of the cycle that made it,** and no two added whorls share one.
 
-These are only tested:
+These hold of what the page is given to show:
+
+- **The journal** has a row for each completed cycle, latest first, with that cycle's whorl and scars.
+- **The replay** finds just the whorls and scars that the plant had when that cycle ended. There and
+  on the sill, each whorl has eight fronds, and each frond has just its own scars.
+- **The forecast's** moisture, time until dormancy, whorl and scars are just what leaving does.
+
+And these hold of every handler and task on the page, including any that's added later:
+
+- **None saves a sill in which a plant has lost any of its past,** except to restore a copy, and that
+  only after a yes in a dialog.
+- **Time is caught up before any care is given.**
+
+### Where the proofs stop
+
+- The page's claims rest on Stet's experimental model of a page. They let three short functions in
+  `home.stet` write to storage: `change_sill`, `restore` and `choose`. What those do is only tested.
+- They're about one save at a time. A browser has no lock on its storage, so if two windows save within
+  a few milliseconds, one change can be lost.
+- No proof says that the page reads the clock, or that it catches up when it opens.
+- Time and care are proved never to panic on any sill that can be read, for nearly two billion years
+  after. The other claims say nothing about a call that panics. `stet prove` lists `ticked` as assumed
+  to return, which is the same tick that the sill takes.
+- No claim covers what a view shows or the canvas paints.
+
+### Checked when a save or a copy is read
+
+A copy that fails is refused. A save that fails is set aside, and the page says so and starts afresh.
+
+- Each plant is in its own pot, and its whorls, scars, sugar and cycles agree with each other.
+- It has no more strain than this cycle's scars could leave, no more earned sugar than its green time
+  could make, and no more green time than the sill is old.
+- The last visit was within 2^53 ms of 1970, which is some 285,000 years.
+- The sill is at most a million years old, or two million for the browser's own save.
+
+Play is proved to pass all but the last of those. They don't show that a copy was really played, so a
+careful forgery still gets in.
+
+### Only tested
 
 - Daylight makes sugar, fast drying does scar, and with good timing each species can grow for 14
   cycles without a scar.
-- The forecast is just what leaving does.
-- Real time becomes the right amount of the sill's time, even if the clock is set back.
-- A scar is drawn on the frond that has it, and that frond keeps its bearing as the spiral grows.
-- The controls, the gestures, the figures, the chart, the journal, saving and restoring.
+- The numbers for the weather, the rigs and the species.
+- The page catches up when it's opened or shown again, and when a copy is restored.
+- A sill reads back as it was saved, and so does one from the first release.
+- The forecast's green time and red stretches, and the journal's green time and reasons.
+- The replay's fronds have the sizes that they had. A scar is drawn on the frond that has it, and that
+  frond keeps its bearing as the spiral grows.
+- The controls, the gestures, the figures, the wording, the chart, and two windows at once.
 
 Tests read a few of the pictures' pixels, and the rest was checked by eye.
 
@@ -59,6 +109,7 @@ Tests read a few of the pictures' pixels, and the rest was checked by eye.
 - A plant with too little sugar still wakes, so none is ever stranded. It has to refill its whole
   store before it buds.
 - Each of the first ten new whorls makes a plant thirstier, more tender and dearer to wake.
+- A quarter of an hour scars at most one tip. Any strain beyond that is carried to the next scar.
 - The species are real, but the numbers are made up. This isn't advice on growing them.
 
 ## The code
@@ -67,7 +118,7 @@ It's all in `site/src`.
 
 | Part | Files |
 |-|-|
-| The rules | `weather`, `species`, `plant`, `rig`, `pot`, `sill` |
+| The rules | `weather`, `species`, `plant`, `rig`, `pot`, `sill`, `sill_proofs` |
 | What's said about them | `phase`, `forecast`, `news`, `journal`, `words` |
 | The picture's geometry | `rosette`, `scene`, `sky`, `gesture`, `blend` |
 | Painting | `brush` and the `paint_` files |

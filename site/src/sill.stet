@@ -22,7 +22,7 @@ pub type Sill { pub readonly pots: List<Pot>, pub readonly now: Ticks, settled_m
   claim every i, pot in @pots { Int(pot.plant.species) == i }
   // No plant has been green for longer than the sill has been there.
   claim every pot in @pots { time_green(pot.plant) <= @now - first_morning }
-  // It was settled at a time that a clock can show.
+  // It was settled near enough to 1970 that the time since then can't overflow.
   claim if @settled_ms is some(ms) { SafeInt.of(ms) is not none }
   claim every method { keeps_past(self, old self) }
 
