@@ -1,4 +1,4 @@
-import test_tabs { css, wait }
+import test_tabs { BrowserTab, css, open_blank_tab, wait }
 import ./helpers { fill_pan, open_sill, text_of }
 
 with test_tabs
@@ -125,4 +125,24 @@ test "a window that was left behind doesn't undo the whorl that grew in another"
   for tab in [behind, front] {
     expect text_of(tab, ".sugar .figure, figcaption") == "68% | After cycle 1: 3 whorls, 0 scars"
   }
+}
+
+// Takes some steps, and then ends as a killed browser does, whose `:local` storage forgets them.
+fn crash_after(tab: BrowserTab, steps: fn()) {
+  on_disk = Map.of(tab.stored_keys(:local), key => (key, tab.stored(:local, key) else ""))
+  steps()
+  tab.close()
+  blank = open_blank_tab()
+  for key in blank.stored_keys(:local) { blank.store(:local, key, on_disk.get(key)) }
+  blank.close()
+}
+
+test "a goodbye that's arranged just before the browser is killed still happens" {
+  set_time_limit(120s)
+  tab = open_sill()
+  fill_pan(tab, "Off")
+  crash_after(tab, () => tab.click("Ajar"))
+  wait(24h * 90)
+  expect open_sill().texts(css(".welcome dd"))[0]
+    == "Curled up, with a new whorl at 78% and no new scars."
 }
