@@ -146,3 +146,25 @@ test "a goodbye that's arranged just before the browser is killed still happens"
   expect open_sill().texts(css(".welcome dd"))[0]
     == "Curled up, with a new whorl at 78% and no new scars."
 }
+
+test "whatever was last done is still there after the browser is killed" {
+  set_time_limit(120s)
+  steps: List<Text> = each(
+    ["Pour 50 ml"],
+    ["Tip out"],
+    ["Clay dish", "Three", "Shut"],
+    ["Leave for 3 months", "Back to the sill"],
+    [css("[role=tab] span", text: "Iwahiba")],
+  )
+
+  shown = "#date, #water, .figure, figcaption, [aria-pressed=true], [aria-selected=true]"
+  tab = open_sill()
+  tab.click("Pour 50 ml")
+  var left = ""
+  crash_after(tab, () => {
+    for step in steps { tab.click(step) }
+    left = text_of(tab, shown)
+  })
+
+  expect text_of(open_sill(), shown) == left
+}
