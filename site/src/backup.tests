@@ -1,5 +1,5 @@
 import json
-import test_tabs { BrowserTab, css, wait }
+import test_tabs { BrowserTab, css, open_blank_tab, wait }
 import ./helpers { fill_pan, open_sill, text_of }
 import ./sill { Sill }
 
@@ -31,14 +31,14 @@ test "some other file is refused" {
 
 test "a damaged save is set aside, and the person is told" {
   tab = open_sill()
-  tab.store(:local, "sill", "damaged")
+  tab.store(:unsent, "sill", "damaged")
   wait(1s)
   expect tab.count(css(".toast")) == 0  // An open page still has its plants.
   tab.reload()
   wait(1s)
   expect tab.count(css(".toast")) == 1
   expect tab.has_text(css(".toasts"), "couldn't be read")
-  expect tab.stored(:local, "sill.unread") == "damaged"
+  expect tab.stored(:unsent, "sill.unread") == "damaged"
 }
 
 fn new_sill_with(part: Str, replacement: Str) -> Text {
@@ -63,21 +63,52 @@ test "an impossible copy is refused, and the plants stay as they were" {
   set_time_limit(120s)
   tab = open_sill()
   for step in ["Real time", "Pour 50 ml"] { tab.click(step) }
-  saved = tab.stored(:local, "sill")
+  saved = tab.stored(:unsent, "sill") else panic("a pour is saved")
   offer_copy(tab, impossible_sills()[each(0..4)])
   expect tab.is_visible("That isn't a copy of a sill, so nothing has changed.")
-  expect tab.stored(:local, "sill") == saved
+  expect tab.stored(:unsent, "sill") == saved
 }
 
 test "an impossible save is set aside, as a damaged one is" {
   set_time_limit(120s)
   text = impossible_sills()[each(0..4)]
   tab = open_sill()
-  tab.store(:local, "sill", text)
+  tab.store(:unsent, "sill", text)
   tab.reload()
   wait(1s)
   expect tab.has_text(css(".toasts"), "couldn't be read")
-  expect tab.stored(:local, "sill.unread") == text
+  expect tab.stored(:unsent, "sill.unread") == text
+}
+
+fn open_with_older_save(text: Str) -> BrowserTab {
+  blank = open_blank_tab()
+  blank.store(:local, "sill", text)
+  blank.close()
+  open_sill()
+}
+
+test "an earlier release's save is carried on from, and is left as it was" {
+  set_time_limit(120s)
+  text = first_release.utf8_lossy()
+  tab = open_with_older_save(text)
+  expect text_of(tab, "figcaption") == "After cycle 1: 2 whorls, 5 scars"
+  for step in ["Back to the sill", "Pour 50 ml", "Leave for 3 months"] { tab.click(step) }
+  tab.reload()
+  expect text_of(tab, "figcaption").starts_with("After cycle 2:")
+  expect tab.stored(:local, "sill") == text
+
+  tab.store(:unsent, "sill", "damaged")
+  tab.reload()
+  expect tab.has_text(css(".toasts"), "couldn't be read, so these are from an earlier save")
+  expect text_of(tab, "figcaption") == "After cycle 1: 2 whorls, 5 scars"
+}
+
+test "if an earlier release's save can't be read, it's kept, and the person is told once" {
+  tab = open_with_older_save("damaged")
+  expect tab.has_text(css(".toasts"), "couldn't be read, so these are new")
+  tab.reload()
+  expect tab.count(css(".toast")) == 0
+  expect tab.stored(:local, "sill") == "damaged"
 }
 
 test "the oldest copy that's taken can be played, and is still there after a reload" {

@@ -20,8 +20,13 @@ pub table Pace | label: Str   | ticks: Ticks | hint: Str {
   fast         | "Fast"       | 4            | "Four hours a second, while this plant is awake"
 }
 
-live saved = storage.slot("sill", Sill(), from_text: from_save)
-live saved_choice = storage.slot("chosen", Species.jericho)
+// Earlier releases saved to these, which stand in until there's a newer save.
+live older = storage.slot("sill", Sill(), from_text: from_save)
+live older_choice = storage.slot("chosen", Species.jericho)
+
+// A browser that's killed can lose its last minute of saves, in any area but `:unsent`.
+live saved = storage.slot("sill", @older.value, from_text: from_save, area: :unsent)
+live saved_choice = storage.slot("chosen", @older_choice.value, area: :unsent)
 
 pub var pace = Pace.lapse
 pub var absence: Absence? = none
@@ -65,9 +70,10 @@ pub fn restore(copied: Sill) {
 pub fn dismiss_absence() { @absence = none }
 
 task keep_time {
-  if @saved.is_unreadable {
-    notice = "Your saved plants couldn't be read, so these are new. You can restore a copy below."
-    toasts.show(notice, kind: :error, duration: 0s)
+  if @saved.is_unreadable or (@saved.found is none and @older.is_unreadable) {
+    these = if @older.found is none { "new" } else { "from an earlier save" }
+    notice = "Your saved plants couldn't be read, so these are {these}."
+    toasts.show("{notice} You can restore a copy below.", kind: :error, duration: 0s)
   }
 
   loop {

@@ -127,12 +127,14 @@ test "a window that was left behind doesn't undo the whorl that grew in another"
   }
 }
 
-// Takes some steps, and then ends as a killed browser does, whose `:local` storage forgets them.
+// Takes some steps, and then ends as a killed browser does, whose local storage forgets them. A
+// blank tab sees all of that storage as `:local`, whichever area the page meant.
 fn crash_after(tab: BrowserTab, steps: fn()) {
-  on_disk = Map.of(tab.stored_keys(:local), key => (key, tab.stored(:local, key) else ""))
+  blank = open_blank_tab()
+  on_disk = Map.of(blank.stored_keys(:local), key => (key, blank.stored(:local, key) else ""))
+  expect on_disk.any((key, _) => key.ends_with("sill"))
   steps()
   tab.close()
-  blank = open_blank_tab()
   for key in blank.stored_keys(:local) { blank.store(:local, key, on_disk.get(key)) }
   blank.close()
 }
@@ -143,8 +145,9 @@ test "a goodbye that's arranged just before the browser is killed still happens"
   fill_pan(tab, "Off")
   crash_after(tab, () => tab.click("Ajar"))
   wait(24h * 90)
-  expect open_sill().texts(css(".welcome dd"))[0]
-    == "Curled up, with a new whorl at 78% and no new scars."
+  back = open_sill()
+  wait(1s)  // What the crash took comes back a moment after the page opens.
+  expect back.texts(css(".welcome dd"))[0] == "Curled up, with a new whorl at 78% and no new scars."
 }
 
 test "whatever was last done is still there after the browser is killed" {
