@@ -171,3 +171,11 @@ test "whatever was last done is still there after the browser is killed" {
 
   expect text_of(open_sill(), shown) == left
 }
+
+test "a plant that's kept in real time isn't hurried after a reload" {
+  tab = open_sill()
+  for step in ["Real time", "Pour 50 ml"] { tab.click(step) }
+  tab.reload()
+  wait(2s)
+  expect text_of(tab, "#date") == "Day 1, 09:00"
+}
