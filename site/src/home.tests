@@ -179,3 +179,16 @@ test "a plant that's kept in real time isn't hurried after a reload" {
   wait(2s)
   expect text_of(tab, "#date") == "Day 1, 09:00"
 }
+
+// This finds the choices on the page, so it covers any that's added later.
+test "every choice is still made when the page is next opened, even after a crash" {
+  set_time_limit(120s)
+  var tab = open_sill()
+  choices = tab.texts(css("button[aria-pressed]"))
+  expect choices.has("Fast") and choices.has("Shut")
+  for choice in choices {
+    crash_after(tab, () => tab.click(choice))
+    tab = open_sill()
+    expect tab.texts(css("[aria-pressed=true]")).has(choice)
+  }
+}
