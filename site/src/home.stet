@@ -1,4 +1,5 @@
 // The page's state: the sill, which is saved at every change, and the passing of time.
+import json { Json }
 import storage
 import widgets/toasts
 import ./news { Absence }
@@ -20,6 +21,8 @@ pub table Pace | label: Str   | ticks: Ticks | hint: Str {
   fast         | "Fast"       | 4            | "Four hours a second, while this plant is awake"
 }
 
+pub Pace is Json
+
 // Earlier releases saved to these, which stand in until there's a newer save.
 live older = storage.slot("sill", Sill(), from_text: from_save)
 live older_choice = storage.slot("chosen", Species.jericho)
@@ -27,12 +30,13 @@ live older_choice = storage.slot("chosen", Species.jericho)
 // A browser that's killed can lose its last minute of saves, in any area but `:unsent`.
 live saved = storage.slot("sill", @older.value, from_text: from_save, area: :unsent)
 live saved_choice = storage.slot("chosen", @older_choice.value, area: :unsent)
+live saved_pace = storage.slot("pace", Pace.lapse, area: :unsent)
 
-pub var pace = Pace.lapse
 pub var absence: Absence? = none
 
 pub live sill = @saved.value
 pub live chosen = @saved_choice.value
+pub live pace = @saved_pace.value
 pub live now = @sill.now
 pub live pot = @sill.pot(@chosen)
 pub live is_pouring = hold_can.running
@@ -43,7 +47,7 @@ live is_lapsing =
 
 pub fn choose(species: Species) { @saved_choice.set(species) }
 
-pub fn set_pace(next: Pace) { @pace = next }
+pub fn set_pace(next: Pace) { @saved_pace.set(next) }
 
 pub fn tend(care: Care) {
   catch_up()
