@@ -192,3 +192,10 @@ test "every choice is still made when the page is next opened, even after a cras
     expect tab.texts(css("[aria-pressed=true]")).has(choice)
   }
 }
+
+test "with two windows in view, an hour still takes a second" {
+  (one, two) = (open_sill(), open_sill())
+  one.click("Pour 50 ml")
+  wait(2s)
+  for tab in [one, two] { expect text_of(tab, "#date") == "Day 1, 11:00" }
+}
