@@ -15,11 +15,20 @@ import ./sill { Sill, keeps_past }
 import ./species { Species }
 import ./stage { Stage }
 import ./vitals { Vitals }
+import ./turns
 
 // No handler or task can save a sill in which a plant has lost any of its past. The one exception
 // is to restore a copy, and the person has to agree to that.
 claim before home.about_to_save(earlier, later) { keeps_past(later, earlier) }
-claim never uses Storage.set except [home.change_sill, home.restore, home.choose, home.set_pace]
+
+claim never uses Storage.set except [
+  home.change_sill,
+  home.restore,
+  home.choose,
+  home.set_pace,
+  turns.hold,
+]
+
 claim before home.restore(_) { dialog.confirm returned true }
 
 // Time catches up first, or an absence would use up the water that's poured on coming back.

@@ -6,6 +6,7 @@ import ./news { Absence }
 import ./pot { Care }
 import ./sill { Sill, from_save }
 import ./species { Species }
+import ./turns
 import ./weather { Ticks, ticks_per_day, ticks_per_hour }
 
 const beat = 250ms
@@ -84,7 +85,7 @@ task keep_time {
     while not Window.is_visible() { await Window.wait_for(["visibilitychange"]) }
     catch_up()
     await sleep(beat)
-    if Window.is_visible() and @is_lapsing and @pace.ticks > 0 { pass(@pace.ticks) }
+    if turns.is_ours and @is_lapsing and @pace.ticks > 0 { pass(@pace.ticks) }
   }
 }
 

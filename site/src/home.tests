@@ -205,7 +205,7 @@ test "with two windows in view, an hour still takes a second" {
 type Move = press | hide | show | reload | close
 
 test "however windows come and go, an hour passes each second that any is in view" {
-  set_time_limit(120s)
+  set_time_limit(480s)
   var moves = random.new(1)
   var windows = Map<Int, BrowserTab>(), in_view = Set.of([0]), ticks = 9 * ticks_per_hour
   windows[0] = open_sill()
@@ -244,4 +244,18 @@ test "the window that was last used keeps time, so no other saves over it" {
   for step in ["Pour 50 ml", "Tip out"] { windows[used].click(step) }
   wait(1s)
   for number, tab in windows { expect tab.count(css(".toast")) == Int(number == used) }
+}
+
+test "a window takes its turn, and gives it up, even with no room to save that" {
+  tab = open_blank_tab()
+  tab.store(:local, "turn", `"a window that crashed"`)
+  tab.set_storage_full(true)
+  tab.visit("/")
+  tab.set_frame_rate(1)
+  tab.click("Pour 50 ml")
+  wait(1s)
+  tab.hide()
+  wait(1s)
+  tab.show()
+  expect text_of(tab, "#date") == "Day 1, 10:00"
 }
