@@ -259,3 +259,18 @@ test "a window takes its turn, and gives it up, even with no room to save that" 
   tab.show()
   expect text_of(tab, "#date") == "Day 1, 10:00"
 }
+
+test "looking at a dormant plant doesn't hurry another through the night" {
+  set_time_limit(120s)
+  tab = open_sill()
+  fill_pan(tab, "Off")
+  wait(11s)
+  tab.click(css("[role=tab] span", text: "Iwahiba"))
+  wait(12s)
+  expect text_of(tab, "#date") == "Day 1, 20:00"
+
+  // Once they're all dormant, it does run on to the morning.
+  for step in ["Leave for 3 months", "Back to the sill"] { tab.click(step) }
+  wait(13s)
+  expect text_of(tab, "#date") == "Day 92, 07:30"
+}
