@@ -42,9 +42,7 @@ pub live now = @sill.now
 pub live pot = @sill.pot(@chosen)
 pub live is_pouring = hold_can.running
 
-// The time-lapse runs on until morning, so that nobody is left with a dormant plant in the dark.
-live is_lapsing =
-  @absence is none and (not @pot.plant.is_dormant() or weather.sun_height(@now) < 50)
+live is_lapsing = @absence is none and @sill.may_hurry(@chosen)
 
 pub fn choose(species: Species) { @saved_choice.set(species) }
 

@@ -54,6 +54,17 @@ pub fn Sill.pot(self, species: Species) -> Pot {
   @pots[Int(species)]
 }
 
+// Whether the time-lapse runs while someone watches this plant.
+pub fn Sill.may_hurry(self, watched: Species) -> Bool {
+  // While any plant could come to harm, it runs just if the one in view is awake.
+  claim if @pots.any(pot => not pot.plant.is_dormant()) {
+    result == not @pot(watched).plant.is_dormant()
+  }
+
+  // It runs on until morning, so that nobody is left with a dormant plant in the dark.
+  not @pot(watched).plant.is_dormant() or weather.sun_height(@now) < 50
+}
+
 pub fn Sill.tend(edit self, species: Species, care: Care) {
   claim every i, pot in old @pots { i == Int(species) or identical(@pots[i], pot) }
   claim every i, pot in old @pots { grew_from(@pots[i].plant, pot.plant) }
