@@ -61,8 +61,10 @@ pub fn Sill.may_hurry(self, watched: Species) -> Bool {
     result == not @pot(watched).plant.is_dormant()
   }
 
-  // It runs on until morning, so that nobody is left with a dormant plant in the dark.
-  not @pot(watched).plant.is_dormant() or weather.sun_height(@now) < 50
+  if not @pot(watched).plant.is_dormant() { return true }
+
+  // Once they're all dormant it runs on until morning, so that nobody is left in the dark.
+  @pots.all(pot => pot.plant.is_dormant()) and weather.sun_height(@now) < 50
 }
 
 pub fn Sill.tend(edit self, species: Species, care: Care) {
