@@ -274,3 +274,18 @@ test "looking at a dormant plant doesn't hurry another through the night" {
   wait(13s)
   expect text_of(tab, "#date") == "Day 92, 07:30"
 }
+
+test "news that nobody has read isn't replaced by the next absence's" {
+  set_time_limit(120s)
+  tab = open_sill()
+  fill_pan(tab, "Off")
+  for time in [24h * 30, 3h] { hide_for(tab, time) }
+  expect tab.texts(css(".welcome dd"))[0] == "Curled up, with no new whorl and 13 new scars."
+  expect tab.is_visible("You were away for 30 days")
+}
+
+fn hide_for(tab: BrowserTab, time: Duration) {
+  tab.hide()
+  wait(time)
+  tab.show()
+}
