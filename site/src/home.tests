@@ -1,5 +1,5 @@
 import random
-import test_tabs { BrowserTab, css, open_blank_tab, wait }
+import test_tabs { BrowserTab, css, open_blank_tab, open_tab, wait }
 import ./helpers { fill_pan, open_sill, text_of }
 import ./words
 
@@ -288,4 +288,15 @@ fn hide_for(tab: BrowserTab, time: Duration) {
   tab.hide()
   wait(time)
   tab.show()
+}
+
+test "the welcome is the same, whether or not the page was in view along the way" {
+  set_time_limit(240s)
+  (glimpsed, unseen) = (open_sill(), open_tab("/", browser: "other"))
+  for tab in [glimpsed, unseen] { fill_pan(tab, "Raised") }
+  unseen.hide()
+  for time in [each(3h, 90h), each(45m, 3h, 240h)] { hide_for(glimpsed, time) }
+  unseen.show()
+  expect text_of(unseen, ".welcome").starts_with("You were away")
+  expect text_of(glimpsed, ".welcome") == text_of(unseen, ".welcome")
 }
