@@ -2,7 +2,7 @@
 import json { Json }
 import storage
 import widgets/toasts
-import ./news { Absence }
+import ./news
 import ./pot { Care }
 import ./sill { Sill, from_save }
 import ./species { Species }
@@ -33,13 +33,15 @@ live saved = storage.slot("sill", @older.value, from_text: from_save, area: :uns
 live saved_choice = storage.slot("chosen", @older_choice.value, area: :unsent)
 live saved_pace = storage.slot("pace", Pace.lapse, area: :unsent)
 
-pub var absence: Absence? = none
+// The sill before and after an absence, until the news of it has been read.
+var away: (Sill, Sill)? = none
 
 pub live sill = @saved.value
 pub live chosen = @saved_choice.value
 pub live pace = @saved_pace.value
 pub live now = @sill.now
 pub live pot = @sill.pot(@chosen)
+pub live absence = @away.map(((left, found)) => news.of_absence(left, found))
 pub live is_pouring = hold_can.running
 
 live is_lapsing = @absence is none and @sill.may_hurry(@chosen)
@@ -70,7 +72,7 @@ pub fn restore(copied: Sill) {
   catch_up()
 }
 
-pub fn dismiss_absence() { @absence = none }
+pub fn dismiss_absence() { @away = none }
 
 task keep_time {
   if @saved.is_unreadable or (@saved.found is none and @older.is_unreadable) {
@@ -99,8 +101,11 @@ fn pass(ticks: Ticks) {
     it.pass(ticks)
   })
 
-  if after.now - before.now >= shortest_absence {
-    @absence = news.of_absence(before, after)
+  // Unread news is added to, unless the sill has been changed since, as by another window.
+  if @away is some((left, found)) and found == before {
+    @away = (left, after)
+  } else if after.now - before.now >= shortest_absence {
+    @away = (before, after)
   } else {
     for sentence in news.of_cycles(before, after) { toasts.show(sentence, duration: 8s) }
   }
