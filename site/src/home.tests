@@ -300,3 +300,20 @@ test "the welcome is the same, whether or not the page was in view along the way
   expect text_of(unseen, ".welcome").starts_with("You were away")
   expect text_of(glimpsed, ".welcome") == text_of(unseen, ".welcome")
 }
+
+// A device that sleeps wakes partway through a beat, with its clock far past the save's. A test's
+// clock can't jump, so this moves the save's back.
+fn sleep_device(tab: BrowserTab, time: Duration) {
+  text = tab.stored(:unsent, "sill") else panic("nothing is saved")
+  (front, rest) = text.cut_last(':')
+  settled_ms = rest?.strip_suffix("}")?.to_int() else panic("a save ends with its time")
+  tab.store(:unsent, "sill", "{front}:{settled_ms - time.ms()}\}")
+}
+
+test "an hour's sleep isn't called two" {
+  tab = open_sill()
+  for step in ["Fast", "Pour 50 ml"] { tab.click(step) }
+  sleep_device(tab, 1h)
+  wait(1s)
+  expect text_of(tab, "#date, .welcome h2") == "Day 1, 14:00"
+}
