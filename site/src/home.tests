@@ -317,3 +317,23 @@ test "an hour's sleep isn't called two" {
   wait(1s)
   expect text_of(tab, "#date, .welcome h2") == "Day 1, 14:00"
 }
+
+type Leaving = hiding | closing | sleeping
+
+test "an absence is as long as it really was, at any pace and however it began" {
+  set_time_limit(120s)
+  var tab = open_sill()
+  for step in [Pace.all[each(0..Pace.all.size)].label, "Pour 50 ml"] { tab.click(step) }
+  match Leaving.all[each(0..Leaving.all.size)] {
+    :hiding => hide_for(tab, 3h)
+    :sleeping => sleep_device(tab, 3h)
+    :closing => {
+      tab.close()
+      wait(3h)
+      tab = open_sill()
+    }
+  }
+
+  wait(1s)
+  expect text_of(tab, "#date, .welcome h2") == "Day 1, 12:00 | You were away for 3 hours"
+}
