@@ -82,10 +82,14 @@ task keep_time {
   }
 
   loop {
-    while not Window.is_visible() { await Window.wait_for(["visibilitychange"]) }
+    await until turns.is_ours
     catch_up()
     await sleep(beat)
-    if turns.is_ours and @is_lapsing and @pace.ticks > 0 { pass(@pace.ticks) }
+    if not turns.is_ours { continue }
+
+    // The device may have slept too, and the welcome for that comes before any more hurrying.
+    catch_up()
+    if @is_lapsing and @pace.ticks > 0 { pass(@pace.ticks) }
   }
 }
 
