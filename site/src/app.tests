@@ -1,4 +1,4 @@
-import test_tabs { BrowserTab, css, wait }
+import test_tabs { BrowserTab, css, role, wait }
 import ./helpers { color_at, fill_pan, open_sill, text_of }
 
 with test_tabs
@@ -124,4 +124,22 @@ test "the page fits a phone, with a journal to show" {
 test "nothing that's pressed at random breaks it" {
   set_time_limit(120s)
   open_sill().run_random_steps(40)
+}
+
+// The tooltips that show as Tab goes from the top of the page to its foot.
+fn tips_by_keyboard(tab: BrowserTab) -> Text {
+  var tips = List<Text>()
+  tab.focus(css("[role=tab][aria-selected=true]"))
+  while not tab.is_focused("Save a copy") {
+    tab.press("tab")
+    wait(500ms)
+    tips += tab.texts(role(:tooltip))
+  }
+
+  tips.join(" | ")
+}
+
+test "the keyboard can find out which day the dry wind comes" {
+  set_time_limit(120s)
+  expect tips_by_keyboard(open_sill()).contains("Day 4: Dry wind")
 }
