@@ -143,3 +143,21 @@ test "the keyboard can find out which day the dry wind comes" {
   set_time_limit(120s)
   expect tips_by_keyboard(open_sill()).contains("Day 4: Dry wind")
 }
+
+// This counts the page's tooltips, so one that's added later can't be left out.
+test "the keyboard can read whatever a tooltip tells the mouse" {
+  set_time_limit(120s)
+  tab = open_sill()
+  tab.click("Real time")
+  fill_pan(tab, "Shut")
+  by_keyboard = tips_by_keyboard(tab)
+  var tips = List<Text>()
+  for parent in ["[aria-label=Pace]", ".chart ol"] {
+    for nth in 1..=tab.count(css("{parent} > *")) {
+      tips.push(tab.attribute(css("{parent} > :nth-child({nth})"), "data-tip") else continue)
+    }
+  }
+
+  expect tips.size == tab.count(css("[data-tip]"))
+  for tip in tips { expect by_keyboard.contains(tip) }
+}
