@@ -184,6 +184,7 @@ canvas { display: block; width: 100%; height: auto; border-radius: 14px; }
 }
 
 .chart ol { position: absolute; inset: 0; display: flex; margin: 0; padding: 0; list-style: none; }
+.chart ol:focus-visible { border-radius: inherit; outline: 2px solid var(--primary); outline-offset: -2px; }
 
 .chart li {
   overflow: hidden;

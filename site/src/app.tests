@@ -152,7 +152,7 @@ test "the keyboard can read whatever a tooltip tells the mouse" {
   fill_pan(tab, "Shut")
   by_keyboard = tips_by_keyboard(tab)
   var tips = List<Text>()
-  for parent in ["[aria-label=Pace]", ".chart ol"] {
+  for parent in ["[aria-label=Pace]", ".chart", ".chart ol"] {
     for nth in 1..=tab.count(css("{parent} > *")) {
       tips.push(tab.attribute(css("{parent} > :nth-child({nth})"), "data-tip") else continue)
     }

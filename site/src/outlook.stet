@@ -1,6 +1,6 @@
 // The forecast, in a sentence and as a chart of moisture under the coming weather.
 import icons { Icon }
-import ./forecast { Forecast, Stretch }
+import ./forecast { Day, Forecast, Stretch }
 import ./home
 import ./plant { Level, full, green_moisture }
 import ./weather { Weather, ticks_per_day }
@@ -34,12 +34,14 @@ pub view Outlook() {
 view Chart(ahead: Forecast) {
   live span = max(fewest_days, ahead.ticks().ceil_div(ticks_per_day)) * ticks_per_day
   live course = points(ahead, Stretch { from: 0, to: ahead.ticks() }, @span)
+  live days = forecast.days(home.now, @span)
 
+  // The keyboard stops once for all the days, since each soon passes and would lose the focus.
   <div class="chart">
-    <ol aria-label="The coming weather">
-      for day in forecast.days(home.now, @span) {
+    <ol aria-label="The coming weather" tabindex="0" data-tip={@days.map(caption).join(" · ")}>
+      for day in @days {
         share = 100.0 * F64(day.stretch.to - day.stretch.from) / F64(@span)
-        <li style.width="{share}%" data-tip="Day {day.number + 1}: {day.weather.label}">
+        <li style.width="{share}%" data-tip={caption(day)}>
           <WeatherIcon today={day.weather}/>
           <span class="sr-only">{day.weather.label}</span>
         </li>
@@ -65,6 +67,8 @@ view Chart(ahead: Forecast) {
     <li class="strained">"Too fast"</li>
   </ul>
 }
+
+fn caption(day: Day) -> Text { "Day {day.number + 1}: {day.weather.label}" }
 
 fn y_of(moisture: Level) -> F64 {
   3.0 + (chart_height - 6.0) * F64(full - moisture) / F64(full)
