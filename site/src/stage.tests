@@ -1,5 +1,5 @@
 import test_tabs { BrowserTab, css, wait }
-import ./helpers { open_sill, text_of }
+import ./helpers { color_at, open_sill, text_of }
 
 with test_tabs
 
@@ -59,4 +59,16 @@ test "a finger that scrolls the page moves nothing in the picture" {
   tab.pointer_down()
   tab.pointer_up()
   expect water_and_cover(tab) == "50 of 250 ml | Raised"
+}
+
+fn is_can_in_view(tab: BrowserTab) -> Bool {
+  color = color_at(tab, 780.0, 531.0)
+  color.r > color.b + 80
+}
+
+test "the can doesn't follow to a plant that wasn't watered" {
+  tab = open_sill()
+  tab.click("Pour 50 ml")
+  tab.click(css("[role=tab] span", text: "Iwahiba"))
+  expect not is_can_in_view(tab)
 }
