@@ -1,5 +1,6 @@
 import test_tabs { BrowserTab, css, wait }
 import ./helpers { color_at, open_sill, text_of }
+import ./species { Species }
 
 with test_tabs
 
@@ -71,4 +72,17 @@ test "the can doesn't follow to a plant that wasn't watered" {
   tab.click("Pour 50 ml")
   tab.click(css("[role=tab] span", text: "Iwahiba"))
   expect not is_can_in_view(tab)
+}
+
+test "the can is shown at just the pot that it's pouring into" {
+  set_time_limit(120s)
+  tab = open_sill()
+  for watered in Species.all {
+    tab.click(css("[role=tab] span", text: watered.label))
+    tab.click("Pour 50 ml")
+    for seen in Species.all.filter(other => other != watered) + [watered] {
+      tab.click(css("[role=tab] span", text: seen.label))
+      expect is_can_in_view(tab) == (seen == watered)
+    }
+  }
 }
