@@ -33,6 +33,8 @@ live saved = storage.slot("sill", @older.value, from_text: from_save, area: :uns
 live saved_choice = storage.slot("chosen", @older_choice.value, area: :unsent)
 live saved_pace = storage.slot("pace", Pace.lapse, area: :unsent)
 
+var watered: Species? = none
+
 // The sill before and after an absence, until the news of it has been read.
 var away: (Sill, Sill)? = none
 
@@ -42,7 +44,7 @@ pub live pace = @saved_pace.value
 pub live now = @sill.now
 pub live pot = @sill.pot(@chosen)
 pub live absence = @away.map(((left, found)) => news.of_absence(left, found))
-pub live is_pouring = hold_can.running
+pub live is_pouring = @watered == @chosen
 
 live is_lapsing = @absence is none and @sill.may_hurry(@chosen)
 
@@ -52,16 +54,18 @@ pub fn set_pace(next: Pace) { @saved_pace.set(next) }
 
 pub fn tend(care: Care) {
   catch_up()
-  if care == :pour and not @pot.is_full() { hold_can() }
+  if care == :pour and not @pot.is_full() { hold_can(@chosen) }
   target = @chosen
   _ = change_sill(it => it.tend(target, care))
 }
 
-// The watering can is in the picture for as long as this runs.
-action hold_can() {
+// The watering can is in that plant's picture for as long as this runs.
+action hold_can(species: Species) {
   restart if running
 
+  @watered = species
   await sleep(1s)
+  @watered = none
 }
 
 pub fn take_trip() { pass(trip) }
