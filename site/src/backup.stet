@@ -7,6 +7,11 @@ import widgets/toasts
 import ./home
 import ./sill { from_copy }
 
+// The browser's promise not to clear this site's storage when the device is short of room.
+pub port Lasting {
+  ask() within forever -> granted | refused
+}
+
 var files_read = 0
 
 action restore(file: File) {

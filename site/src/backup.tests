@@ -138,3 +138,24 @@ test "a copy from the first release keeps its past, and lives through the time s
   tab.type("Cycle to show", "4")
   expect text_of(tab, "figcaption") == "After cycle 4: 6 whorls, 0 scars"
 }
+
+type RefusingBrowser {}
+
+RefusingBrowser is Lasting {
+  fn ask(self) -> Lasting.ask { :refused }
+}
+
+test "the browser is asked to keep the plants, once a visit, if any has been woken"
+    with Lasting = RefusingBrowser {} {
+  set_time_limit(120s)
+  tab = open_sill()
+  tab.click("Ajar")
+  expect Lasting.ask.calls.size == 0
+  for step in ["Pour 50 ml", "Leave for 3 months", "Back to the sill"] {
+    tab.click(step)
+    expect Lasting.ask.calls.size == 1
+  }
+
+  tab.reload()
+  expect Lasting.ask.calls.size == 2
+}
