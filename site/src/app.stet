@@ -3,7 +3,7 @@ import widgets/dialog
 import widgets/tabs
 import widgets/toasts
 import widgets/tooltips
-import ./backup { Backup }
+import ./backup { Backup, Lasting, ThisBrowser }
 import ./clock { ClockBar }
 import ./controls { Controls }
 import ./guide { Guide }
@@ -14,8 +14,10 @@ import ./phase
 import ./sill { Sill, keeps_past }
 import ./species { Species }
 import ./stage { Stage }
-import ./vitals { Vitals }
 import ./turns
+import ./vitals { Vitals }
+
+with Lasting = ThisBrowser {}
 
 // No handler or task can save a sill in which a plant has lost any of its past. The one exception
 // is to restore a copy, and the person has to agree to that.
@@ -27,6 +29,7 @@ claim never uses Storage.set except [
   home.choose,
   home.set_pace,
   turns.hold,
+  Lasting.ask,
 ]
 
 claim before home.restore(_) { dialog.confirm returned true }

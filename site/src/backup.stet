@@ -12,7 +12,26 @@ pub port Lasting {
   ask() within forever -> granted | refused
 }
 
+pub data ThisBrowser {}
+
+pub ThisBrowser is Lasting {
+  fn ask(self) -> Lasting.ask {
+    if not window.is_secure_context { return :refused }
+    is_granted = await navigator.storage.persist() catch _ { false }
+    if is_granted { :granted } else { :refused }
+  }
+}
+
 var files_read = 0
+
+live was_any_woken =
+  home.sill.pots.any(pot => not pot.plant.is_dormant() or not pot.plant.cycles.is_empty())
+
+// Some browsers pass the question on to the person, so it waits until there's something to lose.
+task ask_to_last {
+  await until @was_any_woken
+  _ = await Lasting.ask()
+}
 
 action restore(file: File) {
   queue if running
