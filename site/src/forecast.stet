@@ -26,10 +26,15 @@ pub fn of(pot: Pot, now: Ticks) -> Forecast {
     and result.scars == end.plant.scars.size - pot.plant.scars.size
     and result.whorl == end.plant.whorls.get(pot.plant.whorls.size)?.size
 
+  // The guide says to arrange things until the red leaves the forecast.
+  claim if result.strained.is_empty() { result.scars == 0 }
+
   var future = copy pot
   var moistures: List<Level> = [pot.plant.moisture()], strained = List<Stretch>()
   while not future.plant.is_dormant() {
     invariant moistures.size > 0 and left_for(pot, now, moistures.size - 1) == future
+    invariant future.plant.is_dormant() or future.plant.tolerance() == pot.plant.tolerance()
+    invariant if strained.is_empty() { future.plant.scars == pot.plant.scars }
     invariant every at, level in moistures {
       left_for(pot, now, at) is some(then)
         and then.plant.moisture() == level

@@ -191,6 +191,23 @@ spec fn extends<T: Equal>(later: [T], earlier: [T]) -> Bool {
   later.size >= earlier.size and every i in 0..earlier.size { later[i] == earlier[i] }
 }
 
+// How much more moisture a tick took than the plant can bear. One that stays green can bear any.
+pub spec fn haste(later: Plant, earlier: Plant) -> Int {
+  lost = earlier.moisture() - later.moisture()
+  is_gentle = later.moisture() >= green_moisture or lost <= earlier.tolerance()
+  if is_gentle { 0 } else { lost - earlier.tolerance() }
+}
+
+// All of a tick's haste becomes strain or a scar, and the bud shrinks only by what a scar costs.
+pub spec fn paid_for_haste(later: Plant, earlier: Plant) -> Bool {
+  (some(now), some(was)) = (later.spell, earlier.spell) else return true
+  scars = later.scars.size - earlier.scars.size
+  strain = was.strain + haste(later, earlier)
+  scars == (if strain > was.strain and strain >= strain_per_scar { 1 } else { 0 })
+    and now.strain == strain - scars * strain_per_scar
+    and now.bud >= was.bud - scars * full * 8 / 100
+}
+
 // A plant that can't afford to wake spends all that it has, so neglect can never strand it.
 pub fn Plant.wake(edit self) {
   claim not @is_dormant() and @moisture() == old @moisture()
@@ -229,7 +246,8 @@ pub fn Plant.live(edit self, conditions: Conditions) {
   }
 
   // Drying gently never leaves a scar.
-  claim if old @moisture() - @moisture() <= old @tolerance() { @scars == old @scars }
+  claim if haste(self, old self) == 0 { @scars == old @scars }
+  claim paid_for_haste(self, old self)
 
   var spell = @spell else return
   if spell.moisture == 0 and conditions.supply == 0 { return @curl_up(spell) }

@@ -1,6 +1,9 @@
 // One plant in its rig, and the water that moves through them.
 import json { Json }
-import ./plant { Conditions, Plant, full, grew_from, strain_per_scar, time_green, waking_cost }
+import ./plant {
+  Conditions, Plant, full, grew_from, haste, paid_for_haste, strain_per_scar, time_green,
+  waking_cost,
+}
 import ./rig { Rig, Water, drops_per_ml }
 import ./species { Species }
 import ./weather { Air, Ticks, ticks_per_day }
@@ -92,6 +95,7 @@ fn Pot.tick(edit self, air: Air) {
   claim if old @plant.is_dormant() { identical(@plant, old @plant) }
   claim grew_from(@plant, old @plant)
   claim time_green(@plant) <= time_green(old @plant) + 1
+  claim paid_for_haste(@plant, old @plant)
   claim all_water(self) <= max(0, all_water(old self) - least_loss)
   claim if all_water(old self) == 0 { @plant.is_dormant() }
 
@@ -120,7 +124,7 @@ pub spec fn dries_gently(pot: Pot, from: Ticks, ticks: Int) -> Bool {
 
 spec fn is_gentle(pot: Pot, from: Ticks, tick: Int) -> Bool {
   if left_for(pot, from, tick) is some(before) and left_for(pot, from, tick + 1) is some(after) {
-    before.plant.moisture() - after.plant.moisture() <= before.plant.tolerance()
+    haste(after.plant, before.plant) == 0
   } else {
     true
   }
