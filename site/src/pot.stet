@@ -96,6 +96,7 @@ fn Pot.tick(edit self, air: Air) {
   claim grew_from(@plant, old @plant)
   claim time_green(@plant) <= time_green(old @plant) + 1
   claim paid_for_haste(@plant, old @plant)
+  claim air.light > 0 or (@plant.sugar == old @plant.sugar and @plant.bud() <= old @plant.bud())
   claim all_water(self) <= max(0, all_water(old self) - least_loss)
   claim if all_water(old self) == 0 { @plant.is_dormant() }
 
@@ -134,6 +135,7 @@ spec fn is_gentle(pot: Pot, from: Ticks, tick: Int) -> Bool {
 pub fn Pot.pass(edit self, from: Ticks, ticks: Ticks) {
   require (@plant.spell?.green_ticks else 0) <= from and from + ticks <= end_of_time
   claim never panics
+  claim @rig == old @rig
   claim if old @plant.is_dormant() { identical(@plant, old @plant) }
   claim grew_from(@plant, old @plant)
   claim @plant.sugar >= old @plant.sugar

@@ -39,6 +39,8 @@ pub fn sun_height(now: Ticks) -> Percent {
 }
 
 pub fn air_at(now: Ticks) -> Air {
+  claim 5 <= now / ticks_per_hour % 24 < 21 or result.light == 0
+
   today = on_day(now / ticks_per_day)
   sun = sun_height(now)
   Air { light: today.light * sun / 100, heat: today.heat * sun / 100, draft: today.draft }
