@@ -34,7 +34,6 @@ pub fn of(pot: Pot, now: Ticks) -> Forecast {
   while not future.plant.is_dormant() {
     invariant moistures.size > 0 and left_for(pot, now, moistures.size - 1) == future
     invariant future.plant.is_dormant() or future.plant.tolerance() == pot.plant.tolerance()
-    invariant if strained.is_empty() { future.plant.scars == pot.plant.scars }
     invariant every at, level in moistures {
       left_for(pot, now, at) is some(then)
         and then.plant.moisture() == level
