@@ -11,6 +11,25 @@ one has been tried only in Chromium.
     stet test           # runs the tests, which need Chromium
     stet prove          # proves the claims
 
+## Questions for the owner
+
+The brief doesn't settle these, and each can cost someone a whorl or a plant.
+
+1. **Is the browser a safe enough home?** The page asks it to keep the plants, but it may refuse, as
+   a new Chromium does, and Safari may clear a site after a week without a visit. Then only "Save a
+   copy" helps. The page could nag for a copy, or a server could keep them.
+2. **Should "Leave for 3 months" ask first?** It's one press and can't be undone. It dries all three
+   plants, though only one's forecast is in view.
+3. **Should the time-lapse stop when the sill is out of sight?** It runs while you read the guide,
+   choose a copy or answer "Restore this copy?". The plants then end up as they were forecast to.
+4. **Should a clock that's set back, and then put right, count as an absence?** It does, so an awake
+   plant dries out at once. If it didn't, a clock that was once far ahead would stop real time.
+5. **Should a save that can't be read be offered as a file?** It's kept in storage, where only a
+   programmer can reach it, and one bad pot sets all three aside.
+6. **How old should a plant get and still move smoothly?** Every frond is painted. With no GPU, 22
+   whorls ran at 18 frames a second, 52 at 9, and 102 at 5, where the time-lapse ran at under half
+   speed. Leaving out buried fronds would be faster, and could hide old scars.
+
 ## How to use it
 
 1. **Fill the saucer.** Press Pour, or the saucer itself. A wet wick wakes the plant, which costs sugar.
@@ -22,7 +41,11 @@ one has been tried only in Chromium.
    is dormant. Under the sill are a journal and the spiral as it was after each cycle.
 
 While you watch a plant that's awake, an hour passes each second, for all three. While you're away,
-an hour takes an hour. The plants are saved in your browser, and "Save a copy" keeps them in a file.
+an hour takes an hour. Once all three are dormant, a night is hurried on to the morning. The pace
+that you choose is remembered. If several windows are open, the one that you last used keeps time.
+
+The plants are saved in your browser, and "Save a copy" keeps them in a file. Once you've woken one,
+the page asks the browser not to clear them, and some browsers pass that question on to you.
 
 ## The rules
 
@@ -39,13 +62,19 @@ page calls:
 - **Waking costs sugar:** from 30% to 50% of a full store, or all that's left if that's less. A wet
   wick always wakes a plant, and nothing else costs sugar.
 - **New fronds start only after that's repaid.** A plant has a bud only if its store is full again,
-  and it makes sugar only while it's green and has light.
+  and it makes sugar only while it's green and has light, so never at night.
 - **Each completed cycle adds at most one whorl.** It adds one just if the bud is ripe when the plant
   goes dormant.
 - **Old scars stay on their original fronds.** Neither time nor care changes or removes a scar or a
   whorl.
 - **Gentle drying never scars.** However long an absence is, it adds no scar unless some quarter of
-  an hour in it takes more moisture than the plant's tolerance. Care itself adds none.
+  an hour in it takes more moisture than the plant's tolerance, and leaves it too dry to be green.
+  Care itself adds none.
+- **Fast drying does.** All that such a tick takes beyond the tolerance becomes strain, and enough
+  strain scars a tip. A scar costs the bud at most 8% of a full one, and nothing else shrinks it
+  while the plant is awake.
+- **A rig stays as you arranged it.** Time never changes it. Care changes just what you chose, and
+  spills only the water that the saucer can't hold.
 - **Every whorl and scar has the number of the cycle that made it,** and no two added whorls share one.
 
 These hold of what the page is given to show:
@@ -53,20 +82,24 @@ These hold of what the page is given to show:
 - **The journal** has a row for each completed cycle, latest first, with that cycle's whorl and scars.
 - **The replay** finds just the whorls and scars that the plant had when that cycle ended. There and
   on the sill, each whorl has eight fronds, and each frond has just its own scars.
-- **The forecast's** moisture, time until dormancy, whorl and scars are just what leaving does.
+- **The forecast's** moisture, time until dormancy, whorl and scars are just what leaving does. If
+  it has no red stretch, there will be no new scar.
+- **The time-lapse** is allowed, while any plant is awake, just if the one in view is.
 
 And these hold of every handler and task on the page, including any that's added later:
 
 - **None saves a sill in which a plant has lost any of its past,** except to restore a copy, and that
   only after a yes in a dialog.
-- **Time is caught up before any care is given.**
+- **None gives care without first calling `home.catch_up`.** What that does is only tested.
 
 ### Where the proofs stop
 
-- The page's claims rest on Stet's experimental model of a page. They let three short functions in
-  `home.stet` write to storage: `change_sill`, `restore` and `choose`. What those do is only tested.
-- They're about one save at a time. A browser has no lock on its storage, so if two windows save within
-  a few milliseconds, one change can be lost.
+- The page's claims rest on Stet's experimental model of a page. They let six short functions use
+  storage, which `app.stet` lists. What those do is only tested.
+- They're about one save at a time, and a browser has no lock on its storage. That only one window
+  saves by itself is tested.
+- No proof says that a save stays saved. After a crash, the page may show an older sill for a moment
+  before the latest comes back.
 - No proof says that the page reads the clock, or that it catches up when it opens.
 - Time and care are proved never to panic on any sill that can be read, for nearly two billion years
   after. The other claims say nothing about a call that panics. `stet prove` lists `ticked` as assumed
@@ -75,7 +108,8 @@ And these hold of every handler and task on the page, including any that's added
 
 ### Checked when a save or a copy is read
 
-A copy that fails is refused. A save that fails is set aside, and the page says so and starts afresh.
+A copy that fails is refused. A save that fails is set aside, and the page says so. It then starts
+afresh, or from the save of an earlier release, which is kept in another area and never changed.
 
 - Each plant is in its own pot, and its whorls, scars, sugar and cycles agree with each other.
 - It has no more strain than this cycle's scars could leave, no more earned sugar than its green time
@@ -88,15 +122,17 @@ careful forgery still gets in.
 
 ### Only tested
 
-- Daylight makes sugar, fast drying does scar, and with good timing each species can grow for 14
-  cycles without a scar.
+- Daylight makes sugar, a harsh rig does dry too fast, and with good timing each species can grow
+  for 14 cycles without a scar.
 - The numbers for the weather, the rigs and the species.
-- The page catches up when it's opened or shown again, and when a copy is restored.
+- The page catches up when it's opened, shown again or woken from sleep, and when a copy is restored.
+- Care and choices outlast a killed browser, and the browser is asked to keep them.
 - A sill reads back as it was saved, and so does one from the first release.
-- The forecast's green time and red stretches, and the journal's green time and reasons.
+- The forecast's green time and where its red stretches fall, and the journal's green time and reasons.
 - The replay's fronds have the sizes that they had. A scar is drawn on the frond that has it, and that
   frond keeps its bearing as the spiral grows.
-- The controls, the gestures, the figures, the wording, the chart, and two windows at once.
+- The controls, the gestures, the figures, the wording, the chart, the keyboard's way to each
+  tooltip, and several windows at once.
 
 Tests read a few of the pictures' pixels, and the rest was checked by eye.
 
@@ -122,12 +158,9 @@ It's all in `site/src`.
 | What's said about them | `phase`, `forecast`, `news`, `journal`, `words` |
 | The picture's geometry | `rosette`, `scene`, `sky`, `gesture`, `blend` |
 | Painting | `brush` and the `paint_` files |
-| The state | `home` |
+| The state | `home`, `turns` |
 | The views | `app`, `stage`, `clock`, `vitals`, `controls`, `outlook`, `history`, `guide`, `backup` |
 
 The page uses Stet's look, icons, tabs, dialog, toasts, tooltips and data table. It leaves out
 `extra/zoomable`, since the whole plant is always in view and a drag moves the cover, and
 `widgets/shortcuts`, since every action is a button that the keyboard can reach.
-
-Every frond is painted, so a very old plant animates less smoothly. One with 22 whorls ran at about
-17 frames a second on a machine with no GPU.
