@@ -23,6 +23,14 @@ pub fn open_sill() -> BrowserTab {
   tab
 }
 
+pub fn open_in_real_time() -> BrowserTab {
+  tab = open_sill()
+  tab.click("Real time")
+  tab
+}
+
+pub fn look_at(tab: BrowserTab, name: Str) { tab.click(css("[role=tab] span", text: name)) }
+
 // The color at a point of the scene, which is 900 wide.
 pub fn color_at(tab: BrowserTab, x: F64, y: F64) -> TestColor {
   scale = tab.bounding_box(css("#sill")).width / 900.0

@@ -1,0 +1,38 @@
+import test_tabs { BrowserTab, css }
+import ./helpers { fill_pan, look_at, open_in_real_time, text_of }
+
+with test_tabs
+
+// Each plant's line in the question about leaving, or none if that isn't being asked.
+fn lines(tab: BrowserTab) -> List<Text> { tab.texts(css(".leaving dd")) }
+
+test "leaving asks first if it would scar a plant that's out of view" {
+  set_time_limit(120s)
+  tab = open_in_real_time()
+  fill_pan(tab, "Off")
+  look_at(tab, "Iwahiba")
+  fill_pan(tab, "Ajar")
+  look_at(tab, "Sanjeevani")
+  tab.click("Leave for 3 months")
+  expect text_of(tab, "#date") == "Day 1, 09:00"
+  expect text_of(tab, ".leaving dt") == "Rose of Jericho | Iwahiba | Sanjeevani"
+  expect lines(tab) == [
+    "Would curl up, with no new whorl and 13 new scars.",
+    "Would curl up, with a new whorl at 94% and no new scars.",
+    "No change.",
+  ]
+
+  tab.click("Stay")
+  for name in ["Rose of Jericho", "Iwahiba"] {
+    look_at(tab, name)
+    expect text_of(tab, "#date, #water") == "Day 1, 09:00 | 300 of 300 ml"
+  }
+
+  for step in ["Leave for 3 months", "Leave"] { tab.click(step) }
+  expect text_of(tab, "#date") == "Day 91, 09:00" and lines(tab).is_empty()
+  expect tab.texts(css(".welcome dd")) == [
+    "Curled up, with no new whorl and 13 new scars.",
+    "Curled up, with a new whorl at 94% and no new scars.",
+    "Just as you left it.",
+  ]
+}
