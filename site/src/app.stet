@@ -16,6 +16,7 @@ import ./species { Species }
 import ./stage { Stage }
 import ./turns
 import ./vitals { Vitals }
+import ./weather { ticks_per_hour }
 
 with Lasting = ThisBrowser {}
 
@@ -36,6 +37,10 @@ claim before home.restore(_) { dialog.confirm returned true }
 
 // Time catches up first, or an absence would use up the water that's poured on coming back.
 claim before Sill.tend(_, _, _) { home.catch_up returned _ }
+
+// Nothing runs ahead of real time by more than an hour at a stroke, so harm can be seen coming.
+claim never uses Sill.pass except [home.pass]
+claim before home.pass(ticks) { ticks <= ticks_per_hour }
 
 view Page() {
   <main>

@@ -36,3 +36,29 @@ test "leaving asks first if it would scar a plant that's out of view" {
     "Just as you left it.",
   ]
 }
+
+// The tin pan is filled under that cover. With no cover named, the first rig gets one pour.
+table Goodbye | cover: Str? | is_asked: Bool | outcome: Str {
+  gentle      | "Ajar"      | false          | "a new whorl at 78% and no new scars."
+  scarring    | "Raised"    | true           | "a new whorl at 83% and 2 new scars."
+  fruitless   | none        | true           | "no new whorl and no new scars."
+}
+
+test "leaving asks just if there's a scar or a whorl at stake, whichever plant is in view" {
+  set_time_limit(240s)
+  goodbye = Goodbye.all[each(0..Goodbye.all.size)]
+  tab = open_in_real_time()
+  if goodbye.cover is some(cover) { fill_pan(tab, cover) } else { tab.click("Pour 50 ml") }
+  look_at(tab, each("Rose of Jericho", "Iwahiba"))
+  tab.click("Leave for 3 months")
+  if goodbye.is_asked {
+    expect lines(tab) == ["Would curl up, with {goodbye.outcome}", "No change.", "No change."]
+    tab.click("Leave")
+  }
+
+  expect tab.texts(css(".welcome dd"))[0] == "Curled up, with {goodbye.outcome}"
+
+  // They're all dormant now, so there's nothing to ask.
+  for step in ["Back to the sill", "Leave for 3 months"] { tab.click(step) }
+  expect text_of(tab, "#date") == "Day 181, 09:00" and lines(tab).is_empty()
+}
