@@ -99,10 +99,10 @@ canvas { display: block; width: 100%; height: auto; border-radius: 14px; }
 /* On a wide screen the welcome stands to one side, so that the plant can be seen curling. */
 .welcome { width: min(24rem, 100vw - 2rem); margin-inline-end: max(1rem, 50vw - var(--stage-width) / 2 - 13rem); }
 .welcome::backdrop { background: rgb(20 14 5 / 0.25); backdrop-filter: none; }
-.welcome dl { display: grid; grid-template-columns: 1fr; gap: 0.7rem; margin: 1rem 0; }
-.welcome dl > div { display: block; }
-.welcome dt { color: inherit; font-weight: 600; }
-.welcome dd { margin: 0; }
+:is(.welcome, .leaving) dl { display: grid; grid-template-columns: 1fr; gap: 0.7rem; margin: 1rem 0; }
+:is(.welcome, .leaving) dl > div { display: block; }
+:is(.welcome, .leaving) dt { color: inherit; font-weight: 600; }
+:is(.welcome, .leaving) dd { margin: 0; }
 
 .panel {
   display: grid;

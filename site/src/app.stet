@@ -14,6 +14,7 @@ import ./phase
 import ./sill { Sill, keeps_past }
 import ./species { Species }
 import ./stage { Stage }
+import ./trip
 import ./turns
 import ./vitals { Vitals }
 import ./weather { ticks_per_hour }
@@ -38,8 +39,9 @@ claim before home.restore(_) { dialog.confirm returned true }
 // Time catches up first, or an absence would use up the water that's poured on coming back.
 claim before Sill.tend(_, _, _) { home.catch_up returned _ }
 
-// Nothing runs ahead of real time by more than an hour at a stroke, so harm can be seen coming.
-claim never uses Sill.pass except [home.pass]
+// Nothing runs ahead of real time by more than an hour at a stroke, so harm can be seen coming. The
+// one exception is a trip, which has its own rules.
+claim never uses Sill.pass except [home.pass, trip.fates, trip.leave]
 claim before home.pass(ticks) { ticks <= ticks_per_hour }
 
 view Page() {

@@ -117,7 +117,7 @@ test "each plant has its own rig and water, and the page remembers which one was
 test "the page fits a phone, with a journal to show" {
   tab = open_sill()
   tab.resize(360, 740)
-  for step in ["Pour 50 ml", "Leave for 3 months", "Back to the sill"] { tab.click(step) }
+  for step in ["Pour 50 ml", "Leave for 3 months", "Leave", "Back to the sill"] { tab.click(step) }
   expect not tab.overflows_horizontally(css("html"))
 }
 

@@ -92,7 +92,7 @@ test "an earlier release's save is carried on from, and is left as it was" {
   text = first_release.utf8_lossy()
   tab = open_with_older_save(text)
   expect text_of(tab, "figcaption") == "After cycle 1: 2 whorls, 5 scars"
-  for step in ["Back to the sill", "Pour 50 ml", "Leave for 3 months"] { tab.click(step) }
+  for step in ["Back to the sill", "Pour 50 ml", "Leave for 3 months", "Leave"] { tab.click(step) }
   tab.reload()
   expect text_of(tab, "figcaption").starts_with("After cycle 2:")
   expect tab.stored(:local, "sill") == text
@@ -115,7 +115,7 @@ test "the oldest copy that's taken can be played, and is still there after a rel
   set_time_limit(120s)
   tab = open_sill()
   offer_copy(tab, new_sill_with(`"now":36`, `"now":35040000000,"settled_ms":-9007199254740992`))
-  for step in ["Restore", "Back to the sill", "Pour 50 ml", "Leave for 3 months"] {
+  for step in ["Restore", "Back to the sill", "Pour 50 ml", "Leave for 3 months", "Leave"] {
     tab.click(step)
   }
 
@@ -151,7 +151,7 @@ test "the browser is asked to keep the plants, once a visit, if any has been wok
   tab = open_sill()
   tab.click("Ajar")
   expect Lasting.ask.calls.size == 0
-  for step in ["Pour 50 ml", "Leave for 3 months", "Back to the sill"] {
+  for step in ["Pour 50 ml", "Leave for 3 months", "Leave", "Back to the sill"] {
     tab.click(step)
     expect Lasting.ask.calls.size == 1
   }

@@ -4,12 +4,17 @@ import widgets/dialog
 import ./home { Pace }
 import ./news { Absence }
 import ./outlook { WeatherIcon }
+import ./species { Species }
+import ./trip { Fate }
 import ./weather { ticks_per_day }
 import ./words
 
 pub view ClockBar() {
+  var is_asking = false
   live today = weather.on_day(home.now / ticks_per_day)
   live is_clear_night = @today == :sunny and weather.sun_height(home.now) == 0
+
+  fn leave(agreed: List<Fate>?) { @is_asking = not home.take_trip(agreed) }
 
   <div class="clock">
     <p>
@@ -30,9 +35,33 @@ pub view ClockBar() {
         </button>
       }
     </div>
-    <button on.click={home.take_trip()}><Icon name={icons.luggage}/>"Leave for 3 months"</button>
+    <button on.click={leave(none)}><Icon name={icons.luggage}/>"Leave for 3 months"</button>
   </div>
+  if @is_asking {
+    <Leaving fates={trip.fates(home.sill)} on.leave={leave(value)} on.stay={@is_asking = false}/>
+  }
   if home.absence is some(absence) { <Welcome absence={absence}/> }
+}
+
+// `on.leave` is given the fates that were on show when it was pressed.
+view Leaving(fates: List<Fate>, on.leave: List<Fate>, on.stay) {
+  <dialog.AlertDialog
+    class="leaving"
+    aria-label="Leave for 3 months?"
+    aria-describedby="fates"
+    on.close={on.stay()}
+  >
+    <h2>"Leave for 3 months?"</h2>
+    <dl id="fates" aria-live="polite">
+      for i, fate in fates key i {
+        <div><dt>{Species.all[i].label}</dt><dd>{news.of_fate(fate)}</dd></div>
+      }
+    </dl>
+    <div class="confirm-buttons">
+      <button autofocus on.click={on.stay()}>"Stay"</button>
+      <button class="danger" on.click={on.leave(fates)}>"Leave"</button>
+    </div>
+  </dialog.AlertDialog>
 }
 
 view Welcome(absence: Absence) {

@@ -1,5 +1,5 @@
-import test_tabs { BrowserTab, css }
-import ./helpers { fill_pan, look_at, open_in_real_time, text_of }
+import test_tabs { BrowserTab, css, wait }
+import ./helpers { fill_pan, hide_for, look_at, open_in_real_time, open_sill, text_of }
 
 with test_tabs
 
@@ -61,4 +61,78 @@ test "leaving asks just if there's a scar or a whorl at stake, whichever plant i
   // They're all dormant now, so there's nothing to ask.
   for step in ["Back to the sill", "Leave for 3 months"] { tab.click(step) }
   expect text_of(tab, "#date") == "Day 181, 09:00" and lines(tab).is_empty()
+}
+
+fn ask_with_cover_off() -> BrowserTab {
+  tab = open_in_real_time()
+  fill_pan(tab, "Off")
+  tab.click("Leave for 3 months")
+  tab
+}
+
+test "Stay has the focus, and neither it nor Escape changes anything" {
+  set_time_limit(120s)
+  tab = ask_with_cover_off()
+  saved = tab.stored(:unsent, "sill")
+  expect tab.is_focused("Stay")
+  tab.press(each("enter", "escape"))
+  expect lines(tab).is_empty() and tab.is_focused("Leave for 3 months")
+  expect tab.stored(:unsent, "sill") == saved
+}
+
+test "the question follows care that's given in another window" {
+  set_time_limit(120s)
+  tab = ask_with_cover_off()
+  open_sill().click("Ajar")
+  expect lines(tab)[0] == "Would curl up, with a new whorl at 78% and no new scars."
+  tab.click("Leave")
+  expect tab.texts(css(".welcome dd"))[0] == "Curled up, with a new whorl at 78% and no new scars."
+}
+
+test "if the sill has changed unheard, leaving shows what it would do now, and waits for a yes" {
+  set_time_limit(120s)
+  tab = open_in_real_time()
+  fill_pan(tab, "Off")
+  uncovered = tab.stored(:unsent, "sill")
+  was_asking = each(false, true)
+  for step in if was_asking { ["Raised", "Leave for 3 months"][..] } else { ["Ajar"][..] } {
+    tab.click(step)
+  }
+
+  tab.store(:unsent, "sill", uncovered, is_heard: false)
+  tab.click(if was_asking { "Leave" } else { "Leave for 3 months" })
+  expect text_of(tab, "#date") == "Day 1, 09:00"
+  expect lines(tab)[0] == "Would curl up, with no new whorl and 13 new scars."
+  tab.click("Leave")
+  expect tab.texts(css(".welcome dd"))[0] == "Curled up, with no new whorl and 13 new scars."
+}
+
+test "real time passes while the question is open" {
+  set_time_limit(120s)
+  tab = ask_with_cover_off()
+  hide_for(tab, 1h)
+  tab.click("Stay")
+  expect text_of(tab, "#date") == "Day 1, 10:00"
+}
+
+test "scars that come while the question is open are no longer put down to leaving" {
+  set_time_limit(120s)
+  tab = ask_with_cover_off()
+  hide_for(tab, 72h)
+  expect tab.texts(css(".welcome dd"))[0].ends_with("moisture and 6 new scars.")
+  tab.click("Back to the sill")
+  expect lines(tab)[0] == "Would curl up, with no new whorl and 7 new scars."
+  expect tab.is_focused("Stay")
+  tab.click("Leave")
+  expect tab.texts(css(".welcome dd"))[0] == "Curled up, with no new whorl and 7 new scars."
+}
+
+// On a screen of this size, Leave appears just where the first click fell.
+test "a double click doesn't agree to a question that nobody has read" {
+  set_time_limit(120s)
+  tab = open_in_real_time()
+  tab.resize(390, 760)
+  tab.click("Pour 50 ml")
+  tab.double_click("Leave for 3 months")
+  expect text_of(tab, "#date") == "Day 1, 09:00" and tab.is_visible("Stay")
 }

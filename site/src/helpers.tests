@@ -1,5 +1,5 @@
 // Plants with a known past, and steps on the page, for the tests of other files.
-import test_tabs { BrowserTab, TestColor, css, open_tab }
+import test_tabs { BrowserTab, TestColor, css, open_tab, wait }
 import ./plant { Conditions, Level, Plant, full }
 
 // A whole cycle that fills the bud, and then loses this much moisture in each tick.
@@ -30,6 +30,12 @@ pub fn open_in_real_time() -> BrowserTab {
 }
 
 pub fn look_at(tab: BrowserTab, name: Str) { tab.click(css("[role=tab] span", text: name)) }
+
+pub fn hide_for(tab: BrowserTab, time: Duration) {
+  tab.hide()
+  wait(time)
+  tab.show()
+}
 
 // The color at a point of the scene, which is 900 wide.
 pub fn color_at(tab: BrowserTab, x: F64, y: F64) -> TestColor {

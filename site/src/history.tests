@@ -5,6 +5,7 @@ with test_tabs
 
 fn take_trip(tab: BrowserTab) {
   tab.click("Leave for 3 months")
+  if tab.is_visible("Stay") { tab.click("Leave") }
   tab.click("Back to the sill")
 }
 

@@ -6,11 +6,11 @@ import ./news
 import ./pot { Care }
 import ./sill { Sill, from_save }
 import ./species { Species }
+import ./trip { Fate }
 import ./turns
-import ./weather { Ticks, ticks_per_day, ticks_per_hour }
+import ./weather { Ticks, ticks_per_hour }
 
 const beat = 250ms
-const trip = 90 * ticks_per_day
 
 // A shorter absence than this isn't worth a welcome back.
 const shortest_absence = 2 * ticks_per_hour
@@ -68,7 +68,13 @@ action hold_can(species: Species) {
   @watered = none
 }
 
-pub fn take_trip() { pass(trip) }
+// Returns false, without leaving, if the person has yet to agree to what that would do.
+pub fn take_trip(agreed: List<Fate>?) -> Bool {
+  catch_up()
+  (before, after) = change_sill(it => trip.leave(edit it, agreed))
+  report(before, after)
+  after.now > before.now
+}
 
 // The copy then lives through the real time since it was saved.
 pub fn restore(copied: Sill) {
@@ -109,6 +115,10 @@ fn pass(ticks: Ticks) {
     it.pass(ticks)
   })
 
+  report(before, after)
+}
+
+fn report(before: Sill, after: Sill) {
   // Unread news is added to, unless the sill has been changed since, as by another window.
   if @away is some((left, found)) and found == before {
     @away = (left, after)

@@ -1,6 +1,6 @@
 import random
 import test_tabs { BrowserTab, css, open_blank_tab, open_tab, wait }
-import ./helpers { fill_pan, open_sill, text_of }
+import ./helpers { fill_pan, hide_for, open_sill, text_of }
 import ./words
 
 with test_tabs
@@ -50,11 +50,11 @@ test "old scars aren't reported as new" {
   set_time_limit(120s)
   tab = open_sill()
   fill_pan(tab, "Off")
-  for step in ["Leave for 3 months", "Back to the sill", "Pour 50 ml", "Tip out"] {
+  for step in ["Leave for 3 months", "Leave", "Back to the sill", "Pour 50 ml", "Tip out"] {
     tab.click(step)
   }
 
-  tab.click("Leave for 3 months")
+  for step in ["Leave for 3 months", "Leave"] { tab.click(step) }
   expect tab.is_visible("Curled up, with no new whorl and no new scars.")
 }
 
@@ -158,7 +158,7 @@ test "whatever was last done is still there after the browser is killed" {
     ["Pour 50 ml"],
     ["Tip out"],
     ["Clay dish", "Three", "Shut"],
-    ["Leave for 3 months", "Back to the sill"],
+    ["Leave for 3 months", "Leave", "Back to the sill"],
     [css("[role=tab] span", text: "Iwahiba")],
   )
 
@@ -270,7 +270,7 @@ test "looking at a dormant plant doesn't hurry another through the night" {
   expect text_of(tab, "#date") == "Day 1, 20:00"
 
   // Once they're all dormant, it does run on to the morning.
-  for step in ["Leave for 3 months", "Back to the sill"] { tab.click(step) }
+  for step in ["Leave for 3 months", "Leave", "Back to the sill"] { tab.click(step) }
   wait(13s)
   expect text_of(tab, "#date") == "Day 92, 07:30"
 }
@@ -282,12 +282,6 @@ test "news that nobody has read isn't replaced by the next absence's" {
   for time in [24h * 30, 3h] { hide_for(tab, time) }
   expect tab.texts(css(".welcome dd"))[0] == "Curled up, with no new whorl and 13 new scars."
   expect tab.is_visible("You were away for 30 days")
-}
-
-fn hide_for(tab: BrowserTab, time: Duration) {
-  tab.hide()
-  wait(time)
-  tab.show()
 }
 
 test "the welcome is the same, whether or not the page was in view along the way" {

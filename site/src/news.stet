@@ -2,6 +2,7 @@
 import ./plant { Level, Plant }
 import ./sill { Sill }
 import ./species { Species }
+import ./trip { Fate }
 import ./words
 
 pub data Item { key species: Species, text: Text }
@@ -23,6 +24,13 @@ fn while_away(before: Plant, after: Plant) -> Text {
   }
 
   "Still awake, with {words.percent(after.moisture())} moisture and {words.new_scars(scars)}."
+}
+
+pub fn of_fate(fate: Fate) -> Text {
+  match fate {
+    :unchanged => "No change."
+    :curls_up(whorl, scars) => "Would curl up, with {words.outcome(whorl, scars)}."
+  }
 }
 
 // A sentence for each plant that has completed a cycle, which covers the whole of that cycle.
