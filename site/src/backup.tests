@@ -1,6 +1,6 @@
 import json
 import test_tabs { BrowserTab, css, open_blank_tab, wait }
-import ./helpers { fill_pan, open_sill, text_of }
+import ./helpers { fill_pan, open_in_real_time, open_sill, text_of }
 import ./sill { Sill }
 
 with test_tabs
@@ -158,4 +158,17 @@ test "the browser is asked to keep the plants, once a visit, if any has been wok
 
   tab.reload()
   expect Lasting.ask.calls.size == 2
+}
+
+test "a plant isn't hurried while the question about restoring is open" {
+  set_time_limit(120s)
+  tab = open_in_real_time()
+  fill_pan(tab, "Off")
+  for step in ["Save a copy", "Fast"] { tab.click(step) }
+  offer_copy(tab, tab.downloads()[0].body.utf8_lossy())
+  wait(30s)
+  tab.click("Cancel")
+  expect text_of(tab, "#date, figcaption") == "Day 1, 09:00 | As it came to you: 2 whorls, 0 scars"
+  wait(1s)
+  expect text_of(tab, "#date") == "Day 1, 13:00"
 }
