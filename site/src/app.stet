@@ -44,6 +44,14 @@ claim before Sill.tend(_, _, _) { home.catch_up returned _ }
 claim never uses Sill.pass except [home.pass, trip.fates, trip.leave]
 claim before home.pass(ticks) { ticks <= ticks_per_hour }
 
+// Nor does that hour pass without a look for open dialogs, of any kind, that has found none.
+claim before home.pass(ticks) {
+  ticks == 0
+    or any Window.find(selector, _) returned dialogs {
+      selector == "dialog[open]" and dialogs.is_empty()
+    }
+}
+
 view Page() {
   <main>
     <header class="masthead">

@@ -1,6 +1,6 @@
 import json
 import test_tabs { BrowserTab, css, open_blank_tab, wait }
-import ./helpers { fill_pan, open_in_real_time, open_sill, text_of }
+import ./helpers { fill_pan, offer_copy, open_in_real_time, open_sill, text_of }
 import ./sill { Sill }
 
 with test_tabs
@@ -52,11 +52,6 @@ fn impossible_sills() -> List<Text> {
     new_sill_with(`"now":36`, `"now":36,"settled_ms":9223372036854775800`),
     new_sill_with(`"now":36`, `"now":36,"settled_ms":-9223372036854775800`),
   ]
-}
-
-fn offer_copy(tab: BrowserTab, text: Str) {
-  tab.add_file("copy.json", "application/json", text.bytes)
-  tab.type(css("#restore"), "copy.json")
 }
 
 test "an impossible copy is refused, and the plants stay as they were" {

@@ -37,6 +37,11 @@ pub fn hide_for(tab: BrowserTab, time: Duration) {
   tab.show()
 }
 
+pub fn offer_copy(tab: BrowserTab, text: Str) {
+  tab.add_file("copy.json", "application/json", text.bytes)
+  tab.type(css("#restore"), "copy.json")
+}
+
 // The color at a point of the scene, which is 900 wide.
 pub fn color_at(tab: BrowserTab, x: F64, y: F64) -> TestColor {
   scale = tab.bounding_box(css("#sill")).width / 900.0

@@ -1,6 +1,6 @@
 import random
 import test_tabs { BrowserTab, css, open_blank_tab, open_tab, wait }
-import ./helpers { fill_pan, hide_for, open_sill, text_of }
+import ./helpers { fill_pan, hide_for, offer_copy, open_sill, text_of }
 import ./words
 
 with test_tabs
@@ -330,4 +330,31 @@ test "an absence is as long as it really was, at any pace and however it began" 
 
   wait(1s)
   expect text_of(tab, "#date, .welcome h2") == "Day 1, 12:00 | You were away for 3 hours"
+}
+
+table Dialog | way_out: Str {
+  leaving    | "Stay"
+  restoring  | "Cancel"
+  welcome    | "Back to the sill"
+}
+
+test "only real time passes behind any dialog, and then the chosen pace resumes" {
+  set_time_limit(240s)
+  dialog = Dialog.all[each(0..Dialog.all.size)]
+  (label, hours_a_second) = each(("Time-lapse", 1), ("Fast", 4))
+  tab = open_sill()
+  fill_pan(tab, "Off")
+  tab.click(label)
+  match dialog {
+    :leaving => tab.click("Leave for 3 months")
+    :restoring => offer_copy(tab, tab.stored(:unsent, "sill") else panic("care is saved"))
+    :welcome => hide_for(tab, 3h)
+  }
+
+  hour = if dialog == :welcome { 12 } else { 9 }
+  wait(30s)
+  tab.click(dialog.way_out)
+  expect text_of(tab, "#date") == "Day 1, {hour.zero_pad(2)}:00"
+  wait(1s)
+  expect text_of(tab, "#date") == "Day 1, {hour + hours_a_second}:00"
 }
