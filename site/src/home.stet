@@ -99,9 +99,12 @@ task keep_time {
 
     // The device may have slept too, and the welcome for that comes before any more hurrying.
     catch_up()
-    if @is_lapsing and @pace.ticks > 0 { pass(@pace.ticks) }
+    if @is_lapsing and @pace.ticks > 0 and not is_any_dialog_open() { pass(@pace.ticks) }
   }
 }
+
+// This asks the document, so no dialog has to remember to stop the time-lapse.
+fn is_any_dialog_open() -> Bool { not Window.find("dialog[open]", "").is_empty() }
 
 fn catch_up() {
   if @sill.is_behind(Clock.now().ms()) { pass(0) }
