@@ -167,3 +167,31 @@ test "a plant isn't hurried while the question about restoring is open" {
   wait(1s)
   expect text_of(tab, "#date") == "Day 1, 13:00"
 }
+
+// Downloads each unreadable save that's offered, and returns what the files hold.
+fn download_unreadable(tab: BrowserTab) -> List<Text> {
+  earlier = tab.downloads().size
+  for label in tab.texts(css(".backup button", showing: "unreadable")) { tab.click(label) }
+  tab.downloads()[earlier..].map(file => file.body.utf8() else panic("a save is text"))
+}
+
+test "each save that couldn't be read is offered as a file, on later visits too" {
+  set_time_limit(120s)
+  tab = open_in_real_time()
+  expect download_unreadable(tab).is_empty()
+  for text in ["first", "second"] {
+    tab.store(:unsent, "sill", text)
+    tab.reload()
+  }
+
+  tab.reload()
+  expect download_unreadable(tab) == ["first", "second"]
+  expect tab.downloads().map(file => file.name)
+    == ["windowsill-unreadable-1.txt", "windowsill-unreadable-2.txt"]
+
+  tab.reload()
+  expect download_unreadable(tab) == ["first", "second"]
+  for step in ["Pour 50 ml", "Save a copy"] { tab.click(step) }
+  good = tab.downloads()[4]
+  expect good.name == "windowsill.json" and good.body.utf8() == tab.stored(:unsent, "sill")
+}
