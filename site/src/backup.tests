@@ -195,3 +195,42 @@ test "each save that couldn't be read is offered as a file, on later visits too"
   good = tab.downloads()[4]
   expect good.name == "windowsill.json" and good.body.utf8() == tab.stored(:unsent, "sill")
 }
+
+// The ways that a browser comes to hold a save that can't be read.
+type Mishap =
+  | before_a_visit
+  | with_no_room_to_set_it_aside
+  | during_a_visit
+  | unheard_until_the_next_save
+  | in_an_earlier_release
+  | set_aside_by_an_earlier_release
+
+test "whatever the browser holds that couldn't be read is offered, exactly and once" {
+  set_time_limit(240s)
+  text = each(new_sill_with("iwahiba", "iwahida"), "\u{feff} 岩檜葉\r\n\0", "")
+  tab = open_in_real_time()
+  match Mishap.all[each(0..Mishap.all.size)] {
+    :before_a_visit => {
+      tab.store(:unsent, "sill", text, is_heard: false)
+      tab.reload()
+    }
+    :with_no_room_to_set_it_aside => {
+      tab.store(:unsent, "sill", text, is_heard: false)
+      tab.set_storage_full(true)
+      tab.reload()
+    }
+    :during_a_visit => tab.store(:unsent, "sill", text)
+    :unheard_until_the_next_save => {
+      tab.store(:unsent, "sill", text, is_heard: false)
+      tab.click("Ajar")
+    }
+    :in_an_earlier_release => tab.store(:local, "sill", text)
+    :set_aside_by_an_earlier_release => tab.store(:local, "sill.unread", text)
+  }
+
+  expect download_unreadable(tab) == [text]
+  tab.click("Shut")
+  expect download_unreadable(tab) == [text]
+  tab.reload()
+  expect download_unreadable(tab) == [text]
+}
