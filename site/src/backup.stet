@@ -6,6 +6,7 @@ import widgets/dialog
 import widgets/toasts
 import ./home
 import ./sill { from_copy }
+import ./unreadable
 
 // The browser's promise not to clear this site's storage when the device is short of room.
 pub port Lasting {
@@ -65,6 +66,13 @@ pub view Backup() {
     <button on.click={Files.download(File([json.encode(home.sill)], "windowsill.json"))}>
       "Save a copy"
     </button>
+    for i, text in unreadable.saves key i {
+      number = i + 1
+      <button on.click={Files.download(File([text], "windowsill-unreadable-{number}.txt"))}>
+        "Download unreadable save"
+        if unreadable.saves.size > 1 { " {number}" }
+      </button>
+    }
     <label class="button">
       "Restore a copy"
       <input

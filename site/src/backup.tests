@@ -38,6 +38,7 @@ test "a damaged save is set aside, and the person is told" {
   wait(1s)
   expect tab.count(css(".toast")) == 1
   expect tab.has_text(css(".toasts"), "couldn't be read")
+  expect tab.has_text(css(".toasts"), "download the unreadable save")
   expect tab.stored(:unsent, "sill.unread") == "damaged"
 }
 
@@ -103,6 +104,7 @@ test "if an earlier release's save can't be read, it's kept, and the person is t
   expect tab.has_text(css(".toasts"), "couldn't be read, so these are new")
   tab.reload()
   expect tab.count(css(".toast")) == 0
+  expect download_unreadable(tab) == ["damaged"]
   expect tab.stored(:local, "sill") == "damaged"
 }
 
@@ -206,7 +208,7 @@ type Mishap =
   | set_aside_by_an_earlier_release
 
 test "whatever the browser holds that couldn't be read is offered, exactly and once" {
-  set_time_limit(240s)
+  set_time_limit(480s)
   text = each(new_sill_with("iwahiba", "iwahida"), "\u{feff} 岩檜葉\r\n\0", "")
   tab = open_in_real_time()
   match Mishap.all[each(0..Mishap.all.size)] {

@@ -45,6 +45,8 @@ pub live now = @sill.now
 pub live pot = @sill.pot(@chosen)
 pub live absence = @away.map(((left, found)) => news.of_absence(left, found))
 pub live is_pouring = @watered == @chosen
+pub live is_unreadable = @saved.is_unreadable
+pub live is_older_unreadable = @older.is_unreadable
 
 live is_lapsing = @absence is none and @sill.may_hurry(@chosen)
 
@@ -85,10 +87,11 @@ pub fn restore(copied: Sill) {
 pub fn dismiss_absence() { @away = none }
 
 task keep_time {
-  if @saved.is_unreadable or (@saved.found is none and @older.is_unreadable) {
+  if @is_unreadable or (@saved.found is none and @is_older_unreadable) {
     these = if @older.found is none { "new" } else { "from an earlier save" }
     notice = "Your saved plants couldn't be read, so these are {these}."
-    toasts.show("{notice} You can restore a copy below.", kind: :error, duration: 0s)
+    remedy = "You can download the unreadable save below, or restore a copy."
+    toasts.show("{notice} {remedy}", kind: :error, duration: 0s)
   }
 
   loop {
