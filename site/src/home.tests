@@ -1,6 +1,6 @@
 import random
 import test_tabs { BrowserTab, css, open_blank_tab, open_tab, wait }
-import ./helpers { fill_pan, hide_for, offer_copy, open_sill, text_of }
+import ./helpers { fill_pan, hide_for, look_at, offer_copy, open_in_real_time, open_sill, text_of }
 import ./words
 
 with test_tabs
@@ -357,4 +357,31 @@ test "only real time passes behind any dialog, and then the chosen pace resumes"
   expect text_of(tab, "#date") == "Day 1, {hour.zero_pad(2)}:00"
   wait(1s)
   expect text_of(tab, "#date") == "Day 1, {hour + hours_a_second}:00"
+}
+
+test "no choice, change of window or reload takes away a plant's past" {
+  set_time_limit(240s)
+  past = "After cycle 1: 3 whorls, 0 scars"
+  one = open_in_real_time()
+  fill_pan(one, "Ajar")
+  for step in ["Leave for 3 months", "Back to the sill"] { one.click(step) }
+  expect text_of(one, "figcaption") == past
+  two = open_sill()
+  for tab in [one, two] {
+    for choice in Pace.all {
+      tab.click(choice.label)
+      for seen in [one, two] { expect text_of(seen, "figcaption") == past }
+    }
+
+    for species in Species.all {
+      look_at(tab, species.label)
+      look_at(tab, "Rose of Jericho")
+      for seen in [one, two] { expect text_of(seen, "figcaption") == past }
+    }
+
+    hide_for(tab, 1s)
+    for seen in [one, two] { expect text_of(seen, "figcaption") == past }
+    tab.reload()
+    for seen in [one, two] { expect text_of(seen, "figcaption") == past }
+  }
 }
