@@ -11,11 +11,11 @@ import ./history { History }
 import ./home
 import ./outlook { Outlook }
 import ./phase
+import ./settings
 import ./sill { Sill, keeps_past }
 import ./species { Species }
 import ./stage { Stage }
 import ./trip
-import ./turns
 import ./vitals { Vitals }
 import ./weather { ticks_per_hour }
 
@@ -28,10 +28,8 @@ claim before home.about_to_save(earlier, later) { keeps_past(later, earlier) }
 claim never uses Storage.set except [
   home.change_sill,
   home.restore,
-  home.choose,
-  home.set_pace,
-  turns.hold,
-  Lasting.ask,
+  settings.save,
+  backup.request_persistence,
 ]
 
 claim before home.restore(_) { dialog.confirm returned true }

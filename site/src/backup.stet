@@ -18,9 +18,16 @@ pub data ThisBrowser {}
 pub ThisBrowser is Lasting {
   fn ask(self) -> Lasting.ask {
     if not window.is_secure_context { return :refused }
-    is_granted = await navigator.storage.persist() catch _ { false }
-    if is_granted { :granted } else { :refused }
+    if await request_persistence() { :granted } else { :refused }
   }
+}
+
+// Stet counts any use of `navigator.storage` as a save, so the page's claim has to let this off.
+fn request_persistence() -> Bool {
+  claim before Storage.set(_, _, _) { false }
+  claim before Storage.set_if_unchanged(_, _, _, _) { false }
+
+  await navigator.storage.persist() catch _ { false }
 }
 
 var files_read = 0

@@ -4,6 +4,7 @@ import storage
 import widgets/toasts
 import ./news
 import ./pot { Care }
+import ./settings { Setting }
 import ./sill { Sill, from_save }
 import ./species { Species }
 import ./trip { Fate }
@@ -23,6 +24,7 @@ pub table Pace | label: Str   | ticks: Ticks | hint: Str {
 }
 
 pub Pace is Json
+pub Pace is Setting
 
 // Earlier releases saved to these, which stand in until there's a newer save.
 live older = storage.slot("sill", Sill(), from_text: from_save)
@@ -50,9 +52,9 @@ pub live is_older_unreadable = @older.is_unreadable
 
 live is_lapsing = @absence is none and @sill.may_hurry(@chosen)
 
-pub fn choose(species: Species) { @saved_choice.set(species) }
+pub fn choose(species: Species) { settings.save(@saved_choice, species) }
 
-pub fn set_pace(next: Pace) { @saved_pace.set(next) }
+pub fn set_pace(next: Pace) { settings.save(@saved_pace, next) }
 
 pub fn tend(care: Care) {
   catch_up()

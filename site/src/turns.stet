@@ -2,6 +2,7 @@
 // save over care that was given in the other. So it's the turn of the one that was last used.
 import page
 import storage
+import ./settings
 
 var this_window = page.uuid()
 
@@ -27,5 +28,5 @@ task take_when_free {
 // Takes the turn, or gives it up.
 fn hold(is_wanted: Bool) {
   if is_wanted == @is_ours { return }
-  @holder.set(if is_wanted { @this_window } else { "" })
+  settings.save(@holder, if is_wanted { @this_window } else { "" })
 }
