@@ -263,7 +263,7 @@ canvas { display: block; width: 100%; height: auto; border-radius: 14px; }
 
 .backup { display: flex; flex-wrap: wrap; gap: 0.5rem; align-items: center; margin-top: 1.25rem; }
 /* An error's notice would otherwise cover the buttons that it points to. */
-:root:has(.toast[data-kind="error"]) .backup { margin-bottom: 5rem; }
+.backup:has(~ * .toast[data-kind="error"]) { margin-bottom: 5rem; }
 .backup p { flex: 1 1 20rem; margin: 0; }
 .backup label { position: relative; }
 .backup label:has(:focus-visible) { outline: 2px solid var(--primary); outline-offset: 2px; }
