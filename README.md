@@ -7,28 +7,17 @@ dry again.
 It's a web page that draws on a 2D canvas, written in Stet. Stet's pages are experimental, and this
 one has been tried only in Chromium.
 
-    stet run --watch    # serves the page
-    stet test           # runs the tests, which need Chromium
-    stet prove          # proves the claims
+    stet run --watch      # serves the page
+    stet test --scripts   # runs the tests, which need Chromium, and Python for the one in test/
+    stet prove            # proves the claims
 
-## Questions for the owner
+## Limits
 
-The brief doesn't settle these, and each can cost someone a whorl or a plant.
-
-1. **Is the browser a safe enough home?** The page asks it to keep the plants, but it may refuse, as
-   a new Chromium does, and Safari may clear a site after a week without a visit. Then only "Save a
-   copy" helps. The page could nag for a copy, or a server could keep them.
-2. **Should "Leave for 3 months" ask first?** It's one press and can't be undone. It dries all three
-   plants, though only one's forecast is in view.
-3. **Should the time-lapse stop when the sill is out of sight?** It runs while you read the guide,
-   choose a copy or answer "Restore this copy?". The plants then end up as they were forecast to.
-4. **Should a clock that's set back, and then put right, count as an absence?** It does, so an awake
-   plant dries out at once. If it didn't, a clock that was once far ahead would stop real time.
-5. **Should a save that can't be read be offered as a file?** It's kept in storage, where only a
-   programmer can reach it, and one bad pot sets all three aside.
-6. **How old should a plant get and still move smoothly?** Every frond is painted. With no GPU, 22
-   whorls ran at 18 frames a second, 52 at 9, and 102 at 5, where the time-lapse ran at under half
-   speed. Leaving out buried fronds would be faster, and could hide old scars.
+- The plants live in the browser, which may clear them. There's no server and no nagging.
+- The time-lapse runs while someone reads the guide or picks a file.
+- A clock that's set back and then put right counts as an absence.
+- Every frond is painted, so a very old plant moves less smoothly.
+- A careful forgery can be restored.
 
 ## How to use it
 
@@ -40,14 +29,29 @@ The brief doesn't settle these, and each can cost someone a whorl or a plant.
 4. **Leave.** Close the page, or press "Leave for 3 months". The whorl joins the spiral once the plant
    is dormant. Under the sill are a journal and the spiral as it was after each cycle.
 
+"Leave for 3 months" asks first if any awake plant would end with a new scar, or without a new whorl.
+The question says what leaving would do to each of the three, and keeps up with time and with other
+windows. If that has changed just as you press "Leave", it stays open and shows the new lines.
+
 While you watch a plant that's awake, an hour passes each second, for all three. While you're away,
 an hour takes an hour. Once all three are dormant, a night is hurried on to the morning. The pace
 that you choose is remembered. If several windows are open, the one that you last used keeps time.
+While that window has any dialog open, only real time passes.
 
 The plants are saved in your browser, and "Save a copy" keeps them in a file. Once you've woken one,
 the page asks the browser not to clear them, and some browsers pass that question on to you.
+For as long as the browser holds a save that couldn't be read, it's offered beside "Save a copy" as
+`windowsill-unreadable-1.txt`, and so on. The file has exactly the stored text. Downloading it removes
+nothing, and saves with the same text are offered once.
 
 ## The rules
+
+These three must always hold. The lists below say how much of each is proved.
+
+- "Leave for 3 months" never scars a plant unless you were shown that and agreed, and it does just
+  what you were shown.
+- No plant is hurried while you're answering a dialog.
+- Nothing but a restore that you agreed to takes away a whorl, a scar or a cycle.
 
 ### Proved
 
@@ -77,6 +81,13 @@ page calls:
   spills only the water that the saucer can't hold.
 - **Every whorl and scar has the number of the cycle that made it,** and no two added whorls share one.
 
+These hold of `trip.leave`, which judges the sill afresh at each press:
+
+- **Unasked, a trip goes ahead just if it's harmless:** no plant gets a scar, and each awake one
+  gains a whorl.
+- **Once agreed to, it does just that,** whorl and scars, or nothing at all if those are no longer
+  what would happen. That it's given just what you saw and agreed to is only tested.
+
 These hold of what the page is given to show:
 
 - **The journal** has a row for each completed cycle, latest first, with that cycle's whorl and scars.
@@ -84,6 +95,7 @@ These hold of what the page is given to show:
   on the sill, each whorl has eight fronds, and each frond has just its own scars.
 - **The forecast's** moisture, time until dormancy, whorl and scars are just what leaving does. If
   it has no red stretch, there will be no new scar.
+- **The question about leaving** has just the whorl and scars that a trip would give each plant.
 - **The time-lapse** is allowed, while any plant is awake, just if the one in view is.
 
 And these hold of every handler and task on the page, including any that's added later:
@@ -91,25 +103,32 @@ And these hold of every handler and task on the page, including any that's added
 - **None saves a sill in which a plant has lost any of its past,** except to restore a copy, and that
   only after a yes in a dialog.
 - **None gives care without first calling `home.catch_up`.** What that does is only tested.
+- **None runs ahead of real time by more than an hour at a stroke,** except by a trip, and none does
+  so without having looked for an open dialog and found none. That it looks again before every beat
+  is only tested.
 
 ### Where the proofs stop
 
-- The page's claims rest on Stet's experimental model of a page. They let six short functions use
-  storage, which `app.stet` lists. What those do is only tested.
+- The page's claims rest on Stet's experimental model of a page. They let four short functions use
+  storage, which `app.stet` lists. Two are the sill's own, for a change and for a restore, and that
+  they save just that is only tested. `settings.save` can't be given a slot that holds a sill, though
+  no proof sees a slot's key. `request_persistence` is proved not to write through `Storage` or a
+  slot, but no claim sees what it asks of the browser's own API.
 - They're about one save at a time, and a browser has no lock on its storage. That only one window
   saves by itself is tested.
 - No proof says that a save stays saved. After a crash, the page may show an older sill for a moment
   before the latest comes back.
 - No proof says that the page reads the clock, or that it catches up when it opens.
 - Time and care are proved never to panic on any sill that can be read, for nearly two billion years
-  after. The other claims say nothing about a call that panics. `stet prove` lists `ticked` as assumed
-  to return, which is the same tick that the sill takes.
+  after. The other claims say nothing about a call that panics. `stet prove` lists `ticked` and
+  `fates` as assumed to return, which are the same tick and the same trip that the sill takes.
 - No claim covers what a view shows or the canvas paints.
 
 ### Checked when a save or a copy is read
 
-A copy that fails is refused. A save that fails is set aside, and the page says so. It then starts
-afresh, or from the save of an earlier release, which is kept in another area and never changed.
+A copy that fails is refused. A save that fails is set aside, and the page says so and offers it as a
+file. Nothing is repaired. It then starts afresh, or from the save of an earlier release, which is
+kept in another area and never changed.
 
 - Each plant is in its own pot, and its whorls, scars, sugar and cycles agree with each other.
 - It has no more strain than this cycle's scars could leave, no more earned sugar than its green time
@@ -126,7 +145,9 @@ careful forgery still gets in.
   for 14 cycles without a scar.
 - The numbers for the weather, the rigs and the species.
 - The page catches up when it's opened, shown again or woken from sleep, and when a copy is restored.
-- Care and choices outlast a killed browser, and the browser is asked to keep them.
+- Care and choices outlast a killed browser.
+- The browser is asked to keep them. `test/asks_to_keep.py` counts the calls of its own `persist()`.
+- Every save that couldn't be read is offered, an earlier release's included.
 - A sill reads back as it was saved, and so does one from the first release.
 - The forecast's green time and where its red stretches fall, and the journal's green time and reasons.
 - The replay's fronds have the sizes that they had. A scar is drawn on the frond that has it, and that
@@ -150,17 +171,18 @@ Tests read a few of the pictures' pixels, and the rest was checked by eye.
 
 ## The code
 
-It's all in `site/src`.
+The page is all in `site/src`.
 
 | Part | Files |
 |-|-|
-| The rules | `weather`, `species`, `plant`, `rig`, `pot`, `sill`, `sill_proofs` |
+| The rules | `weather`, `species`, `plant`, `rig`, `pot`, `sill`, `sill_proofs`, `trip` |
 | What's said about them | `phase`, `forecast`, `news`, `journal`, `words` |
 | The picture's geometry | `rosette`, `scene`, `sky`, `gesture`, `blend` |
 | Painting | `brush` and the `paint_` files |
-| The state | `home`, `turns` |
+| The state | `home`, `turns`, `settings`, `unreadable` |
 | The views | `app`, `stage`, `clock`, `vitals`, `controls`, `outlook`, `history`, `guide`, `backup` |
 
 The page uses Stet's look, icons, tabs, dialog, toasts, tooltips and data table. It leaves out
 `extra/zoomable`, since the whole plant is always in view and a drag moves the cover, and
-`widgets/shortcuts`, since every action is a button that the keyboard can reach.
+`widgets/shortcuts`, since every action is a button that the keyboard can reach. The question about
+leaving is an `AlertDialog`, since the text of a `dialog.confirm` can't change while it's open.
