@@ -236,3 +236,19 @@ test "whatever the browser holds that couldn't be read is offered, exactly and o
   tab.reload()
   expect download_unreadable(tab) == [text]
 }
+
+test "unreadable saves are numbered from the oldest, however many there are" {
+  set_time_limit(120s)
+  tab = open_in_real_time()
+  texts = List.filled_by(11, i => "damaged {i}")
+  for text in texts {
+    tab.store(:unsent, "sill", text)
+    tab.click(if tab.is_disabled("Tip out") { "Pour 50 ml" } else { "Tip out" })
+  }
+
+  for i, text in texts {
+    tab.click("Download unreadable save {i + 1}")
+    wait(1s)  // A browser drops downloads that come too quickly.
+    expect tab.downloads()[i].body.utf8() == text
+  }
+}

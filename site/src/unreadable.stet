@@ -1,6 +1,5 @@
 // Finds the saves that couldn't be read. Before the sill's slot saves over one, it sets that aside
-// under "sill.unread", and any more under "sill.unread.2" and so on. Nothing here writes to
-// storage.
+// under "sill.unread", and any more under "sill.unread.2" and so on.
 import page { StorageArea }
 import storage
 import ./home
