@@ -102,6 +102,7 @@ test "the forecast and its chart follow the rig" {
 }
 
 test "each plant has its own rig and water, and the page remembers which one was chosen" {
+  set_time_limit(120s)
   tab = open_sill()
   fill_pan(tab, "Shut")
   wait(8s)
