@@ -29,6 +29,17 @@ one has been tried only in Chromium.
 4. **Leave.** Close the page, or press "Leave for 3 months". The whorl joins the spiral once the plant
    is dormant. Under the sill are a journal and the spiral as it was after each cycle.
 
+"Plan a goodbye" tries all that out before it costs anything. A draft has a start, which is a rig and
+up to six pours, and up to three steps. Each step changes the whole rig at a moment: when the new whorl
+is ripe, when the saucer is empty, when the plant has stopped being green, or at a whole hour in the
+next 30 days. The preview gives the forecast, each step's time and what would be spilled, and keeps up
+with time and with other windows. "Set it" does the start and replaces the waiting steps. If the
+preview has changed just as you press it, the dialog stays open with the new one.
+
+At the end of each quarter of an hour, the first waiting step is done if its moment holds, and the next
+is looked at straight away. Care by hand leaves the steps waiting. "Drop the plan" drops them, and so
+does going dormant, even if one is due just then. Each plant's steps are saved with it.
+
 "Leave for 3 months" asks first if any awake plant would end with a new scar, or without a new whorl.
 The question says what leaving would do to each of the three, and keeps up with time and with other
 windows. If that has changed just as you press "Leave", it stays open and shows the new lines.
@@ -46,12 +57,16 @@ nothing, and saves with the same text are offered once.
 
 ## The rules
 
-These three must always hold. The lists below say how much of each is proved.
+These must always hold. The lists below say how much of each is proved.
 
 - "Leave for 3 months" never scars a plant unless you were shown that and agreed, and it does just
   what you were shown.
 - No plant is hurried while you're answering a dialog.
 - Nothing but a restore that you agreed to takes away a whorl, a scar or a cycle.
+- A plan that you set and leave alone does just what its preview showed, whether you watch or stay
+  away. A draft that you don't set changes nothing.
+- Time changes a rig only by the steps that you set, each at most once, in order.
+- No step wakes a plant, and every plant left alone is dormant within 30 days.
 
 ### Proved
 
@@ -133,6 +148,7 @@ kept in another area and never changed.
 - Each plant is in its own pot, and its whorls, scars, sugar and cycles agree with each other.
 - It has no more strain than this cycle's scars could leave, no more earned sugar than its green time
   could make, and no more green time than the sill is old.
+- No plant has more than three waiting steps, and a dormant one has none. An older save has none.
 - The last visit was within 2^53 ms of 1970, which is some 285,000 years.
 - The sill is at most a million years old, or two million for the browser's own save.
 
