@@ -1,8 +1,9 @@
-// One plant in its rig, and the water that moves through them.
+// One plant in its rig, the water that moves through them, and the steps that are waiting.
 import json { Json }
+import ./plan { Cue, Steps }
 import ./plant {
-  Conditions, Plant, full, grew_from, haste, paid_for_haste, strain_per_scar, time_green,
-  waking_cost,
+  Conditions, Plant, full, green_moisture, grew_from, haste, paid_for_haste, ripe_bud,
+  strain_per_scar, time_green, waking_cost,
 }
 import ./rig { Rig, Water, drops_per_ml }
 import ./species { Species }
@@ -23,16 +24,23 @@ const least_loss = 25
 // No air can take more than this from any plant in a tick.
 const most_loss = 625
 
-pub type Pot { pub readonly plant: Plant, pub readonly rig: Rig, pub readonly water: Water }
+pub type Pot {
+  pub readonly plant: Plant,
+  pub readonly rig: Rig,
+  pub readonly water: Water,
+  pub readonly steps: Steps = [],
+}
   claim @water <= @rig.saucer.capacity()
   // A wet wick wakes a plant at once. So no plant can wake, and spend sugar, while nobody's there.
   claim if @plant.is_dormant() { @water == 0 or @rig.wicks == 0 }
+  // Nor does any step wait on a dormant plant, so none can wake it.
+  claim if @plant.is_dormant() { @steps.is_empty() }
   // A tick scars only one tip, so a very harsh one leaves strain over. Nothing else builds it up.
   claim if @plant.spell is some(spell) {
     spell.strain < strain_per_scar + most_loss * @plant.scars_from(@plant.cycles.size + 1)
   }
 
-pub Pot is Json
+pub Pot is Json { omits_defaults = true }
 
 pub fn Pot.new(species: Species) -> Pot { Pot { plant: Plant(species), rig: Rig {}, water: 0 } }
 
@@ -41,7 +49,7 @@ pub type Care = pour | tip_out | saucer(rig.Saucer) | wicks(rig.Wicks) | cover(r
 
 pub fn Pot.tend(edit self, care: Care) {
   claim @plant.whorls == old @plant.whorls and @plant.scars == old @plant.scars
-  claim @plant.cycles == old @plant.cycles
+  claim @plant.cycles == old @plant.cycles and @steps == old @steps
   claim if old @plant.is_dormant() and @water > 0 and @rig.wicks > 0 {
     @plant.sugar == max(0, old @plant.sugar - waking_cost(@plant.whorls.size))
   } else {
@@ -60,6 +68,17 @@ pub fn Pot.tend(edit self, care: Care) {
   // Whatever doesn't fit is spilled.
   @water = min(water, @rig.saucer.capacity())
   if @water > 0 and @rig.wicks > 0 { @plant.wake() }
+}
+
+fn Pot.arrange(edit self, next: Rig) {
+  @tend(:saucer(next.saucer))
+  @tend(:wicks(next.wicks))
+  @tend(:cover(next.cover))
+}
+
+// Replaces the waiting steps. A dormant plant keeps none.
+pub fn Pot.set_steps(edit self, steps: Steps) {
+  @steps = if @plant.is_dormant() { [] } else { steps }
 }
 
 pub fn Pot.is_full(self) -> Bool { @water == @rig.saucer.capacity() }
@@ -91,24 +110,99 @@ fn Pot.conditions(self, air: Air) -> Conditions {
   }
 }
 
-fn Pot.tick(edit self, air: Air) {
+fn Pot.has_come(self, cue: Cue, now: Ticks) -> Bool {
+  match cue {
+    :ripe => @plant.bud() >= ripe_bud
+    :empty => @water == 0
+    :faded => (@plant.spell?.green_ticks else 0) > 0 and @plant.moisture() < green_moisture
+    :at(hour) => now >= hour
+  }
+}
+
+// Does the steps that are due, and returns what each of them spilled.
+fn Pot.do_steps(edit self, now: Ticks) -> List<Water> {
+  claim identical(@plant, old @plant)
+  claim result.size <= old @steps.size and @steps == old @steps[result.size..]
+  claim @rig == rig_after(old self, result.size) and @water == water_after(old self, result.size)
+
+  // Each one's moment held when its turn came, and the next one's doesn't.
+  claim every i, spilled in result {
+    is_due(old self, i, now) and spilled == water_after(old self, i) - water_after(old self, i + 1)
+  }
+
+  claim @steps.is_empty() or not is_due(old self, result.size, now)
+
+  var spills = List<Water>()
+  while not @steps.is_empty() and @has_come(@steps[0].cue, now) {
+    held = @water
+    step = @steps.remove(0)
+    @arrange(step.rig)
+    spills.push(held - @water)
+  }
+
+  spills
+}
+
+// The rig and the water that the first few of a pot's steps would leave, if they were done at once.
+spec fn rig_after(pot: Pot, done: Int) -> Rig {
+  if 0 < done <= pot.steps.size { pot.steps[done - 1].rig } else { pot.rig }
+}
+
+spec fn water_after(pot: Pot, done: Int) -> Int {
+  if done <= 0 { return pot.water }
+  min(water_after(pot, done - 1), rig_after(pot, done).saucer.ml * drops_per_ml)
+}
+
+// Whether a step's moment holds, once those before it have been done.
+spec fn is_due(pot: Pot, step: Int, now: Ticks) -> Bool {
+  spell = pot.plant.spell else return false
+  0 <= step < pot.steps.size and match pot.steps[step].cue {
+    :ripe => spell.bud >= full / 2
+    :empty => water_after(pot, step) == 0
+    :faded => spell.green_ticks > 0 and spell.moisture < full * 60 / 100
+    :at(hour) => hour <= now
+  }
+}
+
+// Steps leave only from the front, and the rig is the one of the last to leave. A plant that has
+// gone dormant has dropped the rest, so all that shows is that its rig was one of those planned.
+pub spec fn kept_to_plan(later: Pot, earlier: Pot) -> Bool {
+  if later.plant.is_dormant() {
+    return later.rig == earlier.rig or any step in earlier.steps { later.rig == step.rig }
+  }
+
+  done = earlier.steps.size - later.steps.size
+  done >= 0 and later.steps == earlier.steps[done..] and later.rig == rig_after(earlier, done)
+}
+
+// Lives through the tick that begins at `now`, and returns what each step spilled at its end.
+pub fn Pot.tick(edit self, now: Ticks) -> List<Water> {
   claim if old @plant.is_dormant() { identical(@plant, old @plant) }
   claim grew_from(@plant, old @plant)
   claim time_green(@plant) <= time_green(old @plant) + 1
   claim paid_for_haste(@plant, old @plant)
-  claim air.light > 0 or (@plant.sugar == old @plant.sugar and @plant.bud() <= old @plant.bud())
+  claim weather.air_at(now).light > 0
+    or (@plant.sugar == old @plant.sugar and @plant.bud() <= old @plant.bud())
   claim all_water(self) <= max(0, all_water(old self) - least_loss)
   claim if all_water(old self) == 0 { @plant.is_dormant() }
+  claim kept_to_plan(self, old self)
+  claim if @plant.is_dormant() {
+    @rig == old @rig and result.is_empty()
+  } else {
+    result.size == old @steps.size - @steps.size and not is_due(self, 0, now + 1)
+  }
 
-  conditions = @conditions(air)
+  conditions = @conditions(weather.air_at(now))
   drunk = min(conditions.supply, full - @plant.moisture() + conditions.loss)
   @plant.live(conditions)
   @water = max(0, @water - drunk - least_loss)
+  if @plant.is_dormant() { @steps.clear() }
+  @do_steps(now + 1)
 }
 
 fn ticked(pot: Pot, now: Ticks) -> Pot? {
   var next = copy pot
-  next.tick(weather.air_at(now))
+  _ = next.tick(now)
   next
 }
 
@@ -135,7 +229,8 @@ spec fn is_gentle(pot: Pot, from: Ticks, tick: Int) -> Bool {
 pub fn Pot.pass(edit self, from: Ticks, ticks: Ticks) {
   require (@plant.spell?.green_ticks else 0) <= from and from + ticks <= end_of_time
   claim never panics
-  claim @rig == old @rig
+  claim kept_to_plan(self, old self)
+  claim if old @steps.is_empty() { @rig == old @rig }
   claim if old @plant.is_dormant() { identical(@plant, old @plant) }
   claim grew_from(@plant, old @plant)
   claim @plant.sugar >= old @plant.sugar
@@ -157,6 +252,6 @@ pub fn Pot.pass(edit self, from: Ticks, ticks: Ticks) {
       return
     }
 
-    @tick(weather.air_at(from + passed))
+    _ = @tick(from + passed)
   }
 }

@@ -1,7 +1,9 @@
 // The windowsill: a pot of each species, and the clock that they share. This is all that's saved.
 import json { Json }
 import ./plant { full, grew_from, time_green, waking_cost }
-import ./pot { Care, Pot, dries_gently, left_for, longest_goodbye, most_ticks_awake, pour_ml }
+import ./pot {
+  Care, Pot, dries_gently, kept_to_plan, left_for, longest_goodbye, most_ticks_awake, pour_ml,
+}
 import ./rig { drops_per_ml }
 import ./species { Species }
 import ./weather { Ticks, ticks_per_day, ticks_per_hour }
@@ -82,11 +84,13 @@ pub fn Sill.tend(edit self, species: Species, care: Care) {
   @pots[Int(species)].tend(care)
 }
 
-// Care changes the one thing that it names, and spills only what the saucer can't hold.
+// Care changes the one thing that it names, spills only what the saucer can't hold, and leaves the
+// steps waiting.
 spec fn is_as_asked(later: Pot, earlier: Pot, care: Care) -> Bool {
   kept = if care == :tip_out { 0 } else { earlier.water }
   poured = if care == :pour { pour_ml * drops_per_ml } else { 0 }
   later.water == min(kept + poured, later.rig.saucer.ml * drops_per_ml)
+    and later.steps == earlier.steps
     and later.rig.saucer == (if care is :saucer(saucer) { saucer } else { earlier.rig.saucer })
     and later.rig.wicks == (if care is :wicks(wicks) { wicks } else { earlier.rig.wicks })
     and later.rig.cover == (if care is :cover(cover) { cover } else { earlier.rig.cover })
@@ -106,10 +110,10 @@ spec fn pays_only_to_wake(later: Pot, earlier: Pot) -> Bool {
 }
 
 // What time promises: a dormant plant doesn't change at all, and no plant loses any of its past
-// or its sugar. So the only thing that costs sugar is waking. Every rig stays as it was left.
+// or its sugar. So the only thing that costs sugar is waking. A rig changes only by its steps.
 spec fn kept_safe(later: Pot, earlier: Pot) -> Bool {
   grew_from(later.plant, earlier.plant)
-    and later.rig == earlier.rig
+    and kept_to_plan(later, earlier)
     and later.plant.sugar >= earlier.plant.sugar
     and (not earlier.plant.is_dormant() or identical(later.plant, earlier.plant))
 }

@@ -1,0 +1,100 @@
+import json
+import ./pot { Care, Pot, longest_goodbye }
+import ./rig { Rig, drops_per_ml }
+import ./sill { Sill, from_copy, from_save }
+import ./species { Species }
+
+const open_rig = Rig { saucer: :tin, wicks: 2, cover: :off }
+const gentle_rig = Rig { saucer: :clay, wicks: 1, cover: :ajar }
+
+fn watered(species: Species, start: Rig, pours: Int) -> Pot {
+  var pot = Pot(species)
+  arrange_by_hand(edit pot, start)
+  for _ in 0..pours { pot.tend(:pour) }
+  pot
+}
+
+fn arrange_by_hand(edit pot: Pot, next: Rig) {
+  for care in [Care.saucer(next.saucer), :wicks(next.wicks), :cover(next.cover)] { pot.tend(care) }
+}
+
+// A slow model, from the ticket's words: someone sits by a pot that has no plan, with a list.
+type Sitter { pot: Pot, list: List<Step>, has_seen_green: Bool = false }
+
+fn Sitter.sit_through(edit self, now: Int) {
+  @pot.pass(now, 1)
+  if @pot.plant.is_dormant() { @list = [] }
+  is_green = @pot.plant.moisture() >= 6000
+  if is_green { @has_seen_green = true }
+  for step in copy @list {
+    holds = match step.cue {
+      :ripe => @pot.plant.bud() >= 5000
+      :empty => @pot.water == 0
+      :faded => @has_seen_green and not is_green
+      :at(hour) => now + 1 >= hour
+    }
+
+    if not holds { return }
+    arrange_by_hand(edit @pot, step.rig)
+    _ = @list.remove(0)
+  }
+}
+
+// A generated hour would seldom fall within the cycle, so this brings it into the first six days.
+fn soon(step: Step) -> Step {
+  if step.cue is :at(hour) { Step { ..step, cue: :at(hour % (6 * 96)) } } else { step }
+}
+
+test "a plan does just what someone's hands would" (species: Species, start: Rig, steps: Steps) {
+  set_time_limit(120s)
+  var pot = watered(species, start, each(1, 6))
+  var sitter = Sitter { pot, list: steps.map(soon) }
+  pot.set_steps(steps.map(soon))
+  var left = copy pot, now = 36
+  while not pot.plant.is_dormant() {
+    pot.pass(now, 1)
+    sitter.sit_through(now)
+    expect (pot.plant, pot.rig, pot.water) == (sitter.pot.plant, sitter.pot.rig, sitter.pot.water)
+    expect pot.steps == sitter.list
+    now += 1
+  }
+
+  left.pass(36, longest_goodbye)
+  expect (left.plant, left.rig) == (pot.plant, pot.rig) and left.steps.is_empty()
+}
+
+test "a step whose time is long past still waits for the one before it" {
+  var pot = watered(:jericho, open_rig, 6)
+  pot.set_steps([Step { cue: :empty, rig: gentle_rig }, Step { cue: :at(0), rig: Rig {} }])
+  pot.pass(36, 258)
+  expect pot.rig == open_rig and pot.steps.size == 2
+  pot.pass(36 + 258, 1)
+  expect pot.rig == Rig {} and pot.steps.is_empty()
+}
+
+test "a small saucer spills, even if the next step takes it away at once" {
+  var pot = watered(:jericho, open_rig, 6)
+  pot.set_steps([Step { cue: :at(36), rig: gentle_rig }, Step { cue: :at(36), rig: open_rig }])
+  expect pot.tick(36) == [150 * drops_per_ml - 405, 0]
+  expect pot.rig == open_rig and pot.water == 150 * drops_per_ml
+}
+
+// A sill whose first plant has this many steps written into its save.
+fn saved_with_steps(count: Int, is_awake: Bool) -> Text {
+  var sill = Sill()
+  if is_awake { sill.tend(:jericho, :pour) }
+  step = `{"cue":{"at":48},"rig":{"saucer":"clay","wicks":1,"cover":"ajar"}}`
+  (front, rest) = json.encode(sill).cut_text(`"water"`)
+  "{front}\"steps\":[{List.filled(count, step).join(",")}],\"water\"{rest else panic("no water")}"
+}
+
+test "a save may have three steps on a plant that's awake, and no others" {
+  (count, is_awake) = (each(0..5), each(false, true))
+  text = saved_with_steps(count, is_awake)
+  for found in [from_save(text), from_copy(text)] {
+    expect (found is not none) == (count == 0 or (is_awake and count <= 3))
+    sill = found else continue
+    expect sill.pot(:jericho).steps == List.filled(count, Step { cue: :at(48), rig: gentle_rig })
+    expect sill.pot(:iwahiba).steps.is_empty() and from_save(json.encode(sill)) == sill
+  }
+}
