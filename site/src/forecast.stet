@@ -2,14 +2,25 @@
 // the forecast has no model of its own that could be wrong.
 import ./plant { Level, green_moisture }
 import ./pot { Pot, left_for }
+import ./rig { Water }
 import ./weather { Ticks, Weather, ticks_per_day }
 
 // Ticks are counted from the start of the forecast.
 pub data Stretch { from: Int, to: Int }
 
+// The date when a step will be done, and the water that it will spill.
+pub data Deed { at: Ticks, spilled: Water }
+
 // `moistures` has the present one, and then one for each tick until the plant is dormant. `whorl`
-// is the size of the one that it will add, and `scars` counts only those still to come.
-pub data Forecast { moistures: List<Level>, strained: List<Stretch>, whorl: Level?, scars: Int }
+// is the size of the one that it will add, and `scars` counts only those still to come. `deeds` has
+// one for each waiting step in turn, and stops short if the rest will never be done.
+pub data Forecast {
+  moistures: List<Level>,
+  strained: List<Stretch>,
+  whorl: Level?,
+  scars: Int,
+  deeds: List<Deed>,
+}
 
 pub data Day { key number: Int, weather: Weather, stretch: Stretch }
 
@@ -29,7 +40,14 @@ pub fn of(pot: Pot, now: Ticks) -> Forecast {
   // The guide says to arrange things until the red leaves the forecast.
   claim if result.strained.is_empty() { result.scars == 0 }
 
-  var future = copy pot
+  // For as long as the plant is awake, a step is still waiting just if its date hasn't come.
+  claim result.deeds.size <= pot.steps.size
+  claim every deed in result.deeds { now < deed.at < now + result.moistures.size - 1 }
+  claim every tick in 0..result.moistures.size - 1 {
+    left_for(pot, now, tick) is some(then) and is_on_time(then, pot, result.deeds, now + tick)
+  }
+
+  var future = copy pot, deeds = List<Deed>()
   var moistures: List<Level> = [pot.plant.moisture()], strained = List<Stretch>()
   while not future.plant.is_dormant() {
     invariant moistures.size > 0 and left_for(pot, now, moistures.size - 1) == future
@@ -41,7 +59,7 @@ pub fn of(pot: Pot, now: Ticks) -> Forecast {
     }
 
     tick = moistures.size - 1
-    future.pass(now + tick, 1)
+    for spilled in future.tick(now + tick) { deeds.push(Deed { at: now + tick + 1, spilled }) }
     moistures.push(future.plant.moisture())
     if pot.plant.strain_of(moistures[tick], moistures[tick + 1]) > 0 {
       include(edit strained, tick)
@@ -53,7 +71,13 @@ pub fn of(pot: Pot, now: Ticks) -> Forecast {
     strained,
     whorl: future.plant.whorls.get(pot.plant.whorls.size)?.size,
     scars: future.plant.scars.size - pot.plant.scars.size,
+    deeds,
   }
+}
+
+spec fn is_on_time(later: Pot, earlier: Pot, deeds: [Deed], date: Int) -> Bool {
+  done = earlier.steps.size - later.steps.size
+  0 <= done <= deeds.size and every i, deed in deeds { (i < done) == (deed.at <= date) }
 }
 
 fn include(edit stretches: List<Stretch>, tick: Int) {

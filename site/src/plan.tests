@@ -1,4 +1,5 @@
 import json
+import ./forecast { Deed }
 import ./pot { Care, Pot, longest_goodbye }
 import ./rig { Rig, drops_per_ml }
 import ./sill { Sill, from_copy, from_save }
@@ -19,7 +20,7 @@ fn arrange_by_hand(edit pot: Pot, next: Rig) {
 }
 
 // A slow model, from the ticket's words: someone sits by a pot that has no plan, with a list.
-type Sitter { pot: Pot, list: List<Step>, has_seen_green: Bool = false }
+type Sitter { pot: Pot, list: List<Step>, has_seen_green: Bool = false, diary: List<Deed> = [] }
 
 fn Sitter.sit_through(edit self, now: Int) {
   @pot.pass(now, 1)
@@ -35,7 +36,9 @@ fn Sitter.sit_through(edit self, now: Int) {
     }
 
     if not holds { return }
+    held = @pot.water
     arrange_by_hand(edit @pot, step.rig)
+    @diary.push(Deed { at: now + 1, spilled: held - @pot.water })
     _ = @list.remove(0)
   }
 }
@@ -45,11 +48,12 @@ fn soon(step: Step) -> Step {
   if step.cue is :at(hour) { Step { ..step, cue: :at(hour % (6 * 96)) } } else { step }
 }
 
-test "a plan does just what someone's hands would" (species: Species, start: Rig, steps: Steps) {
+test "a plan does what hands would, just as forecast" (species: Species, start: Rig, steps: Steps) {
   set_time_limit(120s)
   var pot = watered(species, start, each(1, 6))
   var sitter = Sitter { pot, list: steps.map(soon) }
   pot.set_steps(steps.map(soon))
+  told = forecast.of(pot, 36)
   var left = copy pot, now = 36
   while not pot.plant.is_dormant() {
     pot.pass(now, 1)
@@ -57,8 +61,11 @@ test "a plan does just what someone's hands would" (species: Species, start: Rig
     expect (pot.plant, pot.rig, pot.water) == (sitter.pot.plant, sitter.pot.rig, sitter.pot.water)
     expect pot.steps == sitter.list
     now += 1
+    expect told.moistures[now - 36] == pot.plant.moisture()
   }
 
+  expect told.deeds == sitter.diary and told.ticks() == now - 36
+  expect (told.whorl, told.scars) == (pot.plant.whorls.get(2)?.size, pot.plant.scars.size)
   left.pass(36, longest_goodbye)
   expect (left.plant, left.rig) == (pot.plant, pot.rig) and left.steps.is_empty()
 }
