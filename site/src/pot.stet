@@ -1,6 +1,6 @@
 // One plant in its rig, the water that moves through them, and the steps that are waiting.
 import json { Json }
-import ./plan { Cue, Steps }
+import ./plan { Cue, Draft, Steps }
 import ./plant {
   Conditions, Plant, full, green_moisture, grew_from, haste, paid_for_haste, ripe_bud,
   strain_per_scar, time_green, waking_cost,
@@ -79,6 +79,12 @@ fn Pot.arrange(edit self, next: Rig) {
 // Replaces the waiting steps. A dormant plant keeps none.
 pub fn Pot.set_steps(edit self, steps: Steps) {
   @steps = if @plant.is_dormant() { [] } else { steps }
+}
+
+pub fn Pot.begin(edit self, draft: Draft) {
+  @arrange(draft.rig)
+  for _ in 0..draft.pours { @tend(:pour) }
+  @set_steps(draft.steps)
 }
 
 pub fn Pot.is_full(self) -> Bool { @water == @rig.saucer.capacity() }

@@ -1,5 +1,6 @@
 // The windowsill: a pot of each species, and the clock that they share. This is all that's saved.
 import json { Json }
+import ./plan { Draft }
 import ./plant { full, grew_from, time_green, waking_cost }
 import ./pot {
   Care, Pot, dries_gently, kept_to_plan, left_for, longest_goodbye, most_ticks_awake, pour_ml,
@@ -107,6 +108,41 @@ spec fn pays_only_to_wake(later: Pot, earlier: Pot) -> Bool {
     and now.bud() == 0
     and now.sugar == max(0, was.sugar - waking_cost(was.whorls.size))
     and min(was.sugar, full * 30 / 100) <= was.sugar - now.sugar <= full * 50 / 100
+}
+
+// Does a draft's start, and replaces that plant's waiting steps.
+pub fn Sill.begin(edit self, draft: Draft) {
+  claim began_as_drafted(self, old self, draft)
+
+  @pots[Int(draft.species)].begin(draft)
+}
+
+// The saucer is changed before any water is poured, and the wicks too. So the plant wakes, and pays
+// once, just if it ends with a wet wick.
+pub spec fn began_as_drafted(later: Sill, earlier: Sill, draft: Draft) -> Bool {
+  (was, now) = (earlier.pot(draft.species), later.pot(draft.species))
+  capacity = draft.rig.saucer.ml * drops_per_ml
+  is_only_change(later, earlier, draft.species)
+    and now.rig == draft.rig
+    and now.water == min(was.water + draft.pours * pour_ml * drops_per_ml, capacity)
+    and pays_only_to_wake(now, was)
+    and now.plant.scars == was.plant.scars
+    and if now.plant.is_dormant() { now.steps.is_empty() } else { now.steps == draft.steps }
+}
+
+spec fn is_only_change(later: Sill, earlier: Sill, species: Species) -> Bool {
+  later.now == earlier.now
+    and later.settled_ms == earlier.settled_ms
+    and every i, pot in earlier.pots { i == Int(species) or identical(later.pots[i], pot) }
+}
+
+pub fn Sill.drop_plan(edit self, species: Species) {
+  spec was = old @pot(species)
+  claim @pot(species).steps.is_empty() and is_only_change(self, old self, species)
+  claim identical(@pot(species).plant, was.plant)
+  claim @pot(species).rig == was.rig and @pot(species).water == was.water
+
+  @pots[Int(species)].set_steps([])
 }
 
 // What time promises: a dormant plant doesn't change at all, and no plant loses any of its past
