@@ -10,7 +10,9 @@ pub const middle = width / 2.0
 pub const crown_y = 465.0
 pub const floor_y = 648.0
 pub const cover_radius = 328.0
-pub const cover_height = 545.0
+
+// Any taller, and the raised cover's knob would touch the top of the picture.
+pub const cover_height = 508.0
 
 // A circle that lies on the sill looks this much as tall as it's wide.
 pub const tilt = 0.23

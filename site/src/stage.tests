@@ -86,3 +86,14 @@ test "the can is shown at just the pot that it's pouring into" {
     }
   }
 }
+
+test "the raised cover's knob is all in the picture, on a phone too" {
+  set_time_limit(120s)
+  tab = open_sill()
+  tab.resize(each(1280, 360), 800)
+  wait(1s)
+
+  // These are beside the cord. The knob is brass, and the wall above it is green.
+  (knob, above) = (color_at(tab, 442.0, 36.0), color_at(tab, 442.0, 8.0))
+  expect knob.r > knob.b + 60 and above.g > above.r
+}
