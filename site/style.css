@@ -172,8 +172,8 @@ canvas { display: block; width: 100%; height: auto; border-radius: 14px; }
 .outlook { padding-top: 0.6rem; border-top: 1px solid var(--rule); }
 .outlook h3 { margin: 0; font-size: 1.15rem; font-weight: 500; }
 .outlook p { min-height: 2lh; margin: 0.1rem 0 0.4rem; }
-.outlook .good { color: var(--primary-text); }
-.outlook .bad { color: var(--scar); }
+.good { color: var(--primary-text); }
+.bad { color: var(--scar); }
 
 .chart {
   position: relative;

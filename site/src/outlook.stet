@@ -19,16 +19,28 @@ pub view Outlook() {
       if home.pot.plant.is_dormant() {
         "It stays just as it is, however long you're away."
       } else {
-        green = @ahead.green_ticks()
-        if green > 0 { "Green for {words.span(green)}, and dormant" } else { "Dormant" }
-        " in {words.span(@ahead.ticks())}, with "
-        <strong class.good={@ahead.whorl is not none} class.bad={@ahead.scars > 0}>
-          "{words.outcome(@ahead.whorl, @ahead.scars)}."
-        </strong>
+        <Sentence ahead={@ahead}/>
       }
     </p>
     <Chart ahead={@ahead}/>
   </section>
+}
+
+view Sentence(ahead: Forecast) {
+  green = ahead.green_ticks()
+
+  if green > 0 { "Green for {words.span(green)}, and dormant" } else { "Dormant" }
+  " in {words.span(ahead.ticks())}, with "
+  <strong>
+    <span class={if ahead.whorl is none { "bad" } else { "good" }}>
+      {words.new_whorl(ahead.whorl)}
+    </span>
+    " and "
+    <span class={if ahead.scars > 0 { "bad" } else { "good" }}>
+      {words.new_scars(ahead.scars)}
+    </span>
+    "."
+  </strong>
 }
 
 view Chart(ahead: Forecast) {

@@ -23,9 +23,10 @@ pub fn span(ticks: Ticks) -> Text {
 
 fn nearest(amount: Int, unit: Int) -> Int { (amount + unit / 2) / unit }
 
-pub fn outcome(whorl: Level?, scars: Int) -> Text {
-  growth = if whorl is some(size) { "a new whorl at {percent(size)}" } else { "no new whorl" }
-  "{growth} and {new_scars(scars)}"
+pub fn outcome(whorl: Level?, scars: Int) -> Text { "{new_whorl(whorl)} and {new_scars(scars)}" }
+
+pub fn new_whorl(whorl: Level?) -> Text {
+  if whorl is some(size) { "a new whorl at {percent(size)}" } else { "no new whorl" }
 }
 
 pub fn new_scars(count: Int) -> Text {
