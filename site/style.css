@@ -194,13 +194,14 @@ canvas { display: block; width: 100%; height: auto; border-radius: 14px; }
   color: var(--muted-foreground);
 }
 
+.chart li svg { max-width: 85%; }
 .chart li + li { box-shadow: -1px 0 var(--rule); }
 
 .chart > svg {
   position: relative;
   display: block;
   width: 100%;
-  height: clamp(4.5rem, 40dvh - 11.5rem, 12rem);
+  height: clamp(4.5rem, 40dvh - 12.6rem, 12rem);
   pointer-events: none;
 }
 
@@ -209,6 +210,11 @@ canvas { display: block; width: 100%; height: auto; border-radius: 14px; }
 .chart > svg polygon { fill: var(--water); opacity: 0.16; }
 .chart .course { fill: none; stroke: var(--water); stroke-width: 2; }
 .chart .strained { fill: none; stroke: var(--scar); stroke-width: 4; stroke-linecap: round; }
+
+/* The letters shrink with a narrow chart, to the width that axis.stet allows for. */
+.axis { position: relative; height: 1.15rem; container-type: inline-size; }
+.axis span { position: absolute; top: 3px; translate: -50%; font-size: min(0.75rem, 3.7cqi); line-height: 1.2; white-space: nowrap; }
+.axis span::before { content: ""; position: absolute; top: -3px; left: 50%; height: 3px; border-left: 1px solid; }
 
 .legend { display: flex; gap: 1rem; margin: 0.2rem 0 0; padding: 0; font-size: 0.78rem; }
 .legend li { display: flex; gap: 0.35rem; align-items: center; margin: 0; }

@@ -1,5 +1,6 @@
 // The forecast, in a sentence and as a chart of moisture under the coming weather.
 import icons { Icon }
+import ./axis
 import ./forecast { Day, Forecast, Stretch }
 import ./home
 import ./plant { Level, full, green_moisture }
@@ -52,8 +53,10 @@ view Chart(ahead: Forecast) {
   <div class="chart">
     <ol aria-label="The coming weather" tabindex="0" data-tip={@days.map(caption).join(" · ")}>
       for day in @days {
-        share = 100.0 * F64(day.stretch.to - day.stretch.from) / F64(@span)
-        <li style.width="{share}%" data-tip={caption(day)}>
+        <li
+          style.width="{share(day.stretch.to - day.stretch.from, @span)}%"
+          data-tip={caption(day)}
+        >
           <WeatherIcon today={day.weather}/>
           <span class="sr-only">{day.weather.label}</span>
         </li>
@@ -73,6 +76,11 @@ view Chart(ahead: Forecast) {
       }
     </svg>
   </div>
+  <div class="axis muted" aria-hidden="true">
+    for label in axis.labels(home.now, @span) {
+      <span style.left="{share(label.middle, @span)}%">{label.text}</span>
+    }
+  </div>
   <ul class="legend muted" aria-hidden="true">
     <li class="course">"Moisture"</li>
     <li class="green">"Green above this"</li>
@@ -81,6 +89,8 @@ view Chart(ahead: Forecast) {
 }
 
 fn caption(day: Day) -> Text { "Day {day.number + 1}: {day.weather.label}" }
+
+fn share(ticks: Int, span: Int) -> F64 { 100.0 * F64(ticks) / F64(span) }
 
 fn y_of(moisture: Level) -> F64 {
   3.0 + (chart_height - 6.0) * F64(full - moisture) / F64(full)

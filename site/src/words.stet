@@ -5,10 +5,14 @@ import ./weather { Ticks, ticks_per_day, ticks_per_hour }
 // This rounds down, so that nothing reads as ripe or full before it is.
 pub fn percent(level: Level) -> Text { "{level * 100 / full}%" }
 
-pub fn clock(now: Ticks) -> Text {
+pub fn clock(now: Ticks) -> Text { "{day(now)}, {time_of_day(now)}" }
+
+pub fn day(now: Ticks) -> Text { "Day {(now / ticks_per_day + 1).with_commas()}" }
+
+pub fn time_of_day(now: Ticks) -> Text {
   hour = now % ticks_per_day / ticks_per_hour
   minute = now % ticks_per_hour * 60 / ticks_per_hour
-  "Day {(now / ticks_per_day + 1).with_commas()}, {hour.zero_pad(2)}:{minute.zero_pad(2)}"
+  "{hour.zero_pad(2)}:{minute.zero_pad(2)}"
 }
 
 // A length of time, to the nearest of whichever unit suits it.
