@@ -165,11 +165,12 @@ canvas { display: block; width: 100%; height: auto; border-radius: 14px; }
 .choices small { grid-column: 2; font-size: 0.78rem; }
 
 .segmented,
-:is(.clock, .watering, .backup) > :is(button, .button):not(.primary, :hover) {
+:is(.clock, .watering, .backup, .outlook header) > :is(button, .button):not(.primary, :hover) {
   background: var(--well);
 }
 
 .outlook { padding-top: 0.6rem; border-top: 1px solid var(--rule); }
+.outlook header { display: flex; gap: 0.5rem; align-items: center; justify-content: space-between; }
 .outlook h3 { margin: 0; font-size: 1.15rem; font-weight: 500; }
 .outlook p { min-height: 2lh; margin: 0.1rem 0 0.4rem; }
 .good { color: var(--primary-text); }
@@ -201,7 +202,7 @@ canvas { display: block; width: 100%; height: auto; border-radius: 14px; }
   position: relative;
   display: block;
   width: 100%;
-  height: clamp(4.5rem, 40dvh - 12.6rem, 12rem);
+  height: clamp(4.5rem, 40dvh - 13.3rem, 12rem);
   pointer-events: none;
 }
 
@@ -221,6 +222,60 @@ canvas { display: block; width: 100%; height: auto; border-radius: 14px; }
 .legend li::before { content: ""; width: 1rem; border-top: 2px solid var(--water); }
 .legend .green::before { border-top: 1px dashed var(--leaf); }
 .legend .strained::before { border-top: 4px solid var(--scar); }
+
+/* Only the fields scroll, so the preview and the buttons are always in sight. */
+.planner[open] {
+  display: grid;
+  grid-template: "title title" auto "fields preview" minmax(0, 1fr) "footer footer" auto / minmax(0, 1fr) minmax(0, 1fr);
+  gap: 0.75rem 1.5rem;
+  width: min(60rem, 100vw - 2rem);
+  max-width: none;
+  height: min(44rem, 100dvh - 2rem);
+  max-height: none;
+  margin: auto;
+}
+
+:root:has(.planner) { overflow: hidden; }
+.planner > * { margin: 0; }
+.planner h2 { grid-area: title; }
+.planner .fields { grid-area: fields; display: grid; gap: 0.75rem; align-content: start; overflow-y: auto; margin: -3px; padding: 3px; scroll-padding-block: 3.5rem; }
+.planner .preview { grid-area: preview; }
+.planner .preview p { min-height: 2lh; margin: 0 0 0.5rem; }
+.planner .chart > svg { height: clamp(3.5rem, 100dvh - 18rem, 16rem); }
+.planner > footer { grid-area: footer; display: flex; gap: 0.5rem; align-items: center; }
+.planner > footer p { flex: 1; margin: 0; color: var(--scar); font-size: 0.85rem; line-height: 1.2; }
+
+.planner fieldset {
+  display: grid;
+  grid-template-columns: 1.35fr 1fr 1fr;
+  gap: 0.4rem 0.5rem;
+  align-items: end;
+  min-width: 0;
+  margin: 0;
+  padding: 0.3rem 0.75rem 0.6rem;
+  border: 1px solid var(--rule);
+  border-radius: 8px;
+}
+
+.planner legend { margin: 0; padding-inline: 0.3rem; font-weight: 600; }
+.planner label { gap: 0.1rem; min-width: 0; margin: 0; font-size: 0.78rem; }
+.planner select { width: 100%; min-width: 0; }
+.planner .told { grid-column: 2 / -1; margin: 0; }
+
+@media (max-width: 40rem) {
+  .planner[open] {
+    grid-template: "title" auto "preview" auto "fields" minmax(0, 1fr) "footer" auto / minmax(0, 1fr);
+    gap: 0.5rem;
+    width: 100vw;
+    height: 100dvh;
+    padding: 0.75rem;
+    border-radius: 0;
+  }
+
+  .planner h2 { font-size: 1.2rem; }
+  .planner .chart > svg { height: clamp(3.5rem, 11dvh, 6rem); }
+  .planner :is(select, button) { min-height: 2.75rem; }
+}
 
 .history {
   display: grid;

@@ -6,6 +6,7 @@ import widgets/tooltips
 import ./backup { Backup, Lasting, ThisBrowser }
 import ./clock { ClockBar }
 import ./controls { Controls }
+import ./draft
 import ./guide { Guide }
 import ./history { History }
 import ./home
@@ -36,6 +37,10 @@ claim before home.restore(_) { dialog.confirm returned true }
 
 // Time catches up first, or an absence would use up the water that's poured on coming back.
 claim before Sill.tend(_, _, _) { home.catch_up returned _ }
+claim before draft.set(_, _, _) { home.catch_up returned _ }
+
+// No draft is set without its preview being checked.
+claim never uses Sill.begin except [draft.set]
 
 // Nothing runs ahead of real time by more than an hour at a stroke, so harm can be seen coming. The
 // one exception is a trip, which has its own rules.

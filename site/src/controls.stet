@@ -3,6 +3,7 @@ import icons { Icon }
 import ./home
 import ./pot { pour_ml }
 import ./rig { Cover, Saucer, Wicks, drops_per_ml }
+import ./words
 
 const wick_counts: List<Wicks> = [0, 1, 2, 3]
 
@@ -46,7 +47,7 @@ pub view Controls() {
   <Choices title="Wicks" hint={wicks_hint(@arranged.wicks)}>
     for wicks in wick_counts {
       <button aria-pressed={wicks == @arranged.wicks} on.click={home.tend(:wicks(wicks))}>
-        {["None", "One", "Two", "Three"][wicks]}
+        {words.wick_count(wicks)}
       </button>
     }
   </Choices>

@@ -22,31 +22,28 @@ pub fn preview(sill: Sill, draft: Draft) -> Preview {
   Preview { spilled: poured_in - pot.water, ahead: forecast.of(pot, sill.now) }
 }
 
-// The sill may have changed since the preview was shown, so it's worked out again here. Returns
-// false, and changes nothing, if it's no longer the same.
-pub fn set(edit sill: Sill, draft: Draft, shown: Preview) -> Bool {
-  claim result == (shown == preview(old sill, draft))
-  claim if result { began_as_drafted(sill, old sill, draft) } else { identical(sill, old sill) }
+// The sill may have changed since the preview was shown, so it's worked out again here.
+pub fn set(edit sill: Sill, draft: Draft, shown: Preview) {
+  spec is_current = shown == preview(old sill, draft)
+  claim if is_current { began_as_drafted(sill, old sill, draft) } else { identical(sill, old sill) }
 
   // The plant's own forecast is then the one that was shown, and the start spilled what it said.
   spec earlier = old sill.pot(draft.species)
-  claim if result {
+  claim if is_current {
     forecast.of(sill.pot(draft.species), sill.now) == shown.ahead
   }
 
-  claim if result {
+  claim if is_current {
     shown.spilled + sill.pot(draft.species).water == earlier.water + draft.pours * 50 * drops_per_ml
   }
 
   // Left alone, it gets no scar that wasn't shown, and misses no whorl that was.
-  claim if result {
+  claim if is_current {
     left_for(sill.pot(draft.species), sill.now, shown.ahead.moistures.size - 1) is some(end)
       and end.plant.is_dormant()
       and end.plant.scars.size == earlier.plant.scars.size + shown.ahead.scars
       and end.plant.whorls.get(earlier.plant.whorls.size)?.size == shown.ahead.whorl
   }
 
-  if shown != preview(sill, draft) { return false }
-  sill.begin(draft)
-  true
+  if shown == preview(sill, draft) { sill.begin(draft) }
 }

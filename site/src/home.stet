@@ -2,7 +2,9 @@
 import json { Json }
 import storage
 import widgets/toasts
+import ./draft { Preview }
 import ./news
+import ./plan { Draft }
 import ./pot { Care }
 import ./settings { Setting }
 import ./sill { Sill, from_save }
@@ -61,6 +63,13 @@ pub fn tend(care: Care) {
   if care == :pour and not @pot.is_full() { hold_can(@chosen) }
   target = @chosen
   _ = change_sill(it => it.tend(target, care))
+}
+
+// Returns false, and sets nothing, if the draft would no longer do what was shown.
+pub fn set_plan(drafted: Draft, shown: Preview) -> Bool {
+  catch_up()
+  (before, _) = change_sill(it => draft.set(edit it, drafted, shown))
+  draft.preview(before, drafted) == shown
 }
 
 // The watering can is in that plant's picture for as long as this runs.

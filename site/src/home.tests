@@ -336,6 +336,7 @@ table Dialog | way_out: Str {
   leaving    | "Stay"
   restoring  | "Cancel"
   welcome    | "Back to the sill"
+  planning   | "Cancel"
 }
 
 test "only real time passes behind any dialog, and then the chosen pace resumes" {
@@ -349,6 +350,7 @@ test "only real time passes behind any dialog, and then the chosen pace resumes"
     :leaving => tab.click("Leave for 3 months")
     :restoring => offer_copy(tab, tab.stored(:unsent, "sill") else panic("care is saved"))
     :welcome => hide_for(tab, 3h)
+    :planning => tab.click("Plan a goodbye")
   }
 
   hour = if dialog == :welcome { 12 } else { 9 }

@@ -3,6 +3,7 @@ import icons { Icon }
 import ./axis
 import ./forecast { Day, Forecast, Stretch }
 import ./home
+import ./planner { Planner }
 import ./plant { Level, full, green_moisture }
 import ./weather { Weather, ticks_per_day }
 import ./words
@@ -12,10 +13,14 @@ const chart_height = 70.0
 const fewest_days = 4
 
 pub view Outlook() {
+  var is_planning = false
   live ahead = forecast.of(home.pot, home.now)
 
   <section class="outlook">
-    <h3>"If you leave it now"</h3>
+    <header>
+      <h3>"If you leave it now"</h3>
+      <button id="plan" on.click={@is_planning = true}>"Plan a goodbye"</button>
+    </header>
     <p id="forecast">
       if home.pot.plant.is_dormant() {
         "It stays just as it is, however long you're away."
@@ -25,9 +30,12 @@ pub view Outlook() {
     </p>
     <Chart ahead={@ahead}/>
   </section>
+  if @is_planning {
+    <Planner species={home.chosen} on.close={@is_planning = false}/>
+  }
 }
 
-view Sentence(ahead: Forecast) {
+pub view Sentence(ahead: Forecast) {
   green = ahead.green_ticks()
 
   if green > 0 { "Green for {words.span(green)}, and dormant" } else { "Dormant" }
@@ -44,7 +52,7 @@ view Sentence(ahead: Forecast) {
   </strong>
 }
 
-view Chart(ahead: Forecast) {
+pub view Chart(ahead: Forecast) {
   live span = max(fewest_days, ahead.ticks().ceil_div(ticks_per_day)) * ticks_per_day
   live course = points(ahead, Stretch { from: 0, to: ahead.ticks() }, @span)
   live days = forecast.days(home.now, @span)

@@ -1,5 +1,6 @@
 // Turns the sill's numbers into words.
 import ./plant { Level, full }
+import ./rig { Wicks, drops_per_ml }
 import ./weather { Ticks, ticks_per_day, ticks_per_hour }
 
 // This rounds down, so that nothing reads as ripe or full before it is.
@@ -35,4 +36,11 @@ pub fn new_whorl(whorl: Level?) -> Text {
 
 pub fn new_scars(count: Int) -> Text {
   if count == 0 { "no new scars" } else { count.with_noun("new scar", "new scars") }
+}
+
+pub fn wick_count(wicks: Wicks) -> Str { ["None", "One", "Two", "Three"][wicks] }
+
+// This rounds up, so that no spill reads as nothing.
+pub fn spills(drops: Int) -> Text {
+  if drops == 0 { "spills nothing" } else { "spills {drops.ceil_div(drops_per_ml)} ml" }
 }

@@ -3,3 +3,4 @@ expect [0, 95, 97].map(now => clock(now)) == ["Day 1, 00:00", "Day 1, 23:45", "D
 expect [3, 4, 189].map(ticks => span(ticks)) == ["under an hour", "1 hour", "47 hours"]
 expect [2, 90, 1100].map(days => span(days * 96)) == ["2 days", "3 months", "3 years"]
 expect outcome(8250, 1) == "a new whorl at 82% and 1 new scar"
+expect [0, 1, 200].map(drops => spills(drops)) == ["spills nothing", "spills 1 ml", "spills 1 ml"]
