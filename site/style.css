@@ -165,7 +165,7 @@ canvas { display: block; width: 100%; height: auto; border-radius: 14px; }
 .choices small { grid-column: 2; font-size: 0.78rem; }
 
 .segmented,
-:is(.clock, .watering, .backup, .outlook header) > :is(button, .button):not(.primary, :hover) {
+:is(.clock, .watering, .backup, .outlook header, .waiting) > :is(button, .button):not(.primary, :hover) {
   background: var(--well);
 }
 
@@ -211,6 +211,31 @@ canvas { display: block; width: 100%; height: auto; border-radius: 14px; }
 .chart > svg polygon { fill: var(--water); opacity: 0.16; }
 .chart .course { fill: none; stroke: var(--water); stroke-width: 2; }
 .chart .strained { fill: none; stroke: var(--scar); stroke-width: 4; stroke-linecap: round; }
+
+.mark {
+  flex: none;
+  width: 1.05rem;
+  border-radius: 50%;
+  background: var(--foreground);
+  color: var(--paper);
+  font-size: 0.72rem;
+  font-weight: 600;
+  line-height: 1.05rem;
+  text-align: center;
+}
+
+.deed { position: absolute; inset: 1.6rem 0 0; pointer-events: none; }
+.deed::before { content: ""; position: absolute; inset-block: 0; left: var(--at); border-left: 1px solid var(--foreground); }
+.deed .mark { position: absolute; z-index: 1; bottom: calc(2.3rem - var(--row) * 1.1rem); left: clamp(0rem, var(--at) - 0.5rem, 100% - 1.05rem); }
+
+.waiting { display: flex; gap: 0.5rem; align-items: start; margin-top: 0.5rem; }
+.waiting ol { display: grid; flex: 1; gap: 0.3rem; margin: 0; padding: 0; }
+.waiting li { display: flex; gap: 0.4rem; align-items: baseline; margin: 0; }
+.waiting small { display: block; font-size: 0.78rem; line-height: 1.3; }
+.waiting button { flex: none; }
+
+/* The chart makes room for the steps under it. */
+.outlook:has(.waiting) .chart > svg { height: clamp(4.5rem, 40dvh - 17rem, 12rem); }
 
 /* The letters shrink with a narrow chart, to the width that axis.stet allows for. */
 .axis { position: relative; height: 1.15rem; container-type: inline-size; }

@@ -37,6 +37,7 @@ claim before home.restore(_) { dialog.confirm returned true }
 
 // Time catches up first, or an absence would use up the water that's poured on coming back.
 claim before Sill.tend(_, _, _) { home.catch_up returned _ }
+claim before Sill.drop_plan(_, _) { home.catch_up returned _ }
 claim before draft.set(_, _, _) { home.catch_up returned _ }
 
 // No draft is set without its preview being checked.

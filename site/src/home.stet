@@ -72,6 +72,12 @@ pub fn set_plan(drafted: Draft, shown: Preview) -> Bool {
   draft.preview(before, drafted) == shown
 }
 
+pub fn drop_plan() {
+  catch_up()
+  target = @chosen
+  _ = change_sill(it => it.drop_plan(target))
+}
+
 // The watering can is in that plant's picture for as long as this runs.
 action hold_can(species: Species) {
   restart if running

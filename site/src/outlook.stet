@@ -1,8 +1,10 @@
-// The forecast, in a sentence and as a chart of moisture under the coming weather.
+// The forecast, in a sentence and as a chart of moisture under the coming weather, and the steps
+// that it counts on.
 import icons { Icon }
 import ./axis
-import ./forecast { Day, Forecast, Stretch }
+import ./forecast { Day, Deed, Forecast, Stretch }
 import ./home
+import ./plan { Step }
 import ./planner { Planner }
 import ./plant { Level, full, green_moisture }
 import ./weather { Weather, ticks_per_day }
@@ -16,7 +18,8 @@ pub view Outlook() {
   var is_planning = false
   live ahead = forecast.of(home.pot, home.now)
 
-  <section class="outlook">
+  // It takes the focus if the last step is done while "Drop the plan" has it.
+  <section class="outlook" tabindex="-1">
     <header>
       <h3>"If you leave it now"</h3>
       <button id="plan" on.click={@is_planning = true}>"Plan a goodbye"</button>
@@ -29,10 +32,37 @@ pub view Outlook() {
       }
     </p>
     <Chart ahead={@ahead}/>
+    if not home.pot.steps.is_empty() { <Waiting steps={home.pot.steps} deeds={@ahead.deeds}/> }
   </section>
   if @is_planning {
     <Planner species={home.chosen} on.close={@is_planning = false}/>
   }
+}
+
+view Waiting(steps: List<Step>, deeds: List<Deed>) {
+  <div class="waiting">
+    <ol aria-label="Waiting steps">
+      for i, step in steps key i {
+        <li>
+          <span class="mark">{i + 1}</span>
+          <div>
+            <strong>
+              if deeds.get(i) is some(deed) { {words.clock(deed.at)} } else { "Will never be done" }
+            </strong>
+            <small class="muted">"{words.cue(step.cue)}: {words.arrangement(step.rig)}"</small>
+          </div>
+        </li>
+      }
+    </ol>
+    <button
+      on.click={
+        home.drop_plan()
+        Window.focus("plan")
+      }
+    >
+      "Drop the plan"
+    </button>
+  </div>
 }
 
 pub view Sentence(ahead: Forecast) {
@@ -83,6 +113,17 @@ pub view Chart(ahead: Forecast) {
         <polyline class="strained" points={points(ahead, stretch, @span)}/>
       }
     </svg>
+    // Each step has a row of its own, so that two which come together can both be read.
+    for i, deed in ahead.deeds key i {
+      <div
+        class="deed"
+        aria-hidden="true"
+        style.--at="{share(deed.at - home.now, @span)}%"
+        style.--row="{i}"
+      >
+        <span class="mark">{i + 1}</span>
+      </div>
+    }
   </div>
   <div class="axis muted" aria-hidden="true">
     for label in axis.labels(home.now, @span) {

@@ -1,5 +1,9 @@
-import test_tabs { css }
-import ./helpers { fill_pan, open_in_real_time, text_of }
+import json
+import test_tabs { BrowserTab, css }
+import ./helpers { fill_pan, look_at, offer_copy, open_in_real_time, text_of }
+import ./plan { Draft }
+import ./rig { Rig }
+import ./sill { Sill }
 
 with test_tabs
 
@@ -32,4 +36,57 @@ test "the chart's days are labeled, and on a phone a long forecast's labels stay
     expect box.x >= free_from and box.height >= 12.0
     free_from = box.x + box.width
   }
+}
+
+const gently = Step { cue: :ripe, rig: Rig { saucer: :clay, wicks: 1, cover: :ajar } }
+
+// Rose of Jericho has a full tin pan, the cover off, and these steps waiting.
+fn open_with_steps(steps: List<Step>) -> BrowserTab {
+  var sill = Sill()
+  sill.begin(Draft { species: :jericho, rig: Rig { saucer: :tin, cover: :off }, pours: 6, steps })
+  tab = open_in_real_time()
+  offer_copy(tab, json.encode(sill))
+  tab.click("Restore")
+  tab
+}
+
+test "waiting steps are listed with their times, and marked on the chart" {
+  set_time_limit(120s)
+  tab = open_with_steps([gently, Step { cue: :at(29 * 96), rig: Rig { wicks: 0 } }])
+  expect tab.texts(css(".waiting strong, .waiting small")) == [
+    "Day 3, 10:30",
+    "When the new whorl is ripe: clay dish, one wick, cover ajar",
+    "Will never be done",
+    "At Day 30, 00:00: glazed bowl, no wicks, cover raised",
+  ]
+
+  // The step comes 49.5 hours into the chart's seven days, which touch eight dates.
+  expect tab.count(css(".chart li")) == 8
+  (chart, mark) = (tab.bounding_box(css(".chart > svg")), tab.bounding_box(css(".deed .mark")))
+  expect (mark.x + mark.width / 2.0 - chart.x - chart.width * 49.5 / 168.0).abs() < 1.0
+  look_at(tab, "Iwahiba")
+  expect tab.count(css(".waiting, .deed")) == 0
+}
+
+test "care by hand leaves a step waiting, and dropping the plan changes nothing else" {
+  set_time_limit(120s)
+  tab = open_with_steps([gently])
+  tab.click("Raised")
+  expect text_of(tab, "#forecast strong, .waiting strong")
+    == "a new whorl at 100% and no new scars. | Day 3, 15:30"
+  for step in ["Off", "Drop the plan"] { tab.click(step) }
+  expect tab.count(css(".waiting, .deed")) == 0 and tab.is_focused("Plan a goodbye")
+  expect text_of(tab, "#water, .choices [aria-pressed=true]")
+    == "300 of 300 ml | Tin pan | Two | Off"
+  tab.click("Leave for 3 months")
+  expect tab.texts(css(".leaving dd"))[0] == "Would curl up, with no new whorl and 13 new scars."
+}
+
+test "the question about leaving counts the waiting steps" {
+  set_time_limit(120s)
+  tab = open_with_steps([gently])
+  look_at(tab, "Iwahiba")
+  for step in ["Pour 50 ml", "Leave for 3 months"] { tab.click(step) }
+  expect tab.texts(css(".leaving dd"))[0]
+    == "Would curl up, with a new whorl at 96% and no new scars."
 }

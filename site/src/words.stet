@@ -1,6 +1,7 @@
 // Turns the sill's numbers into words.
+import ./plan { Cue }
 import ./plant { Level, full }
-import ./rig { Wicks, drops_per_ml }
+import ./rig { Rig, Wicks, drops_per_ml }
 import ./weather { Ticks, ticks_per_day, ticks_per_hour }
 
 // This rounds down, so that nothing reads as ripe or full before it is.
@@ -43,4 +44,18 @@ pub fn wick_count(wicks: Wicks) -> Str { ["None", "One", "Two", "Three"][wicks] 
 // This rounds up, so that no spill reads as nothing.
 pub fn spills(drops: Int) -> Text {
   if drops == 0 { "spills nothing" } else { "spills {drops.ceil_div(drops_per_ml)} ml" }
+}
+
+pub fn cue(awaited: Cue) -> Text {
+  match awaited {
+    :ripe => "When the new whorl is ripe"
+    :empty => "When the saucer is empty"
+    :faded => "When it has stopped being green"
+    :at(hour) => "At {clock(hour)}"
+  }
+}
+
+pub fn arrangement(arranged: Rig) -> Text {
+  wicks = ["no wicks", "one wick", "two wicks", "three wicks"][arranged.wicks]
+  "{arranged.saucer.label}, {wicks}, cover {arranged.cover.label}".lower_ascii()
 }
