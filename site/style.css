@@ -285,7 +285,10 @@ canvas { display: block; width: 100%; height: auto; border-radius: 14px; }
 .planner legend { margin: 0; padding-inline: 0.3rem; font-weight: 600; }
 .planner label { gap: 0.1rem; min-width: 0; margin: 0; font-size: 0.78rem; }
 .planner select { width: 100%; min-width: 0; }
-.planner .told { grid-column: 2 / -1; margin: 0; }
+.planner .moment { grid-column: 1 / -1; }
+.planner .hour { grid-column: 2 / -1; }
+.planner .told { grid-column: span 2; align-self: center; margin: 0; }
+#start .told { padding-top: 1.2rem; }
 
 @media (max-width: 40rem) {
   .planner[open] {

@@ -1,12 +1,14 @@
 // The dialog for planning a goodbye. Its draft is its own, so closing it leaves nothing behind.
 import widgets/dialog
 import ./draft { Preview }
+import ./forecast { Deed }
 import ./home
 import ./outlook { Chart, Sentence }
-import ./plan { Draft, most_pours }
+import ./plan { Cue, Draft, Hour, Step, most_pours, most_steps }
 import ./pot { pour_ml }
 import ./rig { Cover, Rig, Saucer, most_wicks }
 import ./species { Species }
+import ./weather { ticks_per_day }
 import ./words
 
 pub view Planner(species: Species, on.close) {
@@ -31,6 +33,16 @@ view Editor(edit drafted: Draft, shown: Preview, on.close) {
     if home.set_plan(@drafted, shown) { on.close() } else { @refused = @drafted }
   }
 
+  fn add_step() {
+    @drafted.add_step()
+    Window.focus("moment-{@drafted.steps.size}")
+  }
+
+  fn remove_step(index: Int) {
+    _ = @drafted.steps.remove(index)
+    Window.focus("add-step")
+  }
+
   <div class="fields">
     <fieldset id="start">
       <legend>"To start"</legend>
@@ -47,6 +59,17 @@ view Editor(edit drafted: Draft, shown: Preview, on.close) {
       </label>
       <p class="told">"Done at once, and {words.spills(shown.spilled)}."</p>
     </fieldset>
+    for i, _ in @drafted.steps key i {
+      <StepFields
+        number={i + 1}
+        step={edit @drafted.steps[i]}
+        deed={shown.ahead.deeds.get(i)}
+        on.remove={remove_step(i)}
+      />
+    }
+    <button id="add-step" disabled={@drafted.steps.size == most_steps} on.click={add_step()}>
+      "Add a step"
+    </button>
   </div>
   <section class="preview" aria-label="Preview">
     <p id="preview" role="status">
@@ -65,6 +88,87 @@ view Editor(edit drafted: Draft, shown: Preview, on.close) {
     <button on.click={on.close()}>"Cancel"</button>
     <button class="primary" on.click={set()}>"Set it"</button>
   </footer>
+}
+
+// The choices of a moment, of which only the last needs more fields.
+table Kind | label: Str {
+  ripe     | "The new whorl is ripe"
+  empty    | "The saucer is empty"
+  faded    | "It has stopped being green"
+  at       | "A day and hour come"
+}
+
+table kind_of(cue: Cue) -> Kind {
+  :ripe  => :ripe
+  :empty => :empty
+  :faded => :faded
+  :at(_) => :at
+}
+
+fn first_cue(kind: Kind) -> Cue {
+  match kind {
+    :ripe => :ripe
+    :empty => :empty
+    :faded => :faded
+    :at => :at(plan.next_hour(home.now))
+  }
+}
+
+view StepFields(number: Int, edit step: Step, deed: Deed?, on.remove) {
+  live owner = "Step {number}"
+
+  <fieldset class="step">
+    <legend>{@owner}</legend>
+    <label class="moment">
+      "When"
+      <select
+        id="moment-{number}"
+        aria-label="{@owner}: When"
+        value={kind_of(@step.cue)}
+        on.change={@step.cue = first_cue(value)}
+      >
+        for kind in Kind.all { <option value={kind.name}>{kind.label}</option> }
+      </select>
+    </label>
+    if @step.cue is :at(hour) {
+      <HourFields owner={@owner} chosen={hour} on.choose={@step.cue = :at(value)}/>
+    }
+    <RigFields owner={@owner} rig={edit @step.rig}/>
+    <p class="told" role="status">
+      if deed is some(due) {
+        "Done at {words.clock(due.at)}, and {words.spills(due.spilled)}."
+      } else {
+        "It would never be done."
+      }
+    </p>
+    <button class="ghost" aria-label="Remove step {number}" on.click={on.remove()}>"Remove"</button>
+  </fieldset>
+}
+
+view HourFields(owner: Str, chosen: Hour, on.choose: Hour) {
+  live hours = plan.hours_to_choose(home.now, chosen)
+  live day = chosen / ticks_per_day
+
+  <label>
+    "Day"
+    <select
+      aria-label="{owner}: Day"
+      value={@day}
+      on.change={if plan.moved_to_day(value, chosen, @hours) is some(hour) { on.choose(hour) }}
+    >
+      for number in Set.of(@hours.map(hour => hour / ticks_per_day)) {
+        <option value={number}>{words.day(number * ticks_per_day)}</option>
+      }
+    </select>
+  </label>
+  <label class="hour">
+    "Hour"
+    <select aria-label="{owner}: Hour" value={chosen} on.change={on.choose(value)}>
+      for hour in @hours.filter(other => other / ticks_per_day == @day) {
+        <option value={hour}>{words.time_of_day(hour)}</option>
+      }
+    </select>
+  </label>
 }
 
 view RigFields(owner: Str, edit rig: Rig) {

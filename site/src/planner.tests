@@ -4,10 +4,12 @@ import ./helpers { hide_for, look_at, open_in_real_time, open_sill, text_of }
 with test_tabs
 
 const open_rig: List<Text> = ["Tin pan", "Two", "Off"]
+const gentle_rig: List<Text> = ["Clay dish", "One", "Ajar"]
+const rig_fields: List<Text> = ["Saucer", "Wicks", "Cover"]
 
 // `owner` is "Start" or a step, such as "Step 1".
 fn choose_rig(tab: BrowserTab, owner: Str, choices: [Text]) {
-  for i, field in ["Saucer", "Wicks", "Cover"] { tab.type("{owner}: {field}", choices[i]) }
+  for i, field in rig_fields { tab.type("{owner}: {field}", choices[i]) }
 }
 
 fn draft_open_start() -> BrowserTab {
@@ -16,6 +18,39 @@ fn draft_open_start() -> BrowserTab {
   choose_rig(tab, "Start", open_rig)
   tab.type("Start: Pours", "6")
   tab
+}
+
+// Adds a step, and returns its name.
+fn add_step(tab: BrowserTab, moment: Str, choices: [Text]) -> Text {
+  tab.click("Add a step")
+  owner = "Step {tab.count(css(".step"))}"
+  tab.type("{owner}: When", moment)
+  choose_rig(tab, owner, choices)
+  owner
+}
+
+fn add_timed_step(tab: BrowserTab, day: Str, hour: Str, choices: [Text]) {
+  owner = add_step(tab, "A day and hour come", choices)
+  tab.type("{owner}: Day", day)
+  tab.type("{owner}: Hour", hour)
+}
+
+fn draft_gentle_goodbye() -> BrowserTab {
+  tab = draft_open_start()
+  _ = add_step(tab, "The new whorl is ripe", gentle_rig)
+  tab
+}
+
+// What each step says of itself.
+fn told(tab: BrowserTab) -> List<Text> { tab.texts(css(".step .told")) }
+
+fn times(tab: BrowserTab) -> List<Text> {
+  told(tab).map(line => line.cut_text(", and ").0.replace("Done at ", ""))
+}
+
+// What's chosen in the fields of the start or a step.
+fn chosen(tab: BrowserTab, owner: Str, fields: [Text]) -> Text {
+  fields.map(field => tab.value("{owner}: {field}")).join(" ")
 }
 
 fn outcome(tab: BrowserTab) -> Text { text_of(tab, "#preview strong") }
@@ -79,4 +114,102 @@ test "if the preview has changed unheard, the dialog stays open with the new one
   expect tab.stored(:unsent, "sill") == dry
   tab.click("Set it")
   expect not is_open(tab) and state(tab) == "100% | 0 of 250 ml | Glazed bowl | Two | Ajar"
+}
+
+test "a step is previewed at each moment, and the trip does what was set" {
+  set_time_limit(120s)
+  tab = draft_gentle_goodbye()
+  for (moment, time, size) in [
+    ("The saucer is empty", "Day 4, 01:45", 100),
+    ("It has stopped being green", "Day 4, 06:00", 98),
+    ("The new whorl is ripe", "Day 3, 10:30", 96),
+  ] {
+    tab.type("Step 1: When", moment)
+    expect times(tab) == [time] and outcome(tab) == "a new whorl at {size}% and no new scars."
+  }
+
+  expect text_of(tab, ".planner .deed") == "1"
+  tab.click("Set it")
+  expect state(tab) == "70% | 300 of 300 ml | Tin pan | Two | Off"
+  expect text_of(tab, "#forecast strong") == "a new whorl at 96% and no new scars."
+  tab.click("Leave for 3 months")
+  expect tab.texts(css(".welcome dd"))[0] == "Curled up, with a new whorl at 96% and no new scars."
+  tab.click("Back to the sill")
+  expect state(tab) == "100% | 0 of 150 ml | Clay dish | One | Ajar"
+  expect tab.count(css(".waiting")) == 0
+}
+
+test "steps keep their order, a new one copies the rig before it, and three is the most" {
+  set_time_limit(120s)
+  tab = draft_open_start()
+  add_timed_step(tab, "Day 3", "12:00", ["Tin pan", "Two", "Raised"])
+  _ = add_step(tab, "The new whorl is ripe", gentle_rig)
+  expect times(tab) == ["Day 3, 12:00", "Day 3, 12:00"]
+  expect outcome(tab) == "a new whorl at 100% and no new scars."
+  tab.type("Step 1: Hour", "06:00")
+  expect times(tab) == ["Day 3, 06:00", "Day 3, 11:30"]
+  expect outcome(tab) == "a new whorl at 96% and no new scars."
+  tab.click("Add a step")
+  expect chosen(tab, "Step 3", rig_fields) == "clay 1 ajar" and tab.is_disabled("Add a step")
+
+  for step in ["Remove step 1", "Remove step 2"] { tab.click(step) }
+  expect times(tab) == ["Day 3, 10:30"] and chosen(tab, "Step 1", ["When", "Saucer"]) == "ripe clay"
+  for step in ["Remove step 1", "Add a step"] { tab.click(step) }
+  expect chosen(tab, "Step 1", rig_fields) == "tin 2 off"
+}
+
+test "a step that's due just as the plant goes dormant doesn't wake it again" {
+  set_time_limit(120s)
+  tab = draft_open_start()
+  tab.type("Start: Cover", "Ajar")
+  add_timed_step(tab, "Day 1", "21:00", ["Tin pan", "None", "Ajar"])
+  add_timed_step(tab, "Day 4", "00:00", ["Tin pan", "Two", "Ajar"])
+  expect told(tab) == ["Done at Day 1, 21:00, and spills nothing.", "It would never be done."]
+  expect outcome(tab) == "no new whorl and no new scars."
+  for step in ["Set it", "Leave for 3 months", "Leave", "Back to the sill"] { tab.click(step) }
+  expect state(tab) == "92% | 0 of 300 ml | Tin pan | None | Ajar"
+  expect text_of(tab, "figcaption").starts_with("After cycle 1:")
+    and tab.count(css(".waiting")) == 0
+}
+
+test "a step says what it spills, and a second draft begins as the plan that's waiting" {
+  set_time_limit(120s)
+  tab = draft_open_start()
+  add_timed_step(tab, "Day 1", "12:00", ["Clay dish", "Two", "Ajar"])
+  expect told(tab) == ["Done at Day 1, 12:00, and spills 126 ml."]
+  expect outcome(tab) == "no new whorl and no new scars."
+  for step in ["Set it", "Plan a goodbye"] { tab.click(step) }
+  expect chosen(tab, "Start", rig_fields + ["Pours"]) == "tin 2 off 0"
+  expect told(tab) == ["Done at Day 1, 12:00, and spills 126 ml."]
+  expect text_of(tab, ".step option:checked")
+    == "A day and hour come | Day 1 | 12:00 | Clay dish | Two | Ajar"
+  tab.type("Start: Saucer", "Clay dish")
+  expect text_of(tab, "#start .told") == "Done at once, and spills 150 ml."
+  tab.press("escape")
+  expect text_of(tab, "#water, .waiting strong") == "300 of 300 ml | Day 1, 12:00"
+}
+
+test "a start that leaves the plant dormant keeps no steps" {
+  set_time_limit(120s)
+  tab = draft_gentle_goodbye()
+  tab.type("Start: Wicks", "None")
+  expect told(tab) == ["It would never be done."]
+  tab.click("Set it")
+  expect state(tab) == "100% | 300 of 300 ml | Tin pan | None | Off"
+  expect tab.count(css(".waiting")) == 0
+}
+
+test "a draft stays with its plant, while time passes and another window looks elsewhere" {
+  set_time_limit(120s)
+  tab = draft_gentle_goodbye()
+  hide_for(tab, 1h)
+  look_at(open_sill(), "Iwahiba")
+  expect text_of(tab, ".planner h2") == "A goodbye for Rose of Jericho"
+  expect chosen(tab, "Start", rig_fields + ["Pours"]) == "tin 2 off 6"
+  expect times(tab) == ["Day 3, 11:30"] and outcome(tab) == "a new whorl at 95% and no new scars."
+  tab.click("Set it")
+  expect text_of(tab, "[role=tab] small") == "Unfurling | Dormant | Dormant"
+  look_at(tab, "Rose of Jericho")
+  expect text_of(tab, "#forecast strong, .waiting strong")
+    == "a new whorl at 95% and no new scars. | Day 3, 11:30"
 }
