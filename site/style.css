@@ -263,12 +263,23 @@ canvas { display: block; width: 100%; height: auto; border-radius: 14px; }
 :root:has(.planner) { overflow: hidden; }
 .planner > * { margin: 0; }
 .planner h2 { grid-area: title; }
-.planner .fields { grid-area: fields; display: grid; gap: 0.75rem; align-content: start; overflow-y: auto; margin: -3px; padding: 3px; scroll-padding-block: 3.5rem; }
 .planner .preview { grid-area: preview; }
 .planner .preview p { min-height: 2lh; margin: 0 0 0.5rem; }
-.planner .chart > svg { height: clamp(3.5rem, 100dvh - 18rem, 16rem); }
+.planner .chart > svg { height: clamp(3.5rem, 100dvh - 18rem, 22rem); }
 .planner > footer { grid-area: footer; display: flex; gap: 0.5rem; align-items: center; }
 .planner > footer p { flex: 1; margin: 0; color: var(--scar); font-size: 0.85rem; line-height: 1.2; }
+
+.planner .fields {
+  display: grid;
+  grid-area: fields;
+  gap: 0.75rem;
+  align-content: start;
+  overflow-y: auto;
+  margin-inline: -0.25rem;
+  padding: 0.5rem 0.25rem;
+  border-block: 1px solid var(--rule);
+  scroll-padding-block: 25%;
+}
 
 .planner fieldset {
   display: grid;
@@ -284,25 +295,25 @@ canvas { display: block; width: 100%; height: auto; border-radius: 14px; }
 
 .planner legend { margin: 0; padding-inline: 0.3rem; font-weight: 600; }
 .planner label { gap: 0.1rem; min-width: 0; margin: 0; font-size: 0.78rem; }
-.planner select { width: 100%; min-width: 0; }
+.planner legend span { font-weight: 400; }
+.planner select { width: 100%; min-width: 0; font-size: var(--font-size); }
 .planner .moment { grid-column: 1 / -1; }
 .planner .hour { grid-column: 2 / -1; }
 .planner .told { grid-column: span 2; align-self: center; margin: 0; }
 #start .told { padding-top: 1.2rem; }
 
-@media (max-width: 40rem) {
-  .planner[open] {
-    grid-template: "title" auto "preview" auto "fields" minmax(0, 1fr) "footer" auto / minmax(0, 1fr);
-    gap: 0.5rem;
-    width: 100vw;
-    height: 100dvh;
-    padding: 0.75rem;
-    border-radius: 0;
-  }
-
+/* On a phone it fills the screen. A field with smaller text than this would make some zoom in. */
+@media (max-width: 40rem), (max-height: 30rem) {
+  .planner[open] { gap: 0.5rem 1rem; width: 100vw; height: 100dvh; padding: 0.6rem 0.75rem; border: 0; border-radius: 0; }
   .planner h2 { font-size: 1.2rem; }
-  .planner .chart > svg { height: clamp(3.5rem, 11dvh, 6rem); }
+  .planner fieldset { grid-template-columns: 1.45fr 1fr 1.05fr; column-gap: 0.3rem; padding-inline: 0.4rem; }
   .planner :is(select, button) { min-height: 2.75rem; }
+  .planner select { padding-inline: 0.3rem 1.1rem; background-position: right 0.15rem center; font-size: 1rem; }
+}
+
+@media (max-width: 40rem) and (orientation: portrait) {
+  .planner[open] { grid-template: "title" auto "preview" auto "fields" minmax(0, 1fr) "footer" auto / minmax(0, 1fr); }
+  .planner .chart > svg { height: clamp(3.5rem, 11dvh, 6rem); }
 }
 
 .history {

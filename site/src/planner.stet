@@ -15,7 +15,12 @@ pub view Planner(species: Species, on.close) {
   var drafted = draft.of(home.sill, species)
 
   // This kind ignores a stray click outside it, which would lose the draft.
-  <dialog.AlertDialog class="planner" aria-labelledby="planner-title" on.close={on.close()}>
+  <dialog.AlertDialog
+    class="planner"
+    role="dialog"
+    aria-labelledby="planner-title"
+    on.close={on.close()}
+  >
     <h2 id="planner-title">"A goodbye for {@drafted.species.label}"</h2>
     <Editor
       drafted={edit @drafted}
@@ -45,7 +50,7 @@ view Editor(edit drafted: Draft, shown: Preview, on.close) {
 
   <div class="fields">
     <fieldset id="start">
-      <legend>"To start"</legend>
+      <legend>"Start " <span class="muted">"at {words.clock(home.now)}"</span></legend>
       <RigFields owner="Start" rig={edit @drafted.rig}/>
       <label>
         "Pours"
@@ -141,7 +146,7 @@ view StepFields(number: Int, edit step: Step, deed: Deed?, on.remove) {
         "It would never be done."
       }
     </p>
-    <button class="ghost" aria-label="Remove step {number}" on.click={on.remove()}>"Remove"</button>
+    <button aria-label="Remove step {number}" on.click={on.remove()}>"Remove"</button>
   </fieldset>
 }
 

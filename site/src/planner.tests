@@ -213,3 +213,39 @@ test "a draft stays with its plant, while time passes and another window looks e
   expect text_of(tab, "#forecast strong, .waiting strong")
     == "a new whorl at 95% and no new scars. | Day 3, 11:30"
 }
+
+test "a plan can be made and set by keyboard alone" {
+  set_time_limit(240s)
+  tab = open_in_real_time()
+  tab.press_in("Plan a goodbye", "enter")
+  expect tab.is_focused("Start: Saucer")
+  for key in ["up", "tab", "tab", "up", "tab", "end", "tab", "enter"] { tab.press(key) }
+  expect tab.is_focused("Step 1: When") and outcome(tab) == "no new whorl and 13 new scars."
+  for key in ["tab", "end", "tab", "up", "tab", "down", "down"] { tab.press(key) }
+  expect outcome(tab) == "a new whorl at 96% and no new scars."
+
+  // A second step is added and removed, and the focus isn't lost with it.
+  for key in ["tab", "tab", "enter", "tab", "tab", "tab", "tab", "enter"] { tab.press(key) }
+  expect tab.is_focused("Add a step") and times(tab) == ["Day 3, 10:30"]
+  for key in ["tab", "tab", "tab", "enter"] { tab.press(key) }
+  expect tab.is_focused("Plan a goodbye") and text_of(tab, ".waiting strong") == "Day 3, 10:30"
+}
+
+test "on a phone, the outcome and the buttons stay in sight, and clear of the field in use" {
+  set_time_limit(240s)
+  tab = draft_gentle_goodbye()
+  for _ in 0..2 { add_timed_step(tab, "Day 5", "12:00", open_rig) }
+  for (width, height) in [(320, 568), (390, 800), (667, 375)] {
+    tab.resize(width, height)
+    for name in ["Start: Saucer", "Step 3: Cover"] {
+      tab.focus(name)
+      (field, preview) = (tab.bounding_box(name), tab.bounding_box(css(".preview")))
+      button = tab.bounding_box("Set it")
+      expect field.height >= 44.0 and field.y >= 0.0 and field.y + field.height <= button.y
+      expect field.y >= preview.y + preview.height or field.x + field.width <= preview.x
+      expect preview.y >= 0.0 and preview.y + preview.height <= button.y
+      expect button.y + button.height <= F64(height) and button.x + button.width <= F64(width)
+      expect not tab.overflows_horizontally(css(".fields"))
+    }
+  }
+}
