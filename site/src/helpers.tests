@@ -37,6 +37,14 @@ pub fn hide_for(tab: BrowserTab, time: Duration) {
   tab.show()
 }
 
+// A test's clock can't jump, so this moves a save's back.
+pub fn set_back(save: Text?, time: Duration) -> Text {
+  text = save else panic("nothing is saved")
+  (front, rest) = text.cut_last(':')
+  settled_ms = rest?.strip_suffix("}")?.to_int() else panic("a save ends with its time")
+  "{front}:{settled_ms - time.ms()}\}"
+}
+
 pub fn offer_copy(tab: BrowserTab, text: Str) {
   tab.add_file("copy.json", "application/json", text.bytes)
   tab.type(css("#restore"), "copy.json")

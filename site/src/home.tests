@@ -1,6 +1,6 @@
 import random
 import test_tabs { BrowserTab, css, open_blank_tab, open_tab, wait }
-import ./helpers { fill_pan, hide_for, look_at, offer_copy, open_in_real_time, open_sill, text_of }
+import ./helpers { fill_pan, hide_for, look_at, offer_copy, open_in_real_time, open_sill, set_back, text_of }
 import ./words
 
 with test_tabs
@@ -295,13 +295,9 @@ test "the welcome is the same, whether or not the page was in view along the way
   expect text_of(glimpsed, ".welcome") == text_of(unseen, ".welcome")
 }
 
-// A device that sleeps wakes partway through a beat, with its clock far past the save's. A test's
-// clock can't jump, so this moves the save's back.
+// A device that sleeps wakes partway through a beat, with its clock far past the save's.
 fn sleep_device(tab: BrowserTab, time: Duration) {
-  text = tab.stored(:unsent, "sill") else panic("nothing is saved")
-  (front, rest) = text.cut_last(':')
-  settled_ms = rest?.strip_suffix("}")?.to_int() else panic("a save ends with its time")
-  tab.store(:unsent, "sill", "{front}:{settled_ms - time.ms()}\}")
+  tab.store(:unsent, "sill", set_back(tab.stored(:unsent, "sill"), time))
 }
 
 test "an hour's sleep isn't called two" {

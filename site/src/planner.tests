@@ -1,5 +1,7 @@
 import test_tabs { BrowserTab, css, wait }
-import ./helpers { hide_for, look_at, open_in_real_time, open_sill, text_of }
+import ./helpers {
+  color_at, hide_for, look_at, offer_copy, open_in_real_time, open_sill, set_back, text_of,
+}
 
 with test_tabs
 
@@ -248,4 +250,65 @@ test "on a phone, the outcome and the buttons stay in sight, and clear of the fi
       expect not tab.overflows_horizontally(css(".fields"))
     }
   }
+}
+
+fn rig_and_steps(tab: BrowserTab) -> Text {
+  text_of(tab, "#date, .choices [aria-pressed=true], .waiting strong")
+}
+
+fn is_clay_drawn(tab: BrowserTab) -> Bool {
+  wait(2s)
+  side = color_at(tab, 450.0, 688.0)
+  side.r > side.b + 60
+}
+
+test "a plan outlasts a reload, an absence and a copy" {
+  set_time_limit(240s)
+  tab = draft_gentle_goodbye()
+  tab.click("Set it")
+  tab.reload()
+  hide_for(tab, 49h)
+  for step in ["Back to the sill", "Save a copy"] { tab.click(step) }
+  expect rig_and_steps(tab) == "Day 3, 10:00 | Tin pan | Two | Off | Day 3, 10:30"
+  expect not is_clay_drawn(tab)
+  hide_for(tab, 1h)
+  expect rig_and_steps(tab) == "Day 3, 11:00 | Clay dish | One | Ajar" and is_clay_drawn(tab)
+
+  // Only the copy can now bring the gentle rig back.
+  tab.click("Shut")
+  offer_copy(tab, tab.downloads()[0].body.utf8_lossy())
+  tab.click("Restore")
+  expect rig_and_steps(tab) == "Day 3, 11:00 | Clay dish | One | Ajar"
+  expect text_of(tab, "#forecast strong") == "a new whorl at 96% and no new scars."
+}
+
+test "a plan that's watched on Fast ends as its preview said" {
+  set_time_limit(240s)
+  tab = draft_gentle_goodbye()
+  for step in ["Set it", "Fast"] { tab.click(step) }
+  wait(40s)
+  expect tab.is_visible("Rose of Jericho has curled up, with a new whorl at 96% and no new scars.")
+}
+
+test "a draft outlasts the welcome, and still shows an hour that has passed" {
+  set_time_limit(120s)
+  tab = draft_open_start()
+  add_timed_step(tab, "Day 1", "12:00", gentle_rig)
+  hide_for(tab, 24h)
+  tab.click("Back to the sill")
+  expect text_of(tab, ".step option:checked").contains("Day 1 | 12:00")
+  expect times(tab) == ["Day 2, 09:15"]
+  tab.click("Set it")
+  expect text_of(tab, ".waiting strong") == "Day 2, 09:15"
+}
+
+test "time that has come due just as a draft is set is shown first" {
+  set_time_limit(120s)
+  tab = draft_open_start()
+  tab.store(:unsent, "sill", set_back(tab.stored(:unsent, "sill"), 1h))
+  expect text_of(tab, "#start legend") == "Start at Day 1, 09:00"
+  tab.click("Set it")
+  expect text_of(tab, "#start legend, .sugar .figure") == "100% | Start at Day 1, 10:00"
+  tab.click("Set it")
+  expect not is_open(tab) and text_of(tab, ".sugar .figure") == "70%"
 }
