@@ -351,7 +351,7 @@ canvas { display: block; width: 100%; height: auto; border-radius: 14px; }
 
 .guide {
   display: grid;
-  grid-template-columns: repeat(auto-fit, minmax(15rem, 1fr));
+  grid-template-columns: repeat(auto-fit, minmax(min(20rem, 100%), 1fr));
   gap: 1rem 2rem;
   margin-top: 2.5rem;
   padding-block: 2rem;

@@ -24,6 +24,20 @@ pub view Guide() {
       </p>
     </div>
     <div>
+      <h2>"Plan ahead"</h2>
+      <p>
+        "An old plant may need its rig changed after you've gone. Press Plan a goodbye to try a start "
+        "and up to three steps, which costs nothing until you set it."
+      </p>
+    </div>
+    <div>
+      <h2>"Let the plan work"</h2>
+      <p>
+        "Each step waits for the one before it, and then for its own moment. It changes the rig, and "
+        "never pours. Steps wait through any care that you give, and are dropped at dormancy."
+      </p>
+    </div>
+    <div>
       <h2>"Disappear"</h2>
       <p>
         "Close the page whenever you like. Your plants go on in real time, and are all dormant "

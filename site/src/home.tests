@@ -1,6 +1,8 @@
 import random
 import test_tabs { BrowserTab, css, open_blank_tab, open_tab, wait }
-import ./helpers { fill_pan, hide_for, look_at, offer_copy, open_in_real_time, open_sill, set_back, text_of }
+import ./helpers {
+  fill_pan, hide_for, look_at, offer_copy, open_in_real_time, open_sill, set_back, text_of,
+}
 import ./words
 
 with test_tabs
