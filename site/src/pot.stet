@@ -1,6 +1,6 @@
 // One plant in its rig, the water that moves through them, and the steps that are waiting.
 import json { Json }
-import ./plan { Cue, Draft, Steps }
+import ./plan { Cue, Draft, Step, Steps }
 import ./plant {
   Conditions, Plant, full, green_moisture, grew_from, haste, paid_for_haste, ripe_bud,
   strain_per_scar, time_green, waking_cost,
@@ -130,13 +130,10 @@ fn Pot.do_steps(edit self, now: Ticks) -> List<Water> {
   claim identical(@plant, old @plant)
   claim result.size <= old @steps.size and @steps == old @steps[result.size..]
   claim @rig == rig_after(old self, result.size) and @water == water_after(old self, result.size)
-
-  // Each one's moment held when its turn came, and the next one's doesn't.
+  claim did_what_was_due(self, old @steps, now)
   claim every i, spilled in result {
-    is_due(old self, i, now) and spilled == water_after(old self, i) - water_after(old self, i + 1)
+    spilled == water_after(old self, i) - water_after(old self, i + 1)
   }
-
-  claim @steps.is_empty() or not is_due(old self, result.size, now)
 
   var spills = List<Water>()
   while not @steps.is_empty() and @has_come(@steps[0].cue, now) {
@@ -159,12 +156,18 @@ spec fn water_after(pot: Pot, done: Int) -> Int {
   min(water_after(pot, done - 1), rig_after(pot, done).saucer.ml * drops_per_ml)
 }
 
-// Whether a step's moment holds, once those before it have been done.
-spec fn is_due(pot: Pot, step: Int, now: Ticks) -> Bool {
+// Each step that has gone was due, and the first that's left isn't. No step can change what's due,
+// since none touches the plant or empties the saucer.
+spec fn did_what_was_due(pot: Pot, waiting: [Step], now: Int) -> Bool {
+  done = waiting.size - pot.steps.size
+  every i, step in waiting { i > done or is_due(step.cue, pot, now) == (i < done) }
+}
+
+spec fn is_due(cue: Cue, pot: Pot, now: Int) -> Bool {
   spell = pot.plant.spell else return false
-  0 <= step < pot.steps.size and match pot.steps[step].cue {
+  match cue {
     :ripe => spell.bud >= full / 2
-    :empty => water_after(pot, step) == 0
+    :empty => pot.water == 0
     :faded => spell.green_ticks > 0 and spell.moisture < full * 60 / 100
     :at(hour) => hour <= now
   }
@@ -187,23 +190,30 @@ pub fn Pot.tick(edit self, now: Ticks) -> List<Water> {
   claim grew_from(@plant, old @plant)
   claim time_green(@plant) <= time_green(old @plant) + 1
   claim paid_for_haste(@plant, old @plant)
+  claim if haste(@plant, old @plant) == 0 { @plant.scars == old @plant.scars }
+  claim @plant.is_dormant() or @plant.whorls == old @plant.whorls
+  claim @plant.sugar >= old @plant.sugar
   claim weather.air_at(now).light > 0
     or (@plant.sugar == old @plant.sugar and @plant.bud() <= old @plant.bud())
   claim all_water(self) <= max(0, all_water(old self) - least_loss)
   claim if all_water(old self) == 0 { @plant.is_dormant() }
+  claim if old @is_still() { identical(self, old self) }
   claim kept_to_plan(self, old self)
   claim if @plant.is_dormant() {
     @rig == old @rig and result.is_empty()
   } else {
-    result.size == old @steps.size - @steps.size and not is_due(self, 0, now + 1)
+    result.size == old @steps.size - @steps.size and did_what_was_due(self, old @steps, now + 1)
   }
 
   conditions = @conditions(weather.air_at(now))
   drunk = min(conditions.supply, full - @plant.moisture() + conditions.loss)
   @plant.live(conditions)
   @water = max(0, @water - drunk - least_loss)
-  if @plant.is_dormant() { @steps.clear() }
-  @do_steps(now + 1)
+  if not @plant.is_dormant() { return @do_steps(now + 1) }
+
+  // Even a step that's due is dropped, or its wicks could wake the plant again.
+  @steps = []
+  []
 }
 
 fn ticked(pot: Pot, now: Ticks) -> Pot? {
@@ -216,6 +226,23 @@ fn ticked(pot: Pot, now: Ticks) -> Pot? {
 pub spec fn left_for(pot: Pot, from: Ticks, ticks: Int) -> Pot? {
   if ticks <= 0 { return pot }
   ticked(try left_for(pot, from, ticks - 1), try Ticks.of(from + ticks - 1))
+}
+
+// Time does the same in two pieces as in one.
+pub proof fn time_adds_up(pot: Pot, from: Ticks, first: Ticks, second: Ticks) {
+  claim if left_for(pot, from, first) is some(midway) and Ticks.of(from + first) is some(then) {
+    left_for(pot, from, first + second) == left_for(midway, then, second)
+  }
+
+  if second > 0 { time_adds_up(pot, from, first, second - 1) }
+}
+
+proof fn stays_still(pot: Pot, from: Ticks, since: Ticks, until: Ticks) {
+  require since <= until and from + until <= end_of_time
+  require left_for(pot, from, since) is some(then) and then.is_still()
+  claim every later in since..until + 1 { left_for(pot, from, later) == left_for(pot, from, since) }
+
+  if since < until { stays_still(pot, from, since, until - 1) }
 }
 
 // Whether none of those ticks takes more moisture than the plant can bear.
@@ -254,7 +281,7 @@ pub fn Pot.pass(edit self, from: Ticks, ticks: Ticks) {
     invariant if dries_gently(old self, from, ticks) { @plant.scars == old @plant.scars }
 
     if @is_still() {
-      prove every later in passed..ticks + 1 { left_for(old self, from, later) == self }
+      proof stays_still(old self, from, passed, ticks)
       return
     }
 

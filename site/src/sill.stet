@@ -4,6 +4,7 @@ import ./plan { Draft }
 import ./plant { full, grew_from, time_green, waking_cost }
 import ./pot {
   Care, Pot, dries_gently, kept_to_plan, left_for, longest_goodbye, most_ticks_awake, pour_ml,
+  time_adds_up,
 }
 import ./rig { drops_per_ml }
 import ./species { Species }
@@ -112,6 +113,7 @@ spec fn pays_only_to_wake(later: Pot, earlier: Pot) -> Bool {
 
 // Does a draft's start, and replaces that plant's waiting steps.
 pub fn Sill.begin(edit self, draft: Draft) {
+  claim @now == old @now
   claim began_as_drafted(self, old self, draft)
 
   @pots[Int(draft.species)].begin(draft)
