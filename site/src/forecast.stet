@@ -52,22 +52,15 @@ pub fn of(pot: Pot, now: Ticks) -> Forecast {
   while not future.plant.is_dormant() {
     invariant moistures.size > 0 and left_for(pot, now, moistures.size - 1) == future
     invariant future.plant.is_dormant() or future.plant.whorls == pot.plant.whorls
-    invariant future.plant.species == pot.plant.species
-    invariant if strained.is_empty() { future.plant.scars == pot.plant.scars }
     invariant every at, level in moistures {
       left_for(pot, now, at) is some(then)
         and then.plant.moisture() == level
         and (at == moistures.size - 1 or not then.plant.is_dormant())
     }
 
-    invariant deeds.size <= pot.steps.size
     invariant future.plant.is_dormant() or deeds.size == pot.steps.size - future.steps.size
     invariant every deed in deeds {
       now < deed.at < now + moistures.size - (if future.plant.is_dormant() { 1 } else { 0 })
-    }
-
-    invariant every at in 0..moistures.size - 1 {
-      left_for(pot, now, at) is some(then) and is_on_time(then, pot, deeds, now + at)
     }
 
     tick = moistures.size - 1

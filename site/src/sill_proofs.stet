@@ -53,6 +53,7 @@ pub fn watching_is_staying_away(edit sill: Sill, looks: [(SafeInt, Ticks)]) {
   claim lived_each_tick(sill, old sill)
 
   for (real_ms, lapsed) in looks {
+    // So far, it's as if the time had passed in one piece.
     invariant sill.now >= old sill.now and lived_each_tick(sill, old sill)
 
     spec before = sill
@@ -60,6 +61,8 @@ pub fn watching_is_staying_away(edit sill: Sill, looks: [(SafeInt, Ticks)]) {
     proof lives_add_up(sill, before, old sill)
     spec caught_up = sill
     sill.pass(lapsed)
+
+    // The time-lapse adds on in the same way as real time does.
     proof lives_add_up(sill, caught_up, old sill)
   }
 }
