@@ -298,17 +298,17 @@ canvas { display: block; width: 100%; height: auto; border-radius: 14px; }
 .planner legend span { font-weight: 400; }
 .planner select { width: 100%; min-width: 0; font-size: var(--font-size); }
 .planner .moment { grid-column: 1 / -1; }
-.planner .hour { grid-column: 2 / -1; }
+.planner .day { grid-column: span 2; }
 .planner .told { grid-column: span 2; align-self: center; margin: 0; }
 #start .told { padding-top: 1.2rem; }
 
-/* On a phone it fills the screen. A field with smaller text than this would make some zoom in. */
+/* On a phone it fills the screen. Some phones zoom in on a field whose text is under 1rem. */
 @media (max-width: 40rem), (max-height: 30rem) {
   .planner[open] { gap: 0.5rem 1rem; width: 100vw; height: 100dvh; padding: 0.6rem 0.75rem; border: 0; border-radius: 0; }
   .planner h2 { font-size: 1.2rem; }
   .planner fieldset { grid-template-columns: 1.45fr 1fr 1.05fr; column-gap: 0.3rem; padding-inline: 0.4rem; }
   .planner :is(select, button) { min-height: 2.75rem; }
-  .planner select { padding-inline: 0.3rem 1.1rem; background-position: right 0.15rem center; font-size: 1rem; }
+  .planner select { padding-inline: 0.3rem 1.1rem; font-size: min(1rem, 4.45vmin); }
 }
 
 @media (max-width: 40rem) and (orientation: portrait) {

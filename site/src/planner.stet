@@ -154,7 +154,7 @@ view HourFields(owner: Str, chosen: Hour, on.choose: Hour) {
   live hours = plan.hours_to_choose(home.now, chosen)
   live day = chosen / ticks_per_day
 
-  <label>
+  <label class="day">
     "Day"
     <select
       aria-label="{owner}: Day"
@@ -166,7 +166,7 @@ view HourFields(owner: Str, chosen: Hour, on.choose: Hour) {
       }
     </select>
   </label>
-  <label class="hour">
+  <label>
     "Hour"
     <select aria-label="{owner}: Hour" value={chosen} on.change={on.choose(value)}>
       for hour in @hours.filter(other => other / ticks_per_day == @day) {
