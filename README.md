@@ -92,8 +92,12 @@ page calls:
 - **Fast drying does.** All that such a tick takes beyond the tolerance becomes strain, and enough
   strain scars a tip. A scar costs the bud at most 8% of a full one, and nothing else shrinks it
   while the plant is awake.
-- **A rig stays as you arranged it.** Time never changes it. Care changes just what you chose, and
-  spills only the water that the saucer can't hold.
+- **A rig stays as you arranged it,** but for your steps. Care changes just what you chose, spills
+  only the water that the saucer can't hold, and leaves the steps waiting.
+- **Steps are done in order, each at most once.** Each tick ends by doing just those at the front whose
+  moments hold. A step spills only what its saucer can't hold, and doesn't touch the plant, so it never
+  wakes one. A plant that goes dormant does no step in that tick, and keeps none.
+- **Watching is the same as staying away.** However the time is cut up, each pot ends the same.
 - **Every whorl and scar has the number of the cycle that made it,** and no two added whorls share one.
 
 These hold of `trip.leave`, which judges the sill afresh at each press:
@@ -103,13 +107,23 @@ These hold of `trip.leave`, which judges the sill afresh at each press:
 - **Once agreed to, it does just that,** whorl and scars, or nothing at all if those are no longer
   what would happen. That it's given just what you saw and agreed to is only tested.
 
+These hold of `draft.set`, which works the preview out afresh at each press, and of `Sill.drop_plan`:
+
+- **A draft is set just if its preview is still the same,** and otherwise nothing changes. That it's
+  given the preview that you saw is only tested.
+- **Setting it does just what was shown.** The plant has the draft's rig, water and steps, it pays
+  only to wake, and the start spills what was said. Its forecast is then the preview's, and the other
+  plants are untouched.
+- **Dropping a plan** removes that plant's steps, and changes nothing else.
+
 These hold of what the page is given to show:
 
 - **The journal** has a row for each completed cycle, latest first, with that cycle's whorl and scars.
 - **The replay** finds just the whorls and scars that the plant had when that cycle ended. There and
   on the sill, each whorl has eight fronds, and each frond has just its own scars.
 - **The forecast's** moisture, time until dormancy, whorl and scars are just what leaving does. If
-  it has no red stretch, there will be no new scar.
+  it has no red stretch, there will be no new scar. Each step is done at just the time that it gives,
+  and one that has no time is still waiting when the plant goes dormant.
 - **The question about leaving** has just the whorl and scars that a trip would give each plant.
 - **The time-lapse** is allowed, while any plant is awake, just if the one in view is.
 
@@ -117,7 +131,9 @@ And these hold of every handler and task on the page, including any that's added
 
 - **None saves a sill in which a plant has lost any of its past,** except to restore a copy, and that
   only after a yes in a dialog.
-- **None gives care without first calling `home.catch_up`.** What that does is only tested.
+- **None gives care, or sets or drops a plan, without first calling `home.catch_up`.** What that does
+  is only tested.
+- **None starts a plan except through `draft.set`.**
 - **None runs ahead of real time by more than an hour at a stroke,** except by a trip, and none does
   so without having looked for an open dialog and found none. That it looks again before every beat
   is only tested.
@@ -134,9 +150,10 @@ And these hold of every handler and task on the page, including any that's added
 - No proof says that a save stays saved. After a crash, the page may show an older sill for a moment
   before the latest comes back.
 - No proof says that the page reads the clock, or that it catches up when it opens.
-- Time and care are proved never to panic on any sill that can be read, for nearly two billion years
-  after. The other claims say nothing about a call that panics. `stet prove` lists `ticked` and
-  `fates` as assumed to return, which are the same tick and the same trip that the sill takes.
+- Time, care, `Sill.begin` and dropping a plan are proved never to panic on any sill that can be read,
+  for nearly two billion years after. The other claims say nothing about a call that panics. `stet prove`
+  lists `ticked`, `fates`, `forecast.of` and `preview` as assumed to return. They take the same ticks
+  that the sill does.
 - No claim covers what a view shows or the canvas paints.
 
 ### Checked when a save or a copy is read
@@ -148,7 +165,8 @@ kept in another area and never changed.
 - Each plant is in its own pot, and its whorls, scars, sugar and cycles agree with each other.
 - It has no more strain than this cycle's scars could leave, no more earned sugar than its green time
   could make, and no more green time than the sill is old.
-- No plant has more than three waiting steps, and a dormant one has none. An older save has none.
+- No plant has more than three waiting steps, and a dormant one has none. A step's time is a whole
+  hour. An older save opens with no steps.
 - The last visit was within 2^53 ms of 1970, which is some 285,000 years.
 - The sill is at most a million years old, or two million for the browser's own save.
 
@@ -165,6 +183,8 @@ careful forgery still gets in.
 - The browser is asked to keep them. `test/asks_to_keep.py` counts the calls of its own `persist()`.
 - Every save that couldn't be read is offered, an earlier release's included.
 - A sill reads back as it was saved, and so does one from the first release.
+- The forecast's spill for each step. A slow model, which does each step by hand, agrees with it.
+- Editing or canceling a draft changes nothing, it stays with its plant, and the hours that it offers.
 - The forecast's green time and where its red stretches fall, and the journal's green time and reasons.
 - The replay's fronds have the sizes that they had. A scar is drawn on the frond that has it, and that
   frond keeps its bearing as the spiral grows.
@@ -183,6 +203,11 @@ Tests read a few of the pictures' pixels, and the rest was checked by eye.
   store before it buds.
 - Each of the first ten new whorls makes a plant thirstier, more tender and dearer to wake.
 - A quarter of an hour scars at most one tip. Any strain beyond that is carried to the next scar.
+- A pour that the saucer has no room for counts in what the start spills.
+- A draft stays as you left it, even if a waiting step is done meanwhile or its hour passes. An hour
+  that has passed stays on show, and has come. A click outside the dialog doesn't close it.
+- "No new whorl" is bad news, so it's red.
+- A chart names every day that it has room for, or else every second one, or third, and so on.
 - The species are real, but the numbers are made up. This isn't advice on growing them.
 
 ## The code
@@ -191,14 +216,15 @@ The page is all in `site/src`.
 
 | Part | Files |
 |-|-|
-| The rules | `weather`, `species`, `plant`, `rig`, `pot`, `sill`, `sill_proofs`, `trip` |
-| What's said about them | `phase`, `forecast`, `news`, `journal`, `words` |
+| The rules | `weather`, `species`, `plant`, `rig`, `plan`, `pot`, `sill`, `sill_proofs`, `trip`, `draft` |
+| What's said about them | `phase`, `forecast`, `axis`, `news`, `journal`, `words` |
 | The picture's geometry | `rosette`, `scene`, `sky`, `gesture`, `blend` |
 | Painting | `brush` and the `paint_` files |
 | The state | `home`, `turns`, `settings`, `unreadable` |
-| The views | `app`, `stage`, `clock`, `vitals`, `controls`, `outlook`, `history`, `guide`, `backup` |
+| The views | `app`, `stage`, `clock`, `vitals`, `controls`, `outlook`, `planner`, `history`, `guide`, `backup` |
 
 The page uses Stet's look, icons, tabs, dialog, toasts, tooltips and data table. It leaves out
 `extra/zoomable`, since the whole plant is always in view and a drag moves the cover, and
 `widgets/shortcuts`, since every action is a button that the keyboard can reach. The question about
-leaving is an `AlertDialog`, since the text of a `dialog.confirm` can't change while it's open.
+leaving is an `AlertDialog`, since the text of a `dialog.confirm` can't change while it's open. A
+draft's steps don't use `extra/sortable`, since they're added, changed and removed, but never moved.
