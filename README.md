@@ -30,15 +30,22 @@ one has been tried only in Chromium.
    is dormant. Under the sill are a journal and the spiral as it was after each cycle.
 
 "Plan a goodbye" tries all that out before it costs anything. A draft has a start, which is a rig and
-up to six pours, and up to three steps. Each step changes the whole rig at a moment: when the new whorl
-is ripe, when the saucer is empty, when the plant has stopped being green, or at a whole hour in the
-next 30 days. The preview gives the forecast, each step's time and what would be spilled, and keeps up
+up to six pours, and up to three steps. Each step changes the whole rig, and then makes up to six pours
+of its own, at a moment: when the new whorl is ripe, when the saucer is empty, when the plant has
+stopped being green, or at a whole hour in the next 30 days. A new step copies the rig before it, and
+has no pours. The preview gives the forecast, each step's time and what would be spilled, and keeps up
 with time and with other windows. "Set it" does the start and replaces the waiting steps. If the
 preview has changed just as you press it, the dialog stays open with the new one.
 
 At the end of each quarter of an hour, the first waiting step is done if its moment holds, and the next
-is looked at straight away. Care by hand leaves the steps waiting. "Drop the plan" drops them, and so
-does going dormant, even if one is due just then. Each plant's steps are saved with it.
+is looked at straight after its pours. Whatever the saucer has no room for counts in what that step
+spills. Care by hand leaves the steps waiting. "Drop the plan" drops them, and so does going dormant,
+even if one is due just then. A step that's dropped pours nothing. Each plant's steps are saved with it.
+
+Refills could keep a plant awake for more than 30 days: three full pans under shut glass keep an
+Iwahiba up for 31. The 30 days come first. A plan that would overrun them holds back its last pours,
+as few as it takes, and the preview and the waiting list say so. Any other plan pours in full. The days
+are counted from when you last set that plant's plan or cared for it by hand.
 
 "Leave for 3 months" asks first if any awake plant would end with a new scar, or without a new whorl.
 The question says what leaving would do to each of the three, and keeps up with time and with other
@@ -66,6 +73,8 @@ These must always hold. The lists below say how much of each is proved.
 - A plan that you set and leave alone does just what its preview showed, whether you watch or stay
   away. A draft that you don't set changes nothing.
 - Time changes a rig only by the steps that you set, each at most once, in order.
+- A step pours at most once, and never more than you chose.
+- A plan whose steps have no pours does just what it did before steps could pour.
 - No step wakes a plant, and every plant left alone is dormant within 30 days.
 
 ### Proved
@@ -166,7 +175,7 @@ kept in another area and never changed.
 - It has no more strain than this cycle's scars could leave, no more earned sugar than its green time
   could make, and no more green time than the sill is old.
 - No plant has more than three waiting steps, and a dormant one has none. A step's time is a whole
-  hour. An older save opens with no steps.
+  hour, and it has from 0 to 6 pours. An older save opens with no steps, or with steps that don't pour.
 - The last visit was within 2^53 ms of 1970, which is some 285,000 years.
 - The sill is at most a million years old, or two million for the browser's own save.
 
