@@ -2,14 +2,13 @@
 // the forecast has no model of its own that could be wrong.
 import ./plant { Level, green_moisture }
 import ./pot { Pot, left_for }
-import ./rig { Water }
 import ./weather { Ticks, Weather, ticks_per_day }
 
 // Ticks are counted from the start of the forecast.
 pub data Stretch { from: Int, to: Int }
 
 // The date when a step will be done, and the water that it will spill.
-pub data Deed { at: Ticks, spilled: Water }
+pub data Deed { at: Ticks, spilled: Int }
 
 // `moistures` has the present one, and then one for each tick until the plant is dormant. `whorl`
 // is the size of the one that it will add, and `scars` counts only those still to come. `deeds` has

@@ -2,6 +2,9 @@
 import test_tabs { BrowserTab, TestColor, css, open_tab, wait }
 import ./plant { Conditions, Level, Plant, full }
 
+// The page saved this before steps could pour, just after a plan with one step had been set.
+pub const before_pours: [u8] = embed "golden/before_pours.json"
+
 // A whole cycle that fills the bud, and then loses this much moisture in each tick.
 pub fn run_cycle(edit plant: Plant, loss: Level) {
   plant.wake()

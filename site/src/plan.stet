@@ -1,4 +1,4 @@
-// A plan: a start that's done at once, and steps that each change the rig when their moment comes.
+// A plan: a start that's done at once, and steps that each do the same when their moment comes.
 import json { Json }
 import ./rig { Rig }
 import ./species { Species }
@@ -18,17 +18,19 @@ pub type Cue = ripe | empty | faded | at(Hour)
 
 pub Cue is Json
 
-pub data Step is Json { cue: Cue, rig: Rig }
+pub data Step { cue: Cue, rig: Rig, pours: Pours = 0 }
+
+pub Step is Json { omits_defaults = true }
 
 pub type Steps = List<Step> where it.size <= most_steps
 
 // A plan that hasn't been set. Its start is `rig` and then `pours`.
 pub data Draft { species: Species, rig: Rig, pours: Pours, steps: Steps }
 
-// A new step copies the rig before it.
+// A new step copies the rig before it, but not the pours.
 pub fn Draft.add_step(edit self) {
   if @steps.size == most_steps { return }
-  @steps.push(Step { cue: :ripe, rig: @steps.last()?.rig else @rig })
+  @steps.push(Step { cue: :ripe, rig: @steps.last()?.rig else @rig, pours: 0 })
 }
 
 pub fn next_hour(now: Ticks) -> Hour { (now / ticks_per_hour + 1) * ticks_per_hour }

@@ -1,5 +1,6 @@
 import json
 import ./forecast { Deed }
+import ./helpers { before_pours }
 import ./pot { Care, Pot, longest_goodbye }
 import ./rig { Rig, drops_per_ml }
 import ./sill { Sill, from_copy, from_save }
@@ -38,7 +39,13 @@ fn Sitter.sit_through(edit self, now: Int) {
     if not holds { return }
     held = @pot.water
     arrange_by_hand(edit @pot, step.rig)
-    @diary.push(Deed { at: now + 1, spilled: held - @pot.water })
+    var spilled: Int = held - @pot.water
+    for _ in 0..step.pours {
+      spilled += max(0, @pot.water + (50 - step.rig.saucer.ml) * drops_per_ml)
+      @pot.tend(:pour)
+    }
+
+    @diary.push(Deed { at: now + 1, spilled })
     _ = @list.remove(0)
   }
 }
@@ -86,6 +93,22 @@ test "a small saucer spills, even if the next step takes it away at once" {
   expect pot.rig == open_rig and pot.water == 150 * drops_per_ml
 }
 
+test "a step can spill more than any saucer holds" {
+  var pot = watered(:jericho, open_rig, 6)
+  pot.set_steps([Step { cue: :at(36), rig: gentle_rig, pours: 6 }])
+  expect pot.tick(36) == [450 * drops_per_ml - 405]
+  expect pot.water == 150 * drops_per_ml
+}
+
+test "after a refill, a step that waits for an empty saucer waits until it's empty again" {
+  var pot = watered(:jericho, open_rig, 2)
+  pot.set_steps([Step { cue: :empty, rig: open_rig, pours: 4 }, Step { cue: :empty, rig: Rig {} }])
+  pot.pass(36, 57)
+  expect (pot.water, pot.rig, pot.steps.size) == (200 * drops_per_ml, open_rig, 1)
+  pot.pass(36 + 57, 202)
+  expect (pot.water, pot.rig, pot.steps.size) == (0, Rig {}, 0)
+}
+
 // A sill whose first plant has this many steps written into its save.
 fn saved_with_steps(count: Int, is_awake: Bool) -> Text {
   var sill = Sill()
@@ -104,6 +127,23 @@ test "a save may have three steps on a plant that's awake, and no others" {
     expect sill.pot(:jericho).steps == List.filled(count, Step { cue: :at(48), rig: gentle_rig })
     expect sill.pot(:iwahiba).steps.is_empty() and from_save(json.encode(sill)) == sill
   }
+}
+
+test "a saved step has from 0 to 6 pours" {
+  pours = each(-1..8)
+  text = saved_with_steps(1, true).replace(`{"cue"`, "\{\"pours\":{pours},\"cue\"")
+  for found in [from_save(text), from_copy(text)] {
+    expect (found is not none) == (0 <= pours <= 6)
+    sill = found else continue
+    expect sill.pot(:jericho).steps[0].pours == pours and from_save(json.encode(sill)) == sill
+  }
+}
+
+test "a step that was saved before steps could pour has no pours, and is saved just as it was" {
+  text = before_pours.utf8_lossy().trim()
+  sill = from_save(text) else panic("it can't be read")
+  expect sill.pot(:jericho).steps == [Step { cue: :ripe, rig: gentle_rig, pours: 0 }]
+  expect json.encode(sill) == text
 }
 
 test "the hours to choose run from the next one to 30 days from now, and include the step's own" {

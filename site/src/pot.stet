@@ -1,6 +1,6 @@
 // One plant in its rig, the water that moves through them, and the steps that are waiting.
 import json { Json }
-import ./plan { Cue, Draft, Step, Steps }
+import ./plan { Cue, Draft, Pours, Step, Steps }
 import ./plant {
   Conditions, Plant, full, green_moisture, grew_from, haste, paid_for_haste, ripe_bud,
   strain_per_scar, time_green, waking_cost,
@@ -70,10 +70,12 @@ pub fn Pot.tend(edit self, care: Care) {
   if @water > 0 and @rig.wicks > 0 { @plant.wake() }
 }
 
-fn Pot.arrange(edit self, next: Rig) {
+// The rig comes first, so the pours go into the new saucer.
+fn Pot.arrange(edit self, next: Rig, pours: Pours) {
   @tend(:saucer(next.saucer))
   @tend(:wicks(next.wicks))
   @tend(:cover(next.cover))
+  for _ in 0..pours { @tend(:pour) }
 }
 
 // Replaces the waiting steps. A dormant plant keeps none.
@@ -82,8 +84,7 @@ pub fn Pot.set_steps(edit self, steps: Steps) {
 }
 
 pub fn Pot.begin(edit self, draft: Draft) {
-  @arrange(draft.rig)
-  for _ in 0..draft.pours { @tend(:pour) }
+  @arrange(draft.rig, draft.pours)
   @set_steps(draft.steps)
 }
 
@@ -126,7 +127,7 @@ fn Pot.has_come(self, cue: Cue, now: Ticks) -> Bool {
 }
 
 // Does the steps that are due, and returns what each of them spilled.
-fn Pot.do_steps(edit self, now: Ticks) -> List<Water> {
+fn Pot.do_steps(edit self, now: Ticks) -> List<Int> {
   claim identical(@plant, old @plant)
   claim result.size <= old @steps.size and @steps == old @steps[result.size..]
   claim @rig == rig_after(old self, result.size) and @water == water_after(old self, result.size)
@@ -135,12 +136,12 @@ fn Pot.do_steps(edit self, now: Ticks) -> List<Water> {
     spilled == water_after(old self, i) - water_after(old self, i + 1)
   }
 
-  var spills = List<Water>()
+  var spills = List<Int>()
   while not @steps.is_empty() and @has_come(@steps[0].cue, now) {
     held = @water
     step = @steps.remove(0)
-    @arrange(step.rig)
-    spills.push(held - @water)
+    @arrange(step.rig, step.pours)
+    spills.push(held + step.pours * pour_ml * drops_per_ml - @water)
   }
 
   spills
@@ -185,7 +186,7 @@ pub spec fn kept_to_plan(later: Pot, earlier: Pot) -> Bool {
 }
 
 // Lives through the tick that begins at `now`, and returns what each step spilled at its end.
-pub fn Pot.tick(edit self, now: Ticks) -> List<Water> {
+pub fn Pot.tick(edit self, now: Ticks) -> List<Int> {
   claim if old @plant.is_dormant() { identical(@plant, old @plant) }
   claim grew_from(@plant, old @plant)
   claim time_green(@plant) <= time_green(old @plant) + 1
