@@ -9,7 +9,7 @@ import ./species { Species }
 // What setting a draft would do. `spilled` is the water that its start would spill.
 pub data Preview { spilled: Int, ahead: Forecast }
 
-// A draft that would change nothing.
+// A draft of the rig and the steps that a plant already has.
 pub fn of(sill: Sill, species: Species) -> Draft {
   pot = sill.pot(species)
   Draft { species, rig: pot.rig, pours: 0, steps: pot.steps }

@@ -1,14 +1,11 @@
 // What will become of a plant if nobody touches it again. A copy of the pot lives out its cycle, so
 // the forecast has no model of its own that could be wrong.
 import ./plant { Level, green_moisture }
-import ./pot { Pot, left_for }
+import ./pot { Deed, Pot, left_for }
 import ./weather { Ticks, Weather, ticks_per_day }
 
 // Ticks are counted from the start of the forecast.
 pub data Stretch { from: Int, to: Int }
-
-// The date when a step will be done, and the water that it will spill.
-pub data Deed { at: Ticks, spilled: Int }
 
 // `moistures` has the present one, and then one for each tick until the plant is dormant. `whorl`
 // is the size of the one that it will add, and `scars` counts only those still to come. `deeds` has
@@ -63,8 +60,7 @@ pub fn of(pot: Pot, now: Ticks) -> Forecast {
     }
 
     tick = moistures.size - 1
-    spills = future.tick(now + tick)
-    deeds += spills.map(spilled => Deed { at: now + tick + 1, spilled })
+    deeds += future.tick(now + tick)
     moistures.push(future.plant.moisture())
     if pot.plant.strain_of(moistures[tick], moistures[tick + 1]) > 0 {
       include(edit strained, tick)

@@ -2,11 +2,12 @@
 // that it counts on.
 import icons { Icon }
 import ./axis
-import ./forecast { Day, Deed, Forecast, Stretch }
+import ./forecast { Day, Forecast, Stretch }
 import ./home
 import ./plan { Step }
 import ./planner { Planner }
 import ./plant { Level, full, green_moisture }
+import ./pot { Deed }
 import ./weather { Weather, ticks_per_day }
 import ./words
 

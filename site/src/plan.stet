@@ -24,6 +24,8 @@ pub Step is Json { omits_defaults = true }
 
 pub type Steps = List<Step> where it.size <= most_steps
 
+pub fn pours_in(steps: [Step]) -> Int { steps.sum(step => step.pours) }
+
 // A plan that hasn't been set. Its start is `rig` and then `pours`.
 pub data Draft { species: Species, rig: Rig, pours: Pours, steps: Steps }
 

@@ -1,7 +1,7 @@
 import json
-import ./forecast { Deed }
+import ./forecast
 import ./helpers { before_pours }
-import ./pot { Care, Pot, longest_goodbye }
+import ./pot { Care, Deed, Pot, longest_goodbye }
 import ./rig { Rig, drops_per_ml }
 import ./sill { Sill, from_copy, from_save }
 import ./species { Species }
@@ -45,7 +45,7 @@ fn Sitter.sit_through(edit self, now: Int) {
       @pot.tend(:pour)
     }
 
-    @diary.push(Deed { at: now + 1, spilled })
+    @diary.push(Deed { at: now + 1, pours: step.pours, spilled })
     _ = @list.remove(0)
   }
 }
@@ -89,14 +89,14 @@ test "a step whose time is long past still waits for the one before it" {
 test "a small saucer spills, even if the next step takes it away at once" {
   var pot = watered(:jericho, open_rig, 6)
   pot.set_steps([Step { cue: :at(36), rig: gentle_rig }, Step { cue: :at(36), rig: open_rig }])
-  expect pot.tick(36) == [150 * drops_per_ml - 405, 0]
+  expect pot.tick(36).map(deed => deed.spilled) == [150 * drops_per_ml - 405, 0]
   expect pot.rig == open_rig and pot.water == 150 * drops_per_ml
 }
 
 test "a step can spill more than any saucer holds" {
   var pot = watered(:jericho, open_rig, 6)
   pot.set_steps([Step { cue: :at(36), rig: gentle_rig, pours: 6 }])
-  expect pot.tick(36) == [450 * drops_per_ml - 405]
+  expect pot.tick(36) == [Deed { at: 37, pours: 6, spilled: 450 * drops_per_ml - 405 }]
   expect pot.water == 150 * drops_per_ml
 }
 
@@ -107,6 +107,94 @@ test "after a refill, a step that waits for an empty saucer waits until it's emp
   expect (pot.water, pot.rig, pot.steps.size) == (200 * drops_per_ml, open_rig, 1)
   pot.pass(36 + 57, 202)
   expect (pot.water, pot.rig, pot.steps.size) == (0, Rig {}, 0)
+}
+
+const shut_rig = Rig { saucer: :tin, wicks: 1, cover: :shut }
+const refill = Step { cue: :empty, rig: shut_rig, pours: 6 }
+
+// What hands would do, if they made every pour on the list.
+fn by_hand(pot: Pot, list: List<Step>, from: Int) -> (Sitter, Int) {
+  var sitter = Sitter { pot, list }, ticks = 0
+  while not sitter.pot.plant.is_dormant() {
+    sitter.sit_through(from + ticks)
+    ticks += 1
+  }
+
+  (sitter, ticks)
+}
+
+fn without_last_pour(take steps: List<Step>) -> List<Step> {
+  last = steps.find_last_where(step => step.pours > 0) else panic("there are no pours")
+  steps[last].pours -= 1
+  steps
+}
+
+test "a plan that would overrun 30 days holds back its last pours, and no more than it must" {
+  set_time_limit(120s)
+  var sizes = Set<Int>()
+  for from in 36..23 * 96 by 96 {
+    // These hours catch the plant just before it would go dormant, so it lasts longest of all.
+    late = [780, 1680, 2440].map(ticks => Step { ..refill, cue: :at(from + ticks) })
+    for steps in [List.filled(3, refill), late] {
+      var pot = watered(:iwahiba, shut_rig, 6), list = copy steps
+      while by_hand(pot, list, from).1 > 30 * 96 { list = without_last_pour(list) }
+      (sitter, ticks) = by_hand(pot, list, from)
+      pot.set_steps(steps)
+      told = forecast.of(pot, from)
+      expect told.deeds == sitter.diary and told.ticks() == ticks
+      pot.pass(from, 30 * 96)
+      expect pot.plant == sitter.pot.plant
+      sizes.add(18 - pours_in(list))
+    }
+  }
+
+  // Some of those plans fit, and the others overrun by different amounts.
+  expect sizes.has(0) and sizes.size > 2
+}
+
+test "care by hand starts the 30 days afresh, and can't stretch a plan beyond them" {
+  var pot = watered(:iwahiba, open_rig, 2)
+  pot.set_steps(List.filled(3, refill))
+  expect forecast.of(pot, 36).deeds.map(deed => deed.pours) == [6, 6, 6]
+  for care in [Care.cover(:shut), :wicks(1), :pour, :pour, :pour, :pour] { pot.tend(care) }
+  expect forecast.of(pot, 36).deeds.map(deed => deed.pours) == [6, 6, 4]
+  pot.pass(36, 2 * 96)
+  expect forecast.of(pot, 36 + 2 * 96).deeds.map(deed => deed.pours) == [6, 6, 4]
+  pot.tend(:cover(:shut))
+  expect forecast.of(pot, 36 + 2 * 96).deeds.map(deed => deed.pours) == [6, 6, 6]
+}
+
+test "saving and reading a sill doesn't start its 30 days afresh" {
+  var sill = Sill()
+  sill.begin(Draft { species: :iwahiba, rig: shut_rig, pours: 6, steps: List.filled(3, refill) })
+  var unsaved = copy sill
+  unsaved.pass(30 * 96)
+  for _ in 0..30 {
+    sill.pass(96)
+    sill = from_copy(json.encode(sill)) else panic("it can't be read")
+  }
+
+  expect sill.pot(:iwahiba).plant.is_dormant() and sill == unsaved
+}
+
+test "with few of its days left, a plan holds back the pours of earlier steps too" {
+  var sill = Sill()
+  sill.begin(Draft { species: :iwahiba, rig: shut_rig, pours: 6, steps: List.filled(3, refill) })
+
+  // By hand, five pours at the first step leave it dormant after just 1,474 ticks.
+  (ticks_left, pours) = each((1474, [5, 0, 0]), (1473, [4, 0, 0]), (0, [0, 0, 0]))
+  text = json.encode(sill).replace(`"steps"`, "\"untended\":{30 * 96 - ticks_left},\"steps\"")
+  found = from_copy(text) else panic("it can't be read")
+  expect forecast.of(found.pot(:iwahiba), 36).deeds.map(deed => deed.pours) == pours
+}
+
+test "a save with a plan that has no pours doesn't count the days" {
+  var sill = from_save(before_pours.utf8_lossy()) else panic("it can't be read")
+  sill.pass(96)
+  expect not json.encode(sill).contains("untended")
+  sill.begin(Draft { species: :iwahiba, rig: shut_rig, pours: 6, steps: [refill] })
+  sill.pass(96)
+  expect json.encode(sill).contains(`"untended":96`)
 }
 
 // A sill whose first plant has this many steps written into its save.

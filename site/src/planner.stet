@@ -1,11 +1,10 @@
 // The dialog for planning a goodbye. Its draft is its own, so closing it leaves nothing behind.
 import widgets/dialog
 import ./draft { Preview }
-import ./forecast { Deed }
 import ./home
 import ./outlook { Chart, Sentence }
 import ./plan { Cue, Draft, Hour, Step, most_pours, most_steps }
-import ./pot { pour_ml }
+import ./pot { Deed, pour_ml }
 import ./rig { Cover, Rig, Saucer, most_wicks }
 import ./species { Species }
 import ./weather { ticks_per_day }

@@ -1,6 +1,6 @@
 // One plant in its rig, the water that moves through them, and the steps that are waiting.
 import json { Json }
-import ./plan { Cue, Draft, Pours, Step, Steps }
+import ./plan { Cue, Draft, Pours, Step, Steps, pours_in }
 import ./plant {
   Conditions, Plant, full, green_moisture, grew_from, haste, paid_for_haste, ripe_bud,
   strain_per_scar, time_green, waking_cost,
@@ -24,17 +24,22 @@ const least_loss = 25
 // No air can take more than this from any plant in a tick.
 const most_loss = 625
 
+type Untended = Int where 0 <= it <= longest_goodbye
+
+// `untended` is how many ticks have passed since a person last touched a pot whose plan pours.
 pub type Pot {
   pub readonly plant: Plant,
   pub readonly rig: Rig,
   pub readonly water: Water,
   pub readonly steps: Steps = [],
+  untended: Untended = 0,
 }
   claim @water <= @rig.saucer.capacity()
   // A wet wick wakes a plant at once. So no plant can wake, and spend sugar, while nobody's there.
   claim if @plant.is_dormant() { @water == 0 or @rig.wicks == 0 }
   // Nor does any step wait on a dormant plant, so none can wake it.
   claim if @plant.is_dormant() { @steps.is_empty() }
+  claim if @plant.is_dormant() { @untended == 0 }
   // A tick scars only one tip, so a very harsh one leaves strain over. Nothing else builds it up.
   claim if @plant.spell is some(spell) {
     spell.strain < strain_per_scar + most_loss * @plant.scars_from(@plant.cycles.size + 1)
@@ -56,6 +61,12 @@ pub fn Pot.tend(edit self, care: Care) {
     identical(@plant, old @plant)
   }
 
+  @receive(care)
+  @untended = 0
+}
+
+// What care does, whether it's from a person or a step.
+fn Pot.receive(edit self, care: Care) {
   var water: Int = @water
   match care {
     :pour => water += pour_ml * drops_per_ml
@@ -72,15 +83,16 @@ pub fn Pot.tend(edit self, care: Care) {
 
 // The rig comes first, so the pours go into the new saucer.
 fn Pot.arrange(edit self, next: Rig, pours: Pours) {
-  @tend(:saucer(next.saucer))
-  @tend(:wicks(next.wicks))
-  @tend(:cover(next.cover))
-  for _ in 0..pours { @tend(:pour) }
+  @receive(:saucer(next.saucer))
+  @receive(:wicks(next.wicks))
+  @receive(:cover(next.cover))
+  for _ in 0..pours { @receive(:pour) }
 }
 
 // Replaces the waiting steps. A dormant plant keeps none.
 pub fn Pot.set_steps(edit self, steps: Steps) {
   @steps = if @plant.is_dormant() { [] } else { steps }
+  @untended = 0
 }
 
 pub fn Pot.begin(edit self, draft: Draft) {
@@ -126,25 +138,54 @@ fn Pot.has_come(self, cue: Cue, now: Ticks) -> Bool {
   }
 }
 
-// Does the steps that are due, and returns what each of them spilled.
-fn Pot.do_steps(edit self, now: Ticks) -> List<Int> {
+fn Pot.has_step_due(self, now: Ticks) -> Bool {
+  not @steps.is_empty() and @has_come(@steps[0].cue, now)
+}
+
+// The date when a step was done, the pours that it made and the water that it spilled.
+pub data Deed { at: Ticks, pours: Pours, spilled: Int }
+
+// Does the steps that are due, leaving out the last `held_back` of the whole plan's pours.
+fn Pot.do_steps(edit self, now: Ticks, held_back: Int) -> List<Deed> {
   claim identical(@plant, old @plant)
   claim result.size <= old @steps.size and @steps == old @steps[result.size..]
   claim @rig == rig_after(old self, result.size) and @water == water_after(old self, result.size)
   claim did_what_was_due(self, old @steps, now)
-  claim every i, spilled in result {
-    spilled == water_after(old self, i) - water_after(old self, i + 1)
+  claim every i, deed in result {
+    deed.spilled == water_after(old self, i) - water_after(old self, i + 1)
   }
 
-  var spills = List<Int>()
-  while not @steps.is_empty() and @has_come(@steps[0].cue, now) {
-    held = @water
+  var deeds = List<Deed>()
+  while @has_step_due(now) {
+    pours: Pours = (pours_in(@steps) - held_back).clamp(0, @steps[0].pours)
+    poured_in = @water + pours * pour_ml * drops_per_ml
     step = @steps.remove(0)
-    @arrange(step.rig, step.pours)
-    spills.push(held + step.pours * pour_ml * drops_per_ml - @water)
+    @arrange(step.rig, pours)
+    deeds.push(Deed { at: now, pours, spilled: poured_in - @water })
   }
 
-  spills
+  deeds
+}
+
+// Refills can keep a plant awake for more than 30 days. Those days come first, so this finds the
+// fewest pours that the plan has to go without, which for most plans is none.
+fn Pot.pours_to_hold_back(self, now: Ticks) -> Int {
+  for held_back in 0..pours_in(@steps) {
+    if @would_end_in_time(now, held_back) { return held_back }
+  }
+
+  pours_in(@steps)
+}
+
+fn Pot.would_end_in_time(self, now: Ticks, held_back: Int) -> Bool {
+  var future = copy self
+  for date in now..now + longest_goodbye - @untended {
+    _ = future.do_steps(date, held_back)
+    future.live(date)
+    if future.plant.is_dormant() { return true }
+  }
+
+  false
 }
 
 // The rig and the water that the first few of a pot's steps would leave, if they were done at once.
@@ -185,8 +226,8 @@ pub spec fn kept_to_plan(later: Pot, earlier: Pot) -> Bool {
   done >= 0 and later.steps == earlier.steps[done..] and later.rig == rig_after(earlier, done)
 }
 
-// Lives through the tick that begins at `now`, and returns what each step spilled at its end.
-pub fn Pot.tick(edit self, now: Ticks) -> List<Int> {
+// Lives through the tick that begins at `now`, and returns the steps that were done at its end.
+pub fn Pot.tick(edit self, now: Ticks) -> List<Deed> {
   claim if old @plant.is_dormant() { identical(@plant, old @plant) }
   claim grew_from(@plant, old @plant)
   claim time_green(@plant) <= time_green(old @plant) + 1
@@ -206,15 +247,24 @@ pub fn Pot.tick(edit self, now: Ticks) -> List<Int> {
     result.size == old @steps.size - @steps.size and did_what_was_due(self, old @steps, now + 1)
   }
 
+  @live(now)
+  if not @has_step_due(now + 1) { return [] }
+  @do_steps(now + 1, @pours_to_hold_back(now + 1))
+}
+
+// All of a tick but its steps.
+fn Pot.live(edit self, now: Ticks) {
   conditions = @conditions(weather.air_at(now))
   drunk = min(conditions.supply, full - @plant.moisture() + conditions.loss)
   @plant.live(conditions)
   @water = max(0, @water - drunk - least_loss)
-  if not @plant.is_dormant() { return @do_steps(now + 1) }
-
-  // Even a step that's due is dropped, or its wicks could wake the plant again.
-  @steps = []
-  []
+  if @plant.is_dormant() {
+    // Even a step that's due is dropped, or its wicks could wake the plant again.
+    @steps = []
+    @untended = 0
+  } else if @untended > 0 or pours_in(@steps) > 0 {
+    @untended = min(@untended + 1, longest_goodbye)
+  }
 }
 
 fn ticked(pot: Pot, now: Ticks) -> Pot? {
