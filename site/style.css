@@ -301,6 +301,8 @@ canvas { display: block; width: 100%; height: auto; border-radius: 14px; }
 .planner .day { grid-column: span 2; }
 .planner .told { grid-column: span 2; align-self: center; margin: 0; }
 #start .told { padding-top: 1.2rem; }
+.step .told { grid-column: 1 / -1; }
+.step button { grid-column: 3; }
 
 /* On a phone it fills the screen. Some phones zoom in on a field whose text is under 1rem. */
 @media (max-width: 40rem), (max-height: 30rem) {

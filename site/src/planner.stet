@@ -3,7 +3,7 @@ import widgets/dialog
 import ./draft { Preview }
 import ./home
 import ./outlook { Chart, Sentence }
-import ./plan { Cue, Draft, Hour, Step, most_pours, most_steps }
+import ./plan { Cue, Draft, Hour, Pours, Step, most_pours, most_steps }
 import ./pot { Deed, pour_ml }
 import ./rig { Cover, Rig, Saucer, most_wicks }
 import ./species { Species }
@@ -51,16 +51,7 @@ view Editor(edit drafted: Draft, shown: Preview, on.close) {
     <fieldset id="start">
       <legend>"Start " <span class="muted">"at {words.clock(home.now)}"</span></legend>
       <RigFields owner="Start" rig={edit @drafted.rig}/>
-      <label>
-        "Pours"
-        <select aria-label="Start: Pours" value={edit @drafted.pours}>
-          for pours in 0..=most_pours {
-            <option value={pours}>
-              if pours == 0 { "None" } else { "{pours} × {pour_ml} ml" }
-            </option>
-          }
-        </select>
-      </label>
+      <PoursField owner="Start" pours={edit @drafted.pours}/>
       <p class="told">"Done at once, and {words.spills(shown.spilled)}."</p>
     </fieldset>
     for i, _ in @drafted.steps key i {
@@ -138,14 +129,16 @@ view StepFields(number: Int, edit step: Step, deed: Deed?, on.remove) {
       <HourFields owner={@owner} chosen={hour} on.choose={@step.cue = :at(value)}/>
     }
     <RigFields owner={@owner} rig={edit @step.rig}/>
+    <PoursField owner={@owner} pours={edit @step.pours}/>
+    <button aria-label="Remove step {number}" on.click={on.remove()}>"Remove"</button>
     <p class="told" role="status">
       if deed is some(due) {
         "Done at {words.clock(due.at)}, and {words.spills(due.spilled)}."
+        if due.pours < @step.pours { " It {words.holds_back(due.pours, @step.pours)}." }
       } else {
         "It would never be done."
       }
     </p>
-    <button aria-label="Remove step {number}" on.click={on.remove()}>"Remove"</button>
   </fieldset>
 }
 
@@ -192,6 +185,19 @@ view RigFields(owner: Str, edit rig: Rig) {
     "Cover"
     <select aria-label="{owner}: Cover" value={edit @rig.cover}>
       for cover in Cover.all { <option value={cover.name}>{cover.label}</option> }
+    </select>
+  </label>
+}
+
+view PoursField(owner: Str, edit pours: Pours) {
+  <label>
+    "Pours"
+    <select aria-label="{owner}: Pours" value={edit @pours}>
+      for count in 0..=most_pours {
+        <option value={count}>
+          if count == 0 { "None" } else { "{count} × {pour_ml} ml" }
+        </option>
+      }
     </select>
   </label>
 }

@@ -184,7 +184,7 @@ test "a step says what it spills, and a second draft begins as the plan that's w
   expect chosen(tab, "Start", rig_fields + ["Pours"]) == "tin 2 off 0"
   expect told(tab) == ["Done at Day 1, 12:00, and spills 126 ml."]
   expect text_of(tab, ".step option:checked")
-    == "A day and hour come | Day 1 | 12:00 | Clay dish | Two | Ajar"
+    == "A day and hour come | Day 1 | 12:00 | Clay dish | Two | Ajar | None"
   tab.type("Start: Saucer", "Clay dish")
   expect text_of(tab, "#start .told") == "Done at once, and spills 150 ml."
   tab.press("escape")
@@ -225,9 +225,13 @@ test "a plan can be made and set by keyboard alone" {
   expect tab.is_focused("Step 1: When") and outcome(tab) == "no new whorl and 13 new scars."
   for key in ["tab", "end", "tab", "up", "tab", "down", "down"] { tab.press(key) }
   expect outcome(tab) == "a new whorl at 96% and no new scars."
+  for key in ["tab", "end"] { tab.press(key) }
+  expect tab.is_focused("Step 1: Pours") and tab.value("Step 1: Pours") == "6"
+  expect told(tab) == ["Done at Day 3, 10:30, and spills 224 ml."]
+  tab.press("home")
 
   // A second step is added and removed, and the focus isn't lost with it.
-  for key in ["tab", "tab", "enter", "tab", "tab", "tab", "tab", "enter"] { tab.press(key) }
+  for key in ["tab", "tab", "enter", "tab", "tab", "tab", "tab", "tab", "enter"] { tab.press(key) }
   expect tab.is_focused("Add a step") and times(tab) == ["Day 3, 10:30"]
   for key in ["tab", "tab", "tab", "enter"] { tab.press(key) }
   expect tab.is_focused("Plan a goodbye") and text_of(tab, ".waiting strong") == "Day 3, 10:30"
@@ -239,7 +243,7 @@ test "on a phone, the outcome and the buttons stay in sight, and clear of the fi
   for _ in 0..2 { add_timed_step(tab, "Day 5", "12:00", open_rig) }
   for (width, height) in [(320, 568), (390, 800), (667, 375)] {
     tab.resize(width, height)
-    for name in ["Start: Saucer", "Step 3: Cover"] {
+    for name in ["Start: Saucer", "Step 3: Cover", "Step 3: Pours"] {
       tab.focus(name)
       (field, preview) = (tab.bounding_box(name), tab.bounding_box(css(".preview")))
       button = tab.bounding_box("Set it")
@@ -311,4 +315,87 @@ test "time that has come due just as a draft is set is shown first" {
   expect text_of(tab, "#start legend, .sugar .figure") == "100% | Start at Day 1, 10:00"
   tab.click("Set it")
   expect not is_open(tab) and text_of(tab, ".sugar .figure") == "70%"
+}
+
+fn draft_refill_plan() -> BrowserTab {
+  tab = draft_open_start()
+  tab.type("Start: Pours", "2")
+  tab.type("{add_step(tab, "The saucer is empty", open_rig)}: Pours", "4")
+  _ = add_step(tab, "The saucer is empty", gentle_rig)
+  tab
+}
+
+test "a step refills the saucer, the next waits until it's empty again, and the trip counts both" {
+  set_time_limit(120s)
+  tab = draft_refill_plan()
+  expect tab.value("Step 2: Pours") == "0"
+  expect told(tab)
+    == ["Done at Day 1, 23:15, and spills nothing.", "Done at Day 4, 01:45, and spills nothing."]
+  expect outcome(tab) == "a new whorl at 100% and no new scars."
+  tab.type("Step 1: Pours", "0")
+  expect times(tab) == ["Day 1, 23:15", "Day 1, 23:15"]
+  expect outcome(tab) == "no new whorl and no new scars."
+  tab.type("Step 1: Pours", "4")
+  tab.click("Set it")
+  expect text_of(tab, "#water") == "100 of 300 ml"
+  tab.click("Leave for 3 months")
+  expect tab.texts(css(".welcome dd"))[0] == "Curled up, with a new whorl at 100% and no new scars."
+}
+
+test "a step spills what its own saucer has no room for" {
+  set_time_limit(120s)
+  tab = draft_open_start()
+  add_timed_step(tab, "Day 1", "12:00", ["Clay dish", "Two", "Ajar"])
+  tab.type("Step 1: Pours", "2")
+  expect told(tab) == ["Done at Day 1, 12:00, and spills 226 ml."]
+  choose_rig(tab, "Start", ["Clay dish", "Two", "Off"])
+  choose_rig(tab, "Step 1", open_rig)
+  for owner in ["Start", "Step 1"] { tab.type("{owner}: Pours", "3") }
+  expect told(tab) == ["Done at Day 1, 12:00, and spills nothing."]
+  tab.type("Step 1: Pours", "4")
+  expect told(tab) == ["Done at Day 1, 12:00, and spills 26 ml."]
+}
+
+test "a refill can save a cycle, but not once the plant has gone dormant" {
+  set_time_limit(120s)
+  tab = draft_open_start()
+  tab.type("Start: Cover", "Ajar")
+  add_timed_step(tab, "Day 1", "21:00", ["Tin pan", "None", "Ajar"])
+  add_timed_step(tab, "Day 3", "23:00", ["Tin pan", "Two", "Ajar"])
+  tab.type("Step 2: Pours", "6")
+  expect told(tab)[1] == "Done at Day 3, 23:00, and spills 199 ml."
+  expect outcome(tab) == "a new whorl at 91% and 1 new scar."
+  tab.type("Step 2: Day", "Day 4")
+  tab.type("Step 2: Hour", "00:00")
+  expect told(tab)[1] == "It would never be done."
+  expect outcome(tab) == "no new whorl and no new scars."
+  for step in ["Set it", "Leave for 3 months", "Leave", "Back to the sill"] { tab.click(step) }
+  expect state(tab) == "92% | 0 of 300 ml | Tin pan | None | Ajar"
+  expect text_of(tab, "figcaption").starts_with("After cycle 1:")
+  expect tab.count(css(".waiting")) == 0
+}
+
+test "a draft that would overrun 30 days says what it holds back, and is dormant in time" {
+  set_time_limit(120s)
+  tab = open_in_real_time()
+  look_at(tab, "Iwahiba")
+  tab.click("Plan a goodbye")
+  shut_rig: List<Text> = ["Tin pan", "One", "Shut"]
+  choose_rig(tab, "Start", shut_rig)
+  tab.type("Start: Pours", "6")
+  for _ in 0..3 {
+    tab.type("{add_step(tab, "The saucer is empty", shut_rig)}: Pours", "6")
+  }
+
+  expect told(tab) == [
+    "Done at Day 8, 07:00, and spills nothing.",
+    "Done at Day 15, 15:15, and spills nothing.",
+    "Done at Day 22, 07:00, and spills nothing. It pours only 200 ml of its 300 ml, so that the "
+      + "plant is dormant within 30 days.",
+  ]
+
+  tab.click("Set it")
+  tab.close()
+  wait(24h * 30)
+  expect text_of(open_sill(), "[role=tab] small") == "Dormant | Dormant | Dormant"
 }

@@ -1,6 +1,7 @@
 // Turns the sill's numbers into words.
-import ./plan { Cue }
+import ./plan { Cue, Pours }
 import ./plant { Level, full }
+import ./pot { pour_ml }
 import ./rig { Rig, Wicks, drops_per_ml }
 import ./weather { Ticks, ticks_per_day, ticks_per_hour }
 
@@ -44,6 +45,11 @@ pub fn wick_count(wicks: Wicks) -> Str { ["None", "One", "Two", "Three"][wicks] 
 // This rounds up, so that no spill reads as nothing.
 pub fn spills(drops: Int) -> Text {
   if drops == 0 { "spills nothing" } else { "spills {drops.ceil_div(drops_per_ml)} ml" }
+}
+
+pub fn holds_back(made: Pours, chosen: Pours) -> Text {
+  amount = if made == 0 { "none" } else { "only {made * pour_ml} ml" }
+  "pours {amount} of its {chosen * pour_ml} ml, so that the plant is dormant within 30 days"
 }
 
 pub fn cue(awaited: Cue) -> Text {
