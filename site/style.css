@@ -232,6 +232,7 @@ canvas { display: block; width: 100%; height: auto; border-radius: 14px; }
 .waiting ol { display: grid; flex: 1; gap: 0.3rem; margin: 0; padding: 0; }
 .waiting li { display: flex; gap: 0.4rem; align-items: baseline; margin: 0; }
 .waiting small { display: block; font-size: 0.78rem; line-height: 1.3; }
+.waiting small::first-letter { text-transform: uppercase; }
 .waiting button { flex: none; }
 
 /* The chart makes room for the steps under it. */

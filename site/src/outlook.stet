@@ -50,7 +50,7 @@ view Waiting(steps: List<Step>, deeds: List<Deed>) {
             <strong>
               if deeds.get(i) is some(deed) { {words.clock(deed.at)} } else { "Will never be done" }
             </strong>
-            <small class="muted">"{words.cue(step.cue)}: {words.arrangement(step.rig)}"</small>
+            <small class="muted">{words.waiting_step(step, deeds.get(i))}</small>
           </div>
         </li>
       }

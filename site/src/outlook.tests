@@ -68,6 +68,19 @@ test "waiting steps are listed with their times, and marked on the chart" {
   expect tab.count(css(".waiting, .deed")) == 0
 }
 
+test "a step's own hour is given beside its time only if they differ" {
+  set_time_limit(120s)
+  timed = [48, 44, 29 * 96].map(hour => Step { ..gently, cue: :at(hour), pours: 1 })
+  expect open_with_steps(timed).texts(css(".waiting strong, .waiting small")) == [
+    "Day 1, 12:00",
+    "Clay dish, one wick, cover ajar, then pours 50 ml",
+    "Day 1, 12:00",
+    "At Day 1, 11:00: clay dish, one wick, cover ajar, then pours 50 ml",
+    "Will never be done",
+    "At Day 30, 00:00: clay dish, one wick, cover ajar, then pours 50 ml",
+  ]
+}
+
 test "care by hand leaves a step waiting, and dropping the plan changes nothing else" {
   set_time_limit(120s)
   tab = open_with_steps([gently])

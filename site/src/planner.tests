@@ -338,6 +338,11 @@ test "a step refills the saucer, the next waits until it's empty again, and the 
   tab.type("Step 1: Pours", "4")
   tab.click("Set it")
   expect text_of(tab, "#water") == "100 of 300 ml"
+  expect tab.texts(css(".waiting small")) == [
+    "When the saucer is empty: tin pan, two wicks, cover off, then pours 200 ml",
+    "When the saucer is empty: clay dish, one wick, cover ajar",
+  ]
+
   tab.click("Leave for 3 months")
   expect tab.texts(css(".welcome dd"))[0] == "Curled up, with a new whorl at 100% and no new scars."
 }
@@ -354,6 +359,9 @@ test "a step spills what its own saucer has no room for" {
   expect told(tab) == ["Done at Day 1, 12:00, and spills nothing."]
   tab.type("Step 1: Pours", "4")
   expect told(tab) == ["Done at Day 1, 12:00, and spills 26 ml."]
+  tab.click("Set it")
+  expect text_of(tab, ".waiting strong, .waiting small")
+    == "Day 1, 12:00 | Tin pan, two wicks, cover off, then pours 200 ml"
 }
 
 test "a refill can save a cycle, but not once the plant has gone dormant" {
@@ -395,6 +403,9 @@ test "a draft that would overrun 30 days says what it holds back, and is dormant
   ]
 
   tab.click("Set it")
+  expect tab.texts(css(".waiting small"))[2]
+    == "When the saucer is empty: tin pan, one wick, cover shut. It pours only 200 ml of its 300 ml, "
+      + "so that the plant is dormant within 30 days."
   tab.close()
   wait(24h * 30)
   expect text_of(open_sill(), "[role=tab] small") == "Dormant | Dormant | Dormant"

@@ -1,7 +1,7 @@
 // Turns the sill's numbers into words.
-import ./plan { Cue, Pours }
+import ./plan { Cue, Pours, Step }
 import ./plant { Level, full }
-import ./pot { pour_ml }
+import ./pot { Deed, pour_ml }
 import ./rig { Rig, Wicks, drops_per_ml }
 import ./weather { Ticks, ticks_per_day, ticks_per_hour }
 
@@ -52,7 +52,19 @@ pub fn holds_back(made: Pours, chosen: Pours) -> Text {
   "pours {amount} of its {chosen * pour_ml} ml, so that the plant is dormant within 30 days"
 }
 
-pub fn cue(awaited: Cue) -> Text {
+// What the waiting list says under a step's time. `deed` is none if it will never be done.
+pub fn waiting_step(step: Step, deed: Deed?) -> Text {
+  var line = arrangement(step.rig)
+  if deed is some(due) and due.pours < step.pours {
+    line.add(". It {holds_back(due.pours, step.pours)}.")
+  } else if step.pours > 0 {
+    line.add(", then pours {step.pours * pour_ml} ml")
+  }
+
+  if step.cue is :at(hour) and deed?.at == hour { line } else { "{cue(step.cue)}: {line}" }
+}
+
+fn cue(awaited: Cue) -> Text {
   match awaited {
     :ripe => "When the new whorl is ripe"
     :empty => "When the saucer is empty"
@@ -61,7 +73,7 @@ pub fn cue(awaited: Cue) -> Text {
   }
 }
 
-pub fn arrangement(arranged: Rig) -> Text {
+fn arrangement(arranged: Rig) -> Text {
   wicks = ["no wicks", "one wick", "two wicks", "three wicks"][arranged.wicks]
   "{arranged.saucer.label}, {wicks}, cover {arranged.cover.label}".lower_ascii()
 }
