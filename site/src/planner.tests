@@ -1,6 +1,7 @@
 import test_tabs { BrowserTab, css, wait }
 import ./helpers {
-  color_at, hide_for, look_at, offer_copy, open_in_real_time, open_sill, set_back, text_of,
+  before_pours, color_at, hide_for, look_at, offer_copy, open_in_real_time, open_sill, set_back,
+  text_of,
 }
 
 with test_tabs
@@ -409,4 +410,71 @@ test "a draft that would overrun 30 days says what it holds back, and is dormant
   tab.close()
   wait(24h * 30)
   expect text_of(open_sill(), "[role=tab] small") == "Dormant | Dormant | Dormant"
+}
+
+fn set_refill_plan() -> BrowserTab {
+  tab = draft_refill_plan()
+  tab.click("Set it")
+  tab
+}
+
+fn water_and_steps(tab: BrowserTab) -> Text {
+  text_of(tab, "#date, #water, #forecast strong, .waiting strong")
+}
+
+test "a refill outlasts a reload, an absence and a copy, and is poured once" {
+  set_time_limit(240s)
+  tab = set_refill_plan()
+  tab.reload()
+  hide_for(tab, 14h)
+  for step in ["Back to the sill", "Save a copy"] { tab.click(step) }
+  promised = "a new whorl at 100% and no new scars."
+  expect text_of(tab, "#date, #forecast strong, .waiting strong")
+    == "Day 1, 23:00 | {promised} | Day 1, 23:15 | Day 4, 01:45"
+  hide_for(tab, 15m)
+  refilled = "Day 1, 23:15 | 200 of 300 ml | {promised} | Day 4, 01:45"
+  expect water_and_steps(tab) == refilled
+
+  // Only the copy can now bring the water back.
+  tab.click("Tip out")
+  offer_copy(tab, tab.downloads()[0].body.utf8_lossy())
+  tab.click("Restore")
+  expect water_and_steps(tab) == refilled
+}
+
+test "tipping out brings a refill forward, and a second draft has its pours" {
+  set_time_limit(120s)
+  tab = set_refill_plan()
+  hide_for(tab, 6h)
+  for step in ["Back to the sill", "Tip out"] { tab.click(step) }
+  expect water_and_steps(tab)
+    == "Day 1, 15:00 | 0 of 300 ml | a new whorl at 82% and no new scars. | Day 1, 15:15 | Day 3, 14:30"
+  tab.click("Plan a goodbye")
+  expect (tab.value("Start: Pours"), tab.value("Step 1: Pours")) == ("0", "4")
+}
+
+test "a refill that's dropped pours nothing" {
+  set_time_limit(120s)
+  tab = set_refill_plan()
+  tab.click("Drop the plan")
+  expect text_of(tab, "#water") == "100 of 300 ml"
+  tab.click("Leave for 3 months")
+  expect tab.texts(css(".leaving dd"))[0] == "Would curl up, with no new whorl and 4 new scars."
+}
+
+test "a step in an older copy has no pours, and a copy with seven is refused" {
+  set_time_limit(120s)
+  tab = set_refill_plan()
+  tab.click("Save a copy")
+  offer_copy(tab, before_pours.utf8_lossy())
+  tab.click("Restore")
+  expect water_and_steps(tab)
+    == "Day 1, 09:00 | 300 of 300 ml | a new whorl at 96% and no new scars. | Day 3, 10:30"
+  expect text_of(tab, ".waiting small")
+    == "When the new whorl is ripe: clay dish, one wick, cover ajar"
+
+  stored = tab.stored(:unsent, "sill")
+  offer_copy(tab, tab.downloads()[0].body.utf8_lossy().replace(`"pours":4`, `"pours":7`))
+  expect tab.is_visible("That isn't a copy of a sill, so nothing has changed.")
+  expect tab.stored(:unsent, "sill") == stored
 }
