@@ -26,15 +26,16 @@ pub view Guide() {
     <div>
       <h2>"Plan ahead"</h2>
       <p>
-        "An old plant may need its rig changed after you've gone. Press Plan a goodbye to try a start "
-        "and up to three steps, which costs nothing until you set it."
+        "An old plant may need a refill or another rig after you've gone. Press Plan a goodbye to "
+        "try a start and up to three steps, which costs nothing until you set it."
       </p>
     </div>
     <div>
       <h2>"Let the plan work"</h2>
       <p>
         "Each step waits for the one before it, and then for its own moment. It changes the rig, and "
-        "never pours. Steps wait through any care that you give, and are dropped at dormancy."
+        "then makes any pours that you chose, except those that would keep the plant awake past 30 "
+        "days. Steps wait through any care that you give, and are dropped at dormancy."
       </p>
     </div>
     <div>
