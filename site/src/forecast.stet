@@ -38,6 +38,7 @@ pub fn of(pot: Pot, now: Ticks) -> Forecast {
 
   // For as long as the plant is awake, a step is still waiting just if its date hasn't come.
   claim result.deeds.size <= pot.steps.size
+  claim every i, deed in result.deeds { deed.pours <= pot.steps[i].pours }
   claim every deed in result.deeds { now < deed.at < now + result.moistures.size - 1 }
   claim every tick in 0..result.moistures.size - 1 {
     left_for(pot, now, tick) is some(then) and is_on_time(then, pot, result.deeds, now + tick)
@@ -55,6 +56,9 @@ pub fn of(pot: Pot, now: Ticks) -> Forecast {
     }
 
     invariant future.plant.is_dormant() or deeds.size == pot.steps.size - future.steps.size
+    invariant future.plant.is_dormant() or future.steps == pot.steps[deeds.size..]
+    invariant deeds.size <= pot.steps.size
+      and every i, deed in deeds { deed.pours <= pot.steps[i].pours }
     invariant every deed in deeds {
       now < deed.at < now + moistures.size - (if future.plant.is_dormant() { 1 } else { 0 })
     }

@@ -4,7 +4,7 @@ import ./plan { Draft }
 import ./plant { full, grew_from, time_green, waking_cost }
 import ./pot {
   Care, Pot, dries_gently, kept_to_plan, left_for, longest_goodbye, most_ticks_awake, pour_ml,
-  time_adds_up,
+  time_adds_up, water_to_come,
 }
 import ./rig { drops_per_ml }
 import ./species { Species }
@@ -148,17 +148,20 @@ pub fn Sill.drop_plan(edit self, species: Species) {
 }
 
 // What time promises: a dormant plant doesn't change at all, and no plant loses any of its past
-// or its sugar. So the only thing that costs sugar is waking. A rig changes only by its steps.
+// or its sugar. So the only thing that costs sugar is waking. A rig changes only by its steps, and
+// they bring no more water than was chosen.
 spec fn kept_safe(later: Pot, earlier: Pot) -> Bool {
   grew_from(later.plant, earlier.plant)
     and kept_to_plan(later, earlier)
+    and water_to_come(later) <= water_to_come(earlier)
     and later.plant.sugar >= earlier.plant.sugar
     and (not earlier.plant.is_dormant() or identical(later.plant, earlier.plant))
 }
 
 spec fn is_nearer_sleep(later: Sill, earlier: Sill) -> Bool {
   every i, pot in earlier.pots {
-    most_ticks_awake(later.pots[i]) <= max(0, most_ticks_awake(pot) - (later.now - earlier.now))
+    most_ticks_awake(later.pots[i], later.now)
+      <= max(0, most_ticks_awake(pot, earlier.now) - (later.now - earlier.now))
   }
 }
 
