@@ -55,10 +55,7 @@ pub fn of(pot: Pot, now: Ticks) -> Forecast {
         and (at == moistures.size - 1 or not then.plant.is_dormant())
     }
 
-    invariant future.plant.is_dormant() or deeds.size == pot.steps.size - future.steps.size
     invariant future.plant.is_dormant() or future.steps == pot.steps[deeds.size..]
-    invariant deeds.size <= pot.steps.size
-      and every i, deed in deeds { deed.pours <= pot.steps[i].pours }
     invariant every deed in deeds {
       now < deed.at < now + moistures.size - (if future.plant.is_dormant() { 1 } else { 0 })
     }

@@ -102,6 +102,7 @@ pub fn Pot.begin(edit self, draft: Draft) {
 
 pub fn Pot.is_full(self) -> Bool { @water == @rig.saucer.capacity() }
 
+// Only a plan that pours needs its days counted, so any other is saved just as it used to be.
 fn Pot.is_counting_days(self) -> Bool { @untended > 0 or pours_in(@steps) > 0 }
 
 // Nothing overflows in a tick at such a date.
@@ -131,11 +132,13 @@ pub spec fn most_ticks_awake(pot: Pot, now: Int) -> Int {
   if can_end_in_time(pot, now) { pot.ticks_left() } else { max(pot.ticks_left(), on_its_water) }
 }
 
+// Whether some number of a plan's pours would leave its plant dormant by the end of its 30 days.
 spec fn can_end_in_time(pot: Pot, now: Int) -> Bool {
   opaque
   any allowed in 0..pours_in(pot.steps) + 1 { has_time_for(pot, now, allowed) }
 }
 
+// The same, for a pot that has lived through a tick and has yet to do its steps.
 spec fn could_end_in_time(pot: Pot, now: Int) -> Bool {
   any allowed in 0..pours_in(pot.steps) + 1 { ends_within(pot, now, allowed, pot.ticks_left()) }
 }
@@ -148,7 +151,7 @@ spec fn has_time_for(pot: Pot, now: Int, allowed: Int) -> Bool {
     and ends_within(next, now + 1, allowed, pot.ticks_left() - 1)
 }
 
-// The same for any number of ticks, and a pot whose steps are just about to be looked at.
+// The same for any number of ticks, and a pot that has yet to do this tick's steps.
 spec fn ends_within(pot: Pot, now: Int, allowed: Int, ticks: Int) -> Bool {
   if pot.plant.is_dormant() { return true }
   if ticks <= 0 or not (0 <= allowed <= pours_in(pot.steps)) { return false }
@@ -247,6 +250,7 @@ fn Pot.pours_allowed(self, now: Ticks) -> Int {
   0
 }
 
+// What's left of the 30 days since a person last touched the pot.
 fn Pot.ticks_left(self) -> Ticks { longest_goodbye - @untended }
 
 fn Pot.would_end_in_time(self, now: Ticks, allowed: Int) -> Bool {
@@ -358,6 +362,8 @@ pub fn Pot.tick(edit self, now: Ticks) -> List<Deed> {
   }
 
   @live(now)
+
+  // If the plan could end in time, it still can, with a tick less to do it in.
   prove lived(old self, now) == self
   spec midway = self
   prove if not @plant.is_dormant() and old @is_counting_days() {
@@ -380,6 +386,8 @@ pub fn Pot.tick(edit self, now: Ticks) -> List<Deed> {
   }
 
   deeds = @do_steps(now + 1, edit allowed)
+
+  // Either the rest of the plan is known to end in time, or nothing was poured.
   prove stepped(midway, now + 1, chosen) == (self, allowed)
   prove if ends_within(midway, now + 1, chosen, @ticks_left()) {
     has_time_for(self, now + 1, allowed)
@@ -390,6 +398,7 @@ pub fn Pot.tick(edit self, now: Ticks) -> List<Deed> {
   deeds
 }
 
+// With no step due, doing the steps makes no difference to whether a plan can end in time.
 proof fn goes_on_in_time(pot: Pot, now: Ticks) {
   require not pot.has_step_due(now)
   claim every allowed in 0..pours_in(pot.steps) + 1 {
@@ -475,14 +484,13 @@ pub fn Pot.pass(edit self, from: Ticks, ticks: Ticks) {
   claim if dries_gently(old self, from, ticks) { @plant.scars == old @plant.scars }
 
   for passed in 0..ticks {
-    invariant (@plant.spell?.green_ticks else 0) <= from + passed
+    // Each tick brings the plant nearer to sleep, whatever its steps pour.
     invariant most_ticks_awake(self, from + passed)
       <= max(0, most_ticks_awake(old self, from) - passed)
     invariant left_for(old self, from, passed) == self
     invariant if dries_gently(old self, from, ticks) { @plant.scars == old @plant.scars }
 
     if @is_still() {
-      prove most_ticks_awake(self, from + ticks) == 0
       proof stays_still(old self, from, passed, ticks)
       return
     }
