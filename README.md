@@ -83,8 +83,8 @@ These hold of every plant, through `Sill.tend`, `Sill.pass` and `Sill.catch_up`,
 page calls:
 
 - **A dormant plant loses nothing.** No length of time changes it in any way, or wakes it.
-- **Left alone for 30 real days, every plant is dormant,** whatever its rig and the weather, and
-  however often you look in.
+- **Left alone for 30 real days, every plant is dormant,** whatever its rig, its steps' pours and the
+  weather, and however often you look in.
 - **A tick passes for each whole quarter of an hour** on the device's clock, and the minutes left
   over are kept. If the clock is set back, no time passes, and the sill counts on from there.
 - **Waking costs sugar:** from 30% to 50% of a full store, or all that's left if that's less. A wet
@@ -104,8 +104,12 @@ page calls:
 - **A rig stays as you arranged it,** but for your steps. Care changes just what you chose, spills
   only the water that the saucer can't hold, and leaves the steps waiting.
 - **Steps are done in order, each at most once.** Each tick ends by doing just those at the front whose
-  moments hold. A step spills only what its saucer can't hold, and doesn't touch the plant, so it never
-  wakes one. A plant that goes dormant does no step in that tick, and keeps none.
+  moments hold, each with the water that the one before it left. A step spills just what its own saucer
+  can't hold, and doesn't touch the plant, so it never wakes one. A plant that goes dormant does no step
+  in that tick, and keeps none.
+- **A step pours only as it's done, and never more than you chose.** Time adds no other water.
+- **A plan that has time for all its pours makes them all.** Any other is allowed the most that it has
+  time for. That the 30 days are counted from your last touch is only tested.
 - **Watching is the same as staying away.** However the time is cut up, each pot ends the same.
 - **Every whorl and scar has the number of the cycle that made it,** and no two added whorls share one.
 
@@ -132,7 +136,8 @@ These hold of what the page is given to show:
   on the sill, each whorl has eight fronds, and each frond has just its own scars.
 - **The forecast's** moisture, time until dormancy, whorl and scars are just what leaving does. If
   it has no red stretch, there will be no new scar. Each step is done at just the time that it gives,
-  and one that has no time is still waiting when the plant goes dormant.
+  and one that has no time is still waiting when the plant goes dormant. None is shown pouring more
+  than you chose.
 - **The question about leaving** has just the whorl and scars that a trip would give each plant.
 - **The time-lapse** is allowed, while any plant is awake, just if the one in view is.
 
@@ -161,8 +166,8 @@ And these hold of every handler and task on the page, including any that's added
 - No proof says that the page reads the clock, or that it catches up when it opens.
 - Time, care, `Sill.begin` and dropping a plan are proved never to panic on any sill that can be read,
   for nearly two billion years after. The other claims say nothing about a call that panics. `stet prove`
-  lists `ticked`, `fates`, `forecast.of` and `preview` as assumed to return. They take the same ticks
-  that the sill does.
+  lists `ticked`, `lived`, `fates`, `forecast.of` and `preview` as assumed to return. They take the same
+  ticks that the sill does.
 - No claim covers what a view shows or the canvas paints.
 
 ### Checked when a save or a copy is read
@@ -176,6 +181,7 @@ kept in another area and never changed.
   could make, and no more green time than the sill is old.
 - No plant has more than three waiting steps, and a dormant one has none. A step's time is a whole
   hour, and it has from 0 to 6 pours. An older save opens with no steps, or with steps that don't pour.
+- A plan has used from none to all of its 30 days, and a dormant plant has used none.
 - The last visit was within 2^53 ms of 1970, which is some 285,000 years.
 - The sill is at most a million years old, or two million for the browser's own save.
 
@@ -192,7 +198,9 @@ careful forgery still gets in.
 - The browser is asked to keep them. `test/asks_to_keep.py` counts the calls of its own `persist()`.
 - Every save that couldn't be read is offered, an earlier release's included.
 - A sill reads back as it was saved, and so does one from the first release.
-- The forecast's spill for each step. A slow model, which does each step by hand, agrees with it.
+- The forecast's pours and spill for each step, and that it's a plan's last pours that are held back.
+  A slow model, which does each step by hand, agrees with them.
+- A plan with no pours does what it always did, and is saved just as it was.
 - Editing or canceling a draft changes nothing, it stays with its plant, and the hours that it offers.
 - The forecast's green time and where its red stretches fall, and the journal's green time and reasons.
 - The replay's fronds have the sizes that they had. A scar is drawn on the frond that has it, and that
@@ -213,6 +221,11 @@ Tests read a few of the pictures' pixels, and the rest was checked by eye.
 - Each of the first ten new whorls makes a plant thirstier, more tender and dearer to wake.
 - A quarter of an hour scars at most one tip. Any strain beyond that is carried to the next scar.
 - A pour that the saucer has no room for counts in what the start spills.
+- A pour that's held back for the 30 days isn't spilled, and stays in the step in case care by hand
+  makes time for it. A step that will never be done is listed with the amount that you chose.
+- The waiting list gives a step's own hour as well as its time if it will be late, or never done.
+- A refill doesn't make a plant green at once, so two steps in a row that wait for it to stop being
+  green are done together.
 - A draft stays as you left it, even if a waiting step is done meanwhile or its hour passes. An hour
   that has passed stays on show, and has come. A click outside the dialog doesn't close it.
 - "No new whorl" is bad news, so it's red.
