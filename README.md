@@ -108,8 +108,8 @@ page calls:
   can't hold, and doesn't touch the plant, so it never wakes one. A plant that goes dormant does no step
   in that tick, and keeps none.
 - **A step pours only as it's done, and never more than you chose.** Time adds no other water.
-- **A plan that has time for all its pours makes them all.** Any other is allowed the most that it has
-  time for. That the 30 days are counted from your last touch is only tested.
+- **A plan that has time for all its pours makes them all.** That any other holds back as few as it
+  can, and that the 30 days are counted from your last touch, is only tested.
 - **Watching is the same as staying away.** However the time is cut up, each pot ends the same.
 - **Every whorl and scar has the number of the cycle that made it,** and no two added whorls share one.
 
