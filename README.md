@@ -79,96 +79,100 @@ These must always hold. The lists below say how much of each is proved.
 
 ### Proved
 
-These hold of every plant, through `Sill.tend`, `Sill.pass` and `Sill.catch_up`, which are what the
-page calls:
+The proofs are about the code that works out what happens. That the page calls it for the right plant
+at the right time, and shows and obeys its answers, is only tested, except as "The page" says below.
+
+Time passes in *ticks*, each a quarter of an hour. A *bud* is a new whorl that's still growing. *Care*
+is what you do by hand, and a *trip* is "Leave for 3 months".
+
+**Time and care** (`Sill.tend`, `Sill.pass` and `Sill.catch_up`)
 
 - **A dormant plant loses nothing.** No length of time changes it in any way, or wakes it.
 - **Left alone for 30 real days, every plant is dormant,** whatever its rig, its steps' pours and the
   weather, and however often you look in.
-- **A tick passes for each whole quarter of an hour** on the device's clock, and the minutes left
-  over are kept. If the clock is set back, no time passes, and the sill counts on from there.
+- **A tick passes for each whole quarter of an hour that you're away,** and the minutes left over are
+  kept. If the clock is set back, no time passes, and the sill counts on from there.
+- **Watching is the same as staying away.** However the time is cut up, each plant ends the same.
 - **Waking costs sugar:** from 30% to 50% of a full store, or all that's left if that's less. A wet
   wick always wakes a plant, and nothing else costs sugar.
 - **New fronds start only after that's repaid.** A plant has a bud only if its store is full again,
   and it makes sugar only while it's green and has light, so never at night.
-- **Each completed cycle adds at most one whorl.** It adds one just if the bud is ripe when the plant
-  goes dormant.
+- **Each completed cycle adds at most one whorl.** It adds one if the bud is at least half grown when
+  the plant goes dormant, and otherwise none.
 - **Old scars stay on their original fronds.** Neither time nor care changes or removes a scar or a
-  whorl.
-- **Gentle drying never scars.** However long an absence is, it adds no scar unless some quarter of
-  an hour in it takes more moisture than the plant's tolerance, and leaves it too dry to be green.
-  Care itself adds none.
-- **Fast drying does.** All that such a tick takes beyond the tolerance becomes strain, and enough
-  strain scars a tip. A scar costs the bud at most 8% of a full one, and nothing else shrinks it
-  while the plant is awake.
-- **A rig stays as you arranged it,** but for your steps. Care changes just what you chose, spills
-  only the water that the saucer can't hold, and leaves the steps waiting.
-- **Steps are done in order, each at most once.** Each tick ends by doing just those at the front whose
-  moments hold, each with the water that the one before it left. A step spills just what its own saucer
-  can't hold, and doesn't touch the plant, so it never wakes one. A plant that goes dormant does no step
-  in that tick, and keeps none.
-- **A step pours only as it's done, and never more than you chose.** Time adds no other water.
-- **A plan that has time for all its pours makes them all.** That any other holds back as few as it
-  can, and that the 30 days are counted from your last touch, is only tested.
-- **Watching is the same as staying away.** However the time is cut up, each pot ends the same.
-- **Every whorl and scar has the number of the cycle that made it,** and no two added whorls share one.
+  whorl. Each has the number of the cycle that made it.
+- **Gentle drying never scars.** Each plant can bear to lose so much moisture in a tick. It's scarred
+  only by a tick that takes more, and leaves it too dry to be green. Care itself adds no scar.
+- **Fast drying does.** What such ticks take beyond that limit adds up as strain, and enough strain
+  scars a tip. A scar sets the bud back by at most 8% of a full one. Nothing else shrinks it while the
+  plant is awake.
+- **A rig stays as you arranged it,** but for your steps. Care changes only the part that you chose,
+  spills only what the saucer can't hold, and leaves the steps waiting. It does restart the 30 days,
+  which can change what those steps will pour.
 
-These hold of `trip.leave`, which judges the sill afresh at each press:
+**Steps**
 
-- **Unasked, a trip goes ahead just if it's harmless:** no plant gets a scar, and each awake one
-  gains a whorl.
-- **Once agreed to, it does just that,** whorl and scars, or nothing at all if those are no longer
-  what would happen. That it's given just what you saw and agreed to is only tested.
+- **Steps are done in order, each at most once.** A step is done at the end of the first tick in which
+  its moment holds and no earlier step is still waiting. It sees the water that the one before it left.
+- **No step wakes a plant.** One that goes dormant drops its steps, even any that's due just then.
+- **A step pours only as it's done, and never more than you chose.** It spills just what its own saucer
+  can't hold. Time adds no other water.
+- **A plan makes all its pours, if they'd leave the plant dormant within the days that it has left.**
+  Counting those days is only tested, so no proof says that a new plan gets all 30. Which pours any
+  other plan holds back, and how few, is only tested too.
 
-These hold of `draft.set`, which works the preview out afresh at each press, and of `Sill.drop_plan`:
+**Trips and plans** (`trip.leave`, `draft.set` and `Sill.drop_plan`)
 
-- **A draft is set just if its preview is still the same,** and otherwise nothing changes. That it's
-  given the preview that you saw is only tested.
-- **Setting it does just what was shown.** The plant has the draft's rig, water and steps, it pays
-  only to wake, and the start spills what was said. Its forecast is then the preview's, and the other
-  plants are untouched.
+- **A trip goes ahead without asking if it's harmless, and not otherwise.** Harmless means that no
+  plant gets a scar, and each awake one gains a whorl.
+- **A trip that you agree to gives just the whorls and scars in the question.** If those are out of
+  date, it doesn't go ahead.
+- **Setting a draft does just what its preview said.** The plant gets the draft's rig and water, and
+  its steps if it's then awake. It pays only to wake, the start spills what was said, and the forecast
+  is the preview's. The other plants are untouched. If the preview is out of date, nothing changes.
 - **Dropping a plan** removes that plant's steps, and changes nothing else.
 
-These hold of what the page is given to show:
+That the question or preview which is checked is the one on your screen is only tested.
+
+**What the page is given to show**
 
 - **The journal** has a row for each completed cycle, latest first, with that cycle's whorl and scars.
-- **The replay** finds just the whorls and scars that the plant had when that cycle ended. There and
-  on the sill, each whorl has eight fronds, and each frond has just its own scars.
+- **The spiral after a past cycle** has just the whorls and scars that the plant had then. There and on
+  the sill, each whorl has eight fronds, and each frond has just its own scars.
 - **The forecast's** moisture, time until dormancy, whorl and scars are just what leaving does. If
-  it has no red stretch, there will be no new scar. Each step is done at just the time that it gives,
-  and one that has no time is still waiting when the plant goes dormant. None is shown pouring more
-  than you chose.
+  it has no red stretch, there will be no new scar. Each step is done at the time that it gives, and one
+  that has no time is never done. None is shown pouring more than you chose.
 - **The question about leaving** has just the whorl and scars that a trip would give each plant.
-- **The time-lapse** is allowed, while any plant is awake, just if the one in view is.
+- **The time-lapse** is allowed while the plant in view is awake, and never while only another is.
 
-And these hold of every handler and task on the page, including any that's added later:
+**The page,** in every handler and task, including any that's added later
 
-- **None saves a sill in which a plant has lost any of its past,** except to restore a copy, and that
-  only after a yes in a dialog.
-- **None gives care, or sets or drops a plan, without first calling `home.catch_up`.** What that does
-  is only tested.
-- **None starts a plan except through `draft.set`.**
-- **None runs ahead of real time by more than an hour at a stroke,** except by a trip, and none does
-  so without having looked for an open dialog and found none. That it looks again before every beat
-  is only tested.
+- **It never saves a sill in which a plant has lost any of its past,** except to restore a copy, and
+  that only after a yes in a dialog.
+- **It asks for time to catch up before any care,** and before it sets or drops a plan.
+- **It starts a plan only by setting a draft, with its preview checked.** A restored copy brings its own.
+- **Its time-lapse asks for at most an hour at a stroke,** and only after it has found no dialog open
+  in its own window. That it looks again each time is only tested.
 
 ### Where the proofs stop
 
+- How much time really passes on the page is only tested. No proof says that it reads the clock
+  correctly, that it catches up when it opens or is asked to, or that the time-lapse adds no more than
+  it asked for.
+- No claim covers what a view shows or the canvas paints.
 - The page's claims rest on Stet's experimental model of a page. They let four short functions use
-  storage, which `app.stet` lists. Two are the sill's own, for a change and for a restore, and that
-  they save just that is only tested. `settings.save` can't be given a slot that holds a sill, though
-  no proof sees a slot's key. `request_persistence` is proved not to write through `Storage` or a
-  slot, but no claim sees what it asks of the browser's own API.
+  storage, which `app.stet` lists. Two save the sill, after a change or a restore, and that they save
+  nothing else is only tested. The others save your settings and ask the browser to keep the plants.
+  Neither is given the sill, but no proof sees which key a setting is saved under, or what the browser
+  is asked.
 - They're about one save at a time, and a browser has no lock on its storage. That only one window
   saves by itself is tested.
 - No proof says that a save stays saved. After a crash, the page may show an older sill for a moment
   before the latest comes back.
-- No proof says that the page reads the clock, or that it catches up when it opens.
-- Time, care, `Sill.begin` and dropping a plan are proved never to panic on any sill that can be read,
+- Time, care, starting a plan and dropping one are proved never to panic on any sill that can be read,
   for nearly two billion years after. The other claims say nothing about a call that panics. `stet prove`
   lists `ticked`, `lived`, `fates`, `forecast.of` and `preview` as assumed to return. They take the same
   ticks that the sill does.
-- No claim covers what a view shows or the canvas paints.
 
 ### Checked when a save or a copy is read
 
