@@ -1,5 +1,7 @@
 import test_tabs { BrowserTab, css, wait }
-import ./helpers { color_at, open_sill, text_of }
+import ./helpers {
+  Hand, color_at, double_tap_at, middle_of, open_in_real_time, open_sill, tap_at, text_of,
+}
 import ./species { Species }
 
 with test_tabs
@@ -60,6 +62,45 @@ test "a finger that scrolls the page moves nothing in the picture" {
   tab.pointer_down()
   tab.pointer_up()
   expect water_and_cover(tab) == "50 of 250 ml | Raised"
+}
+
+test "a double tap on Back to the sill doesn't wake the plant under it" {
+  set_time_limit(120s)
+  tab = open_in_real_time()
+  tab.resize(820, 1180)
+  tab.click("Leave for 3 months")
+  double_tap_at(tab, middle_of(tab, "Back to the sill"), each(Hand.mouse, Hand.finger))
+  expect tab.count(css("dialog[open]")) == 0
+  expect text_of(tab, "[aria-selected=true] small, .sugar .figure, #water")
+    == "Dormant | 100% | 0 of 250 ml"
+}
+
+test "a double tap on Stay doesn't pour into the saucer under it" {
+  set_time_limit(120s)
+  tab = open_in_real_time()
+  tab.resize(820, 1180)
+  for step in ["Pour 50 ml", "Pour 50 ml", "Leave for 3 months"] { tab.click(step) }
+  double_tap_at(tab, middle_of(tab, "Stay"), each(Hand.mouse, Hand.finger))
+  expect tab.count(css("dialog[open]")) == 0
+  expect text_of(tab, "#water, #forecast strong")
+    == "100 of 250 ml | no new whorl and no new scars."
+}
+
+test "a double tap on the saucer pours twice, unless it closes the welcome" {
+  set_time_limit(120s)
+  hand = each(Hand.mouse, Hand.finger)
+  tab = open_in_real_time()
+  tab.click("Leave for 3 months")
+  picture = tab.bounding_box(css("#sill"))
+  scale = picture.width / 900.0
+  saucer = (picture.x + 300.0 * scale, picture.y + 630.0 * scale)
+  double_tap_at(tab, saucer, hand)
+  expect tab.count(css("dialog[open]")) == 0 and text_of(tab, "#water") == "0 of 250 ml"
+  wait(1s)
+  tap_at(tab, saucer, hand)
+  expect text_of(tab, "#water") == "50 of 250 ml"
+  double_tap_at(tab, saucer, hand)
+  expect text_of(tab, "#water") == "150 of 250 ml"
 }
 
 fn is_can_in_view(tab: BrowserTab) -> Bool {
