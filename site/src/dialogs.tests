@@ -1,0 +1,110 @@
+import test_tabs { BoundingBox, BrowserTab, css, wait }
+import ./helpers { Hand, Spot, hide_for, middle_of, offer_copy, open_in_real_time, tap_at, text_of }
+
+with test_tabs
+
+table Dialog | buttons: Str {
+  leaving    | "Stay,Leave"
+  restoring  | "Cancel,Restore"
+  planning   | "Cancel,Set it"
+  welcome    | "Back to the sill"
+}
+
+// Its plant is awake, has room for a pour, and would be the worse for a trip.
+fn open_watered() -> BrowserTab {
+  tab = open_in_real_time()
+  for _ in 0..3 { tab.click("Pour 50 ml") }
+  tab
+}
+
+fn open(tab: BrowserTab, dialog: Dialog) {
+  match dialog {
+    :leaving => tab.click("Leave for 3 months")
+    :restoring => offer_copy(tab, tab.stored(:unsent, "sill") else panic("care is saved"))
+    :planning => tab.click("Plan a goodbye")
+    :welcome => hide_for(tab, 2h)
+  }
+}
+
+// What's shown, what's saved, where the focus is, and how many lists have dropped down.
+fn everything(tab: BrowserTab) -> (Text, Text?, List<BoundingBox>, Int) {
+  focus = tab.bounding_boxes(css(":root, :focus"))
+  (tab.screen(), tab.stored(:unsent, "sill"), focus, tab.count(css("select:open")))
+}
+
+// The second tap falls a little way from the first, as a finger's does.
+fn expect_second_tap_to_do_nothing(tab: BrowserTab, spot: Spot, hand: Hand) {
+  wait(1s)  // The dialog is read first.
+  covering = text_of(tab, "dialog[open] h2")
+  tap_at(tab, spot, hand)
+  expect text_of(tab, "dialog[open] h2") != covering
+  closed = everything(tab)
+  wait(100ms)
+  tap_at(tab, (spot.0 + 4.0, spot.1 - 3.0), hand)
+  expect everything(tab) == closed
+}
+
+test "a double tap on any dialog's button does just what one tap does, at any size" {
+  set_time_limit(480s)
+  dialog = Dialog.all[each(0..Dialog.all.size)]
+  (width, height) = each((390, 760), (820, 1180), (1280, 800))
+  hand = each(Hand.mouse, Hand.finger)
+  tab = open_watered()
+  tab.resize(width, height)
+  for button in dialog.buttons.split(',') {
+    open(tab, dialog)
+    expect_second_tap_to_do_nothing(tab, middle_of(tab, button), hand)
+    wait(1s)
+  }
+}
+
+// This finds the controls that are in view, so it covers any that's added later.
+test "a double tap that closes the welcome reaches no control, on the page or in another dialog" {
+  set_time_limit(480s)
+  under: Dialog? = each(none, some(Dialog.leaving), some(Dialog.planning))
+  hand = each(Hand.mouse, Hand.finger)
+  tab = open_watered()
+  (width, height) = if under is none { (820, 1180) } else { (1280, 800) }
+  tab.resize(width, height)
+  if under is some(dialog) { open(tab, dialog) }
+  scope = if under is none { "main" } else { "dialog" }
+  var tried = 0
+  for box in tab.bounding_boxes(css("{scope} :is(button, select, canvas, label.button)")) {
+    // On the sill's canvas, this is the saucer.
+    spot = (box.x + box.width / 2.0, box.y + box.height * 0.8)
+    if spot.1 > F64(height) { continue }
+    hide_for(tab, 2h)
+    if box.overlaps(tab.bounding_box(css(".welcome"))) {
+      tab.press("enter")
+    } else {
+      expect_second_tap_to_do_nothing(tab, spot, hand)
+      tried += 1
+    }
+  }
+
+  expect tried >= 2
+
+  // On a phone, the welcome's own button is over the other dialog.
+  tab.resize(390, 760)
+  hide_for(tab, 2h)
+  expect_second_tap_to_do_nothing(tab, middle_of(tab, "Back to the sill"), hand)
+}
+
+test "a press that's somewhere else, half a second later or by a key isn't a double tap" {
+  set_time_limit(120s)
+  tab = open_in_real_time()
+  tab.resize(820, 1180)
+  tab.click("Leave for 3 months")
+  over_saucer = middle_of(tab, "Back to the sill")
+  tap_at(tab, over_saucer, :mouse)
+  tab.click("Pour 50 ml")
+  expect text_of(tab, "#water") == "50 of 250 ml"
+  wait(490ms)
+  tap_at(tab, over_saucer, :mouse)
+  expect text_of(tab, "#water") == "50 of 250 ml"
+  tab.press("enter")
+  expect text_of(tab, "#water") == "100 of 250 ml"
+  wait(20ms)
+  tap_at(tab, over_saucer, :mouse)
+  expect text_of(tab, "#water") == "150 of 250 ml"
+}
