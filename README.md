@@ -56,6 +56,9 @@ an hour takes an hour. Once all three are dormant, a night is hurried on to the 
 that you choose is remembered. If several windows are open, the one that you last used keeps time.
 While that window has any dialog open, only real time passes.
 
+A double tap or double click that closes a dialog does nothing more. The rule is that a press is
+ignored if it begins within half a second and 100 pixels of the one that closed a dialog.
+
 The plants are saved in your browser, and "Save a copy" keeps them in a file. Once you've woken one,
 the page asks the browser not to clear them, and some browsers pass that question on to you.
 For as long as the browser holds a save that couldn't be read, it's offered beside "Save a copy" as
@@ -69,6 +72,7 @@ These must always hold. The lists below say how much of each is proved.
 - "Leave for 3 months" never scars a plant unless you were shown that and agreed, and it does just
   what you were shown.
 - No plant is hurried while you're answering a dialog.
+- Closing a dialog never also cares for a plant, or closes the dialog under it.
 - Nothing but a restore that you agreed to takes away a whorl, a scar or a cycle.
 - A plan that you set and leave alone does just what its preview showed, whether you watch or stay
   away. A draft that you don't set changes nothing.
@@ -246,7 +250,7 @@ The page is all in `site/src`.
 | What's said about them | `phase`, `forecast`, `axis`, `news`, `journal`, `words` |
 | The picture's geometry | `rosette`, `scene`, `sky`, `gesture`, `blend` |
 | Painting | `brush` and the `paint_` files |
-| The state | `home`, `turns`, `settings`, `unreadable` |
+| The state | `home`, `turns`, `dialogs`, `settings`, `unreadable` |
 | The views | `app`, `stage`, `clock`, `vitals`, `controls`, `outlook`, `planner`, `history`, `guide`, `backup` |
 
 The page uses Stet's look, icons, tabs, dialog, toasts, tooltips and data table. It leaves out

@@ -6,6 +6,7 @@ import widgets/tooltips
 import ./backup { Backup, Lasting, ThisBrowser }
 import ./clock { ClockBar }
 import ./controls { Controls }
+import ./dialogs
 import ./draft
 import ./guide { Guide }
 import ./history { History }
@@ -57,7 +58,7 @@ claim before home.pass(ticks) {
 }
 
 view Page() {
-  <main>
+  <main on.mount={dialogs.guard()}>
     <header class="masthead">
       <hgroup>
         <h1>"The Plant That Waits"</h1>

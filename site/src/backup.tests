@@ -17,6 +17,7 @@ test "a saved copy brings the plants back, but only if the person agrees" {
   tab.click("Tip out")
   for (answer, water) in [("Cancel", "0"), ("Restore", "300")] {
     tab.type(css("#restore"), "copy.json")
+    wait(1s)  // Both answers at once would be a double click.
     tab.click(answer)
     expect text_of(tab, "#water") == "{water} of 300 ml"
   }

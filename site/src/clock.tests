@@ -28,6 +28,7 @@ test "leaving asks first if it would scar a plant that's out of view" {
     expect text_of(tab, "#date, #water") == "Day 1, 09:00 | 300 of 300 ml"
   }
 
+  wait(1s)  // Both answers at once would be a double click.
   for step in ["Leave for 3 months", "Leave"] { tab.click(step) }
   expect text_of(tab, "#date") == "Day 91, 09:00" and lines(tab).is_empty()
   expect tab.texts(css(".welcome dd")) == [

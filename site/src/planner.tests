@@ -465,6 +465,7 @@ test "a refill that's dropped pours nothing" {
 test "a step in an older copy has no pours, and a copy with seven is refused" {
   set_time_limit(120s)
   tab = set_refill_plan()
+  wait(1s)  // The next button scrolls to where Set it was.
   tab.click("Save a copy")
   offer_copy(tab, before_pours.utf8_lossy())
   tab.click("Restore")
