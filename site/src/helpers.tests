@@ -59,6 +59,17 @@ pub fn color_at(tab: BrowserTab, x: F64, y: F64) -> TestColor {
   tab.color_at(css("#sill"), x * scale, y * scale)
 }
 
+pub fn point(tab: BrowserTab, x: F64, y: F64) {
+  scale = tab.bounding_box(css("#sill")).width / 900.0
+  tab.point_at(css("#sill"), x * scale, y * scale)
+}
+
+pub fn start_drag(tab: BrowserTab, from_y: F64, to_y: F64) {
+  point(tab, 450.0, from_y)
+  tab.pointer_down()
+  point(tab, 450.0, to_y)
+}
+
 pub type Hand = mouse | finger
 
 // A point of the window, in pixels.

@@ -1,7 +1,7 @@
 import test_tabs { BrowserTab, css, wait }
 import ./helpers {
-  before_pours, color_at, hide_for, look_at, offer_copy, open_in_real_time, open_sill, set_back,
-  text_of,
+  before_pours, color_at, hide_for, look_at, middle_of, offer_copy, open_in_real_time, open_sill,
+  set_back, start_drag, tap_at, text_of,
 }
 
 with test_tabs
@@ -384,8 +384,7 @@ test "a refill can save a cycle, but not once the plant has gone dormant" {
   expect tab.count(css(".waiting")) == 0
 }
 
-test "a draft that would overrun 30 days says what it holds back, and is dormant in time" {
-  set_time_limit(120s)
+fn draft_long_plan() -> BrowserTab {
   tab = open_in_real_time()
   look_at(tab, "Iwahiba")
   tab.click("Plan a goodbye")
@@ -396,6 +395,12 @@ test "a draft that would overrun 30 days says what it holds back, and is dormant
     tab.type("{add_step(tab, "The saucer is empty", shut_rig)}: Pours", "6")
   }
 
+  tab
+}
+
+test "a draft that would overrun 30 days says what it holds back, and is dormant in time" {
+  set_time_limit(120s)
+  tab = draft_long_plan()
   expect told(tab) == [
     "Done at Day 8, 07:00, and spills nothing.",
     "Done at Day 15, 15:15, and spills nothing.",
@@ -410,6 +415,68 @@ test "a draft that would overrun 30 days says what it holds back, and is dormant
   tab.close()
   wait(24h * 30)
   expect text_of(open_sill(), "[role=tab] small") == "Dormant | Dormant | Dormant"
+}
+
+fn back_to_long_plan(after: Duration) -> BrowserTab {
+  tab = draft_long_plan()
+  tab.click("Set it")
+  hide_for(tab, after)
+  tab.click("Back to the sill")
+  wait(1s)
+  tab
+}
+
+fn expect_long_plan_unspoiled(tab: BrowserTab) {
+  expect text_of(tab, "#forecast strong, .waiting li:last-child strong")
+    == "a new whorl at 100% and no new scars. | Day 22, 07:00"
+  expect tab.has_text(css(".waiting li:last-child"), "It pours only 200 ml of its 300 ml")
+}
+
+test "touching the glass, or choosing what's already chosen, doesn't spoil a plan" {
+  set_time_limit(120s)
+  tab = back_to_long_plan(48h)
+  for to_y in [400.0, 390.0] {
+    start_drag(tab, 400.0, to_y)
+    tab.pointer_up()
+    expect_long_plan_unspoiled(tab)
+  }
+
+  for choice in ["Tin pan", "One", "Shut"] {
+    tab.click(choice)
+    expect_long_plan_unspoiled(tab)
+  }
+
+  tab.reload()
+  hide_for(tab, 24h * 90)
+  expect tab.texts(css(".welcome dd"))[1] == "Curled up, with a new whorl at 100% and no new scars."
+}
+
+test "pouring into a full saucer doesn't spoil a plan" {
+  set_time_limit(120s)
+  tab = back_to_long_plan(24h * 7 - 2h)
+  expect text_of(tab, "#date, #water") == "Day 8, 07:00 | 300 of 300 ml"
+  tap_at(tab, middle_of(tab, "Pour 50 ml"), :mouse)
+  expect_long_plan_unspoiled(tab)
+}
+
+test "opening the glass and shutting it again is real care, which restarts the 30 days" {
+  set_time_limit(120s)
+  tab = back_to_long_plan(48h)
+  for choice in ["Ajar", "Shut"] { tab.click(choice) }
+  expect text_of(tab, "#forecast strong") == "a new whorl at 68% and 4 new scars."
+  expect text_of(tab, ".waiting li:last-child small").ends_with("then pours 300 ml")
+}
+
+test "a click on the glass doesn't undo a step that's done while the button is down" {
+  set_time_limit(120s)
+  tab = draft_open_start()
+  tab.type("Start: Cover", "Shut")
+  add_timed_step(tab, "Day 1", "10:00", ["Tin pan", "Two", "Ajar"])
+  for step in ["Set it", "Fast"] { tab.click(step) }
+  start_drag(tab, 400.0, 400.0)
+  wait(300ms)
+  tab.pointer_up()
+  expect rig_and_steps(tab) == "Day 1, 10:00 | Tin pan | Two | Ajar"
 }
 
 fn set_refill_plan() -> BrowserTab {

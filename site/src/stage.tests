@@ -1,21 +1,11 @@
 import test_tabs { BrowserTab, css, wait }
 import ./helpers {
-  Hand, color_at, double_tap_at, middle_of, open_in_real_time, open_sill, tap_at, text_of,
+  Hand, color_at, double_tap_at, middle_of, open_in_real_time, open_sill, point, start_drag, tap_at,
+  text_of,
 }
 import ./species { Species }
 
 with test_tabs
-
-fn point(tab: BrowserTab, x: F64, y: F64) {
-  scale = tab.bounding_box(css("#sill")).width / 900.0
-  tab.point_at(css("#sill"), x * scale, y * scale)
-}
-
-fn start_drag(tab: BrowserTab, from_y: F64, to_y: F64) {
-  point(tab, 450.0, from_y)
-  tab.pointer_down()
-  point(tab, 450.0, to_y)
-}
 
 fn water_and_cover(tab: BrowserTab) -> Text {
   text_of(tab, "#water, [aria-label=Cover] [aria-pressed=true]")
