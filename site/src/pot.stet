@@ -61,6 +61,9 @@ pub fn Pot.tend(edit self, care: Care) {
     identical(@plant, old @plant)
   }
 
+  // Care that changes the rig or the water restarts the 30 days.
+  claim if @rig != old @rig or @water != old @water { @ticks_left() == longest_goodbye }
+
   @receive(care)
   @untended = 0
 }
@@ -96,6 +99,8 @@ pub fn Pot.set_steps(edit self, steps: Steps) {
 }
 
 pub fn Pot.begin(edit self, draft: Draft) {
+  claim @ticks_left() == longest_goodbye
+
   @arrange(draft.rig, draft.pours)
   @set_steps(draft.steps)
 }

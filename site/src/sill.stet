@@ -83,6 +83,12 @@ pub fn Sill.tend(edit self, species: Species, care: Care) {
     not @pot(species).plant.is_dormant()
   }
 
+  // Care that leaves the rig and the water as they were changes nothing at all, seen or unseen.
+  claim if @pot(species).rig == old @pot(species).rig
+      and @pot(species).water == old @pot(species).water {
+    identical(self, old self)
+  }
+
   @pots[Int(species)].tend(care)
 }
 
