@@ -45,7 +45,8 @@ even if one is due just then. A step that's dropped pours nothing. Each plant's 
 Refills could keep a plant awake for more than 30 days: three full pans under shut glass keep an
 Iwahiba up for 31. The 30 days come first. A plan that would overrun them holds back its last pours,
 as few as it takes, and the preview and the waiting list say so. Any other plan pours in full. The days
-are counted from when you last set that plant's plan or cared for it by hand.
+are counted from when you last set that plant's plan, or changed its rig or its water by hand. Care that
+leaves both as they were, such as a click on the glass or a pour into a full saucer, changes nothing.
 
 "Leave for 3 months" asks first if any awake plant would end with a new scar, or without a new whorl.
 The question says what leaving would do to each of the three, and keeps up with time and with other
@@ -77,6 +78,7 @@ These must always hold. The lists below say how much of each is proved.
 - A plan that you set and leave alone does just what its preview showed, whether you watch or stay
   away. A draft that you don't set changes nothing.
 - Time changes a rig only by the steps that you set, each at most once, in order.
+- Care that changes neither the rig nor the water changes nothing that will happen.
 - A step pours at most once, and never more than you chose.
 - A plan whose steps have no pours does just what it did before steps could pour.
 - No step wakes a plant, and every plant left alone is dormant within 30 days.
@@ -111,8 +113,9 @@ is what you do by hand, and a *trip* is "Leave for 3 months".
   scars a tip. A scar sets the bud back by at most 8% of a full one. Nothing else shrinks it while the
   plant is awake.
 - **A rig stays as you arranged it,** but for your steps. Care changes only the part that you chose,
-  spills only what the saucer can't hold, and leaves the steps waiting. It does restart the 30 days,
-  which can change what those steps will pour.
+  spills only what the saucer can't hold, and leaves the steps waiting.
+- **Care that leaves the rig and the water as they were changes nothing at all.** Any other care
+  restarts the 30 days, which can change what the steps will pour. So does setting a plan.
 
 **Steps**
 
@@ -122,8 +125,8 @@ is what you do by hand, and a *trip* is "Leave for 3 months".
 - **A step pours only as it's done, and never more than you chose.** It spills just what its own saucer
   can't hold. Time adds no other water.
 - **A plan makes all its pours, if they'd leave the plant dormant within the days that it has left.**
-  Counting those days is only tested, so no proof says that a new plan gets all 30. Which pours any
-  other plan holds back, and how few, is only tested too.
+  A new plan has all 30, but counting them down is only tested. Which pours any other plan holds back,
+  and how few, is only tested too.
 
 **Trips and plans** (`trip.leave`, `draft.set` and `Sill.drop_plan`)
 

@@ -160,7 +160,7 @@ test "care by hand starts the 30 days afresh, and can't stretch a plan beyond th
   expect forecast.of(pot, 36).deeds.map(deed => deed.pours) == [6, 6, 4]
   pot.pass(36, 2 * 96)
   expect forecast.of(pot, 36 + 2 * 96).deeds.map(deed => deed.pours) == [6, 6, 4]
-  pot.tend(:cover(:shut))
+  for care in [Care.cover(:ajar), :cover(:shut)] { pot.tend(care) }
   expect forecast.of(pot, 36 + 2 * 96).deeds.map(deed => deed.pours) == [6, 6, 6]
 }
 

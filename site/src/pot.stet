@@ -26,7 +26,7 @@ const most_loss = 625
 
 type Untended = Int where 0 <= it <= longest_goodbye
 
-// `untended` is how many ticks have passed since a person last touched a pot whose plan pours.
+// `untended` is how many ticks have passed since a person last changed a pot whose plan pours.
 pub type Pot {
   pub readonly plant: Plant,
   pub readonly rig: Rig,
@@ -64,8 +64,9 @@ pub fn Pot.tend(edit self, care: Care) {
   // Care that changes the rig or the water restarts the 30 days.
   claim if @rig != old @rig or @water != old @water { @ticks_left() == longest_goodbye }
 
+  before = (@rig, @water)
   @receive(care)
-  @untended = 0
+  if (@rig, @water) != before { @untended = 0 }
 }
 
 // What care does, whether it's from a person or a step.
@@ -255,7 +256,7 @@ fn Pot.pours_allowed(self, now: Ticks) -> Int {
   0
 }
 
-// What's left of the 30 days since a person last touched the pot.
+// What's left of the 30 days since a person last changed the pot.
 fn Pot.ticks_left(self) -> Ticks { longest_goodbye - @untended }
 
 fn Pot.would_end_in_time(self, now: Ticks, allowed: Int) -> Bool {

@@ -61,7 +61,9 @@ fn release(event: PointerEvent) {
   move(event)
   if @grip is some(held) {
     if held.pointer != event.id { return }
-    home.tend(:cover(held.resting_place()))
+
+    // A step may have moved the cover meanwhile, and a mere click mustn't put it back.
+    if held.resting_place() != held.cover { home.tend(:cover(held.resting_place())) }
   } else if @is_saucer_pressed and @hovered == :saucer {
     home.tend(:pour)
   }
