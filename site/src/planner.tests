@@ -307,6 +307,25 @@ test "a draft outlasts the welcome, and still shows an hour that has passed" {
   expect text_of(tab, ".waiting strong") == "Day 2, 09:15"
 }
 
+test "Escape closes only the welcome, however often it comes over a draft" {
+  set_time_limit(120s)
+  tab = draft_open_start()
+  tab.type("Start: Pours", "2")
+  for _ in 0..2 { tab.click("Add a step") }
+  drafted = text_of(tab, ".planner option:checked")
+  for _ in 0..5 {
+    hide_for(tab, 3h)
+    expect tab.count(css(".welcome")) == 1
+    tab.press("escape")
+    expect tab.count(css(".welcome")) == 0 and is_open(tab)
+  }
+
+  expect text_of(tab, "#date") == "Day 2, 00:00"
+  expect text_of(tab, ".planner option:checked") == drafted and tab.count(css(".step")) == 2
+  tab.press("escape")
+  expect not is_open(tab) and text_of(tab, "#water") == "0 of 250 ml"
+}
+
 test "time that has come due just as a draft is set is shown first" {
   set_time_limit(120s)
   tab = draft_open_start()
