@@ -108,3 +108,40 @@ test "a press that's somewhere else, half a second later or by a key isn't a dou
   tap_at(tab, over_saucer, :mouse)
   expect text_of(tab, "#water") == "150 of 250 ml"
 }
+
+fn hold(tab: BrowserTab, key: Str, repeats: Int) {
+  tab.key_down(key)
+  for _ in 0..repeats {
+    wait(300ms)
+    tab.key_repeat(key)
+  }
+
+  tab.key_up(key)
+}
+
+test "one Escape closes just the dialog on top, however long it's held and however often" {
+  set_time_limit(240s)
+  under = each(Dialog.leaving, Dialog.restoring, Dialog.planning)
+  repeats = each(0, 3)
+  tab = open_watered()
+  open(tab, under)
+  title = text_of(tab, "dialog[open] h2")
+  for _ in 0..4 {
+    open(tab, :welcome)
+    expect tab.count(css("dialog[open]")) == 2
+    hold(tab, "escape", repeats)
+    expect text_of(tab, "dialog[open] h2") == title
+  }
+
+  hold(tab, "escape", repeats)
+  expect tab.count(css("dialog[open]")) == 0
+}
+
+test "a key that's held to close the welcome doesn't press what gets the focus back" {
+  set_time_limit(120s)
+  tab = open_watered()
+  open(tab, :welcome)
+  saved = tab.stored(:unsent, "sill")
+  hold(tab, each("enter", "space", "escape"), 3)
+  expect tab.is_focused("Pour 50 ml") and tab.stored(:unsent, "sill") == saved
+}
