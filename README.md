@@ -58,7 +58,8 @@ that you choose is remembered. If several windows are open, the one that you las
 While that window has any dialog open, only real time passes.
 
 A double tap or double click that closes a dialog does nothing more. The rule is that a press is
-ignored if it begins within half a second and 100 pixels of the one that closed a dialog.
+ignored if it begins within half a second and 100 pixels of the one that closed a dialog. One Escape
+closes only the dialog on top, even if it's held down.
 
 The plants are saved in your browser, and "Save a copy" keeps them in a file. Once you've woken one,
 the page asks the browser not to clear them, and some browsers pass that question on to you.

@@ -18,6 +18,8 @@ pub fn guard() {
   window.on_pointerdown(event => begin_press(event), capture: true)
   window.on_mousedown(event => ignore_if_stray(event), capture: true)
   window.on_click(event => end_press(event), capture: true)
+  window.on_keydown(event => ignore_held_escape(event), capture: true)
+  window.on_cancel(event => spare_the_rest(event.target_element), capture: true)
 }
 
 fn begin_press(event: browser.PointerEvent) {
@@ -49,4 +51,19 @@ action remember(tap: Tap) {
   @recent = tap
   await sleep(double_tap_time)
   @recent = none
+}
+
+fn ignore_held_escape(event: KeyboardEvent) {
+  if event.key == "Escape" and event.repeat { event.prevent_default() }
+}
+
+// If dialogs opened with no press between them, one Escape or Back goes through them all, from the
+// top. It passes over any that says it can't be closed, so the rest say that until it's finished.
+action spare_the_rest(top: Element?) {
+  overlap if running
+
+  rest = document.query_selector_all("dialog").filter(dialog => not dialog.is_same_node(top))
+  for dialog in rest { dialog.closed_by = "none" }
+  await sleep(0s)
+  for dialog in rest { dialog.remove_attribute("closedby") }
 }
