@@ -154,6 +154,21 @@ test "a goodbye that's arranged just before the browser is killed still happens"
   expect back.texts(css(".welcome dd"))[0] == "Curled up, with a new whorl at 78% and no new scars."
 }
 
+test "after a crash, neither of two windows tells of scars that the plant didn't get" {
+  set_time_limit(120s)
+  tab = open_in_real_time()
+  fill_pan(tab, "Off")
+  crash_after(tab, () => tab.click("Ajar"))
+  wait(24h * 90)
+  windows = [open_sill(), open_sill()]
+  wait(5s)
+  welcomes = windows.filter_map(window => window.texts(css(".welcome dd")).first())
+  expect Set.of(welcomes) == Set.of(["Curled up, with a new whorl at 78% and no new scars."])
+  for window in windows {
+    expect text_of(window, "figcaption") == "After cycle 1: 3 whorls, 0 scars"
+  }
+}
+
 test "whatever was last done is still there after the browser is killed" {
   set_time_limit(120s)
   steps: List<Text> = each(
