@@ -169,6 +169,70 @@ test "after a crash, neither of two windows tells of scars that the plant didn't
   }
 }
 
+test "whatever a crash took, each welcome ends up as it is in a browser that didn't crash" {
+  set_time_limit(480s)
+  (cover, lost): (Text, List<Text>) = each(
+    ("Off", ["Ajar"]),
+    ("Ajar", ["Off"]),
+    ("Off", ["Tip out"]),
+    ("Ajar", ["Leave for 3 months"]),
+    ("Ajar", [css("[role=tab] span", text: "Iwahiba"), "Pour 50 ml"]),
+  )
+
+  time_away = each(3h, 24h * 90)
+  (tab, spared) = (open_sill(), open_tab("/", browser: "other"))
+  for window in [tab, spared] {
+    window.click("Real time")
+    fill_pan(window, cover)
+  }
+
+  for step in lost { spared.click(step) }
+  spared.close()
+  crash_after(tab, () => for step in lost { tab.click(step) })
+  wait(time_away)
+  truth = text_of(open_tab("/", browser: "other"), ".welcome")
+  windows = [open_sill(), open_sill()]
+  wait(1s)
+  welcomes = windows.flat_map(window => window.texts(css(".welcome")))
+  expect Set.of(welcomes) == Set.of([truth])
+}
+
+test "a welcome goes when another window replaces its plants with a copy" {
+  set_time_limit(120s)
+  tab = open_in_real_time()
+  fill_pan(tab, "Off")
+  for step in ["Leave for 3 months", "Leave"] { tab.click(step) }
+  expect tab.is_visible("Curled up, with no new whorl and 13 new scars.")
+  restoring = open_sill()
+  offer_copy(restoring, json.encode(Sill()))
+  restoring.click("Restore")
+  expect text_of(tab, "figcaption") == "As it came to you: 2 whorls, 0 scars"
+  expect tab.count(css(".welcome")) == 0
+}
+
+test "a welcome that's true stays, whatever care and time follow in another window" {
+  set_time_limit(120s)
+  tab = open_in_real_time()
+  fill_pan(tab, "Off")
+  hide_for(tab, 72h)
+  told = text_of(tab, ".welcome")
+  expect told.contains("6 new scars")
+  other = open_sill()
+  for step in [
+    "Ajar",
+    "Pour 50 ml",
+    "Fast",
+    css("[role=tab] span", text: "Iwahiba"),
+    "Pour 50 ml",
+  ] {
+    other.click(step)
+    wait(1s)
+  }
+
+  for step in ["Leave for 3 months", "Leave"] { other.click(step) }
+  expect text_of(tab, ".welcome") == told
+}
+
 test "whatever was last done is still there after the browser is killed" {
   set_time_limit(120s)
   steps: List<Text> = each(
