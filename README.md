@@ -57,6 +57,11 @@ an hour takes an hour. Once all three are dormant, a night is hurried on to the 
 that you choose is remembered. If several windows are open, the one that you last used keeps time.
 While that window has any dialog open, only real time passes.
 
+A welcome closes by itself if the plants that it tells of are replaced, by a copy or by the latest save
+coming back after a crash. The window that keeps time then gives a new one, if you were away from those
+plants too. A window that has missed both care and time in another, as a frozen one may, closes its
+welcome in the same way.
+
 A double tap or double click that closes a dialog does nothing more. The rule is that a press is
 ignored if it begins within half a second and 100 pixels of the one that closed a dialog. One Escape
 closes only the dialog on top, even if it's held down.
@@ -76,6 +81,7 @@ These must always hold. The lists below say how much of each is proved.
 - No plant is hurried while you're answering a dialog.
 - Closing a dialog never also cares for a plant, or closes the dialog under it.
 - Nothing but a restore that you agreed to takes away a whorl, a scar or a cycle.
+- Once the latest save is back, no welcome reports a whorl or a scar that the plant didn't get.
 - A plan that you set and leave alone does just what its preview showed, whether you watch or stay
   away. A draft that you don't set changes nothing.
 - Time changes a rig only by the steps that you set, each at most once, in order.
@@ -151,6 +157,8 @@ That the question or preview which is checked is the one on your screen is only 
   it has no red stretch, there will be no new scar. Each step is done at the time that it gives, and one
   that has no time is never done. None is shown pouring more than you chose.
 - **The question about leaving** has just the whorl and scars that a trip would give each plant.
+- **An unread welcome** is kept for a changed sill only if the plants still have every whorl and scar
+  that it found. That it's asked at each change, and that a true one stays, are only tested.
 - **The time-lapse** is allowed while the plant in view is awake, and never while only another is.
 
 **The page,** in every handler and task, including any that's added later

@@ -3,7 +3,7 @@ import json { Json }
 import storage
 import widgets/toasts
 import ./draft { Preview }
-import ./news
+import ./news { Away }
 import ./plan { Draft }
 import ./pot { Care }
 import ./settings { Setting }
@@ -39,15 +39,15 @@ live saved_pace = storage.slot("pace", Pace.lapse, area: :unsent)
 
 var watered: Species? = none
 
-// The sill before and after an absence, until the news of it has been read.
-var away: (Sill, Sill)? = none
+// An absence, until the news of it has been read.
+var away: Away? = none
 
 pub live sill = @saved.value
 pub live chosen = @saved_choice.value
 pub live pace = @saved_pace.value
 pub live now = @sill.now
 pub live pot = @sill.pot(@chosen)
-pub live absence = @away.map(((left, found)) => news.of_absence(left, found))
+pub live absence = @away.map(unread => news.of_absence(unread.left, unread.found))
 pub live is_pouring = @watered == @chosen
 pub live is_unreadable = @saved.is_unreadable
 pub live is_older_unreadable = @older.is_unreadable
@@ -103,6 +103,14 @@ pub fn restore(copied: Sill) {
 
 pub fn dismiss_absence() { @away = none }
 
+// News is withdrawn if its sill is replaced, as the older one that a crash leaves soon is. The
+// window that keeps time then catches up, and tells what really happened.
+task keep_news_true {
+  restart on @sill
+
+  @away = @away?.follow(@sill)
+}
+
 task keep_time {
   if @is_unreadable or (@saved.found is none and @is_older_unreadable) {
     these = if @older.found is none { "new" } else { "from an earlier save" }
@@ -143,10 +151,10 @@ fn pass(ticks: Ticks) {
 
 fn report(before: Sill, after: Sill) {
   // Unread news is added to, unless the sill has been changed since, as by another window.
-  if @away is some((left, found)) and found == before {
-    @away = (left, after)
+  if @away is some(unread) and unread.found == before {
+    @away = Away(unread.left, after)
   } else if after.now - before.now >= shortest_absence {
-    @away = (before, after)
+    @away = Away(before, after)
   } else {
     for sentence in news.of_cycles(before, after) { toasts.show(sentence, duration: 8s) }
   }

@@ -1,12 +1,28 @@
 // What to tell someone about the time between two states of the sill.
 import ./plant { Level, Plant }
-import ./sill { Sill }
+import ./sill { Sill, keeps_past }
 import ./species { Species }
 import ./trip { Fate }
 import ./words
 
 pub data Item { key species: Species, text: Text }
 pub data Absence { span: Text, items: List<Item> }
+
+// The sill as it was left, as it was found after an absence, and as it has last been seen.
+pub type Away { pub readonly left: Sill, pub readonly found: Sill, latest: Sill }
+  // The plants still have every whorl and scar that they were found with.
+  claim keeps_past(@latest, @found)
+
+pub fn Away.new(take left: Sill, take found: Sill) -> Away { Away { left, found, latest: found } }
+
+// Returns none if this absence isn't part of that sill's past.
+pub fn Away.follow(self, sill: Sill) -> Away? {
+  claim if result is some(kept) {
+    kept.left == @left and kept.found == @found and kept.latest == sill
+  }
+
+  if sill.could_follow(@latest) { Away { ..self, latest: sill } } else { none }
+}
 
 pub fn of_absence(before: Sill, after: Sill) -> Absence {
   items = Species.all.map(species => {

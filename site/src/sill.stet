@@ -230,3 +230,23 @@ pub fn Sill.is_behind(self, real_ms: SafeInt) -> Bool {
   since = @settled_ms else return true
   not (since <= real_ms < since + ms_per_tick)
 }
+
+// Whether this could be an earlier sill, after some time and then some care. What takes the place
+// of one, such as a copy or the save that a crash had taken, may have had another past.
+pub fn Sill.could_follow(self, earlier: Sill) -> Bool {
+  claim if result { keeps_past(self, earlier) }
+
+  if @now < earlier.now { return false }
+  if @settled_ms is some(ms) and earlier.settled_ms is some(then) and ms < then { return false }
+  for i, pot in earlier.pots {
+    var lived = copy pot
+    lived.pass(earlier.now, @now - earlier.now)
+
+    // All that care can do to a plant is wake it.
+    var woken = copy lived.plant
+    woken.wake()
+    if @pots[i].plant != lived.plant and @pots[i].plant != woken { return false }
+  }
+
+  true
+}
