@@ -4,17 +4,10 @@
 No claim can name the browser's own `persist`, and no page test can hear it. So this opens the built
 site in Chromium, and counts the calls there.
 """
-import functools
-import http.server
-import json
-import os
-import shutil
-import signal
-import subprocess
 import sys
-import tempfile
-import threading
 import time
+
+import chromium
 
 COUNT_REQUESTS = """
   window.requests = 0
@@ -23,90 +16,22 @@ COUNT_REQUESTS = """
 """
 
 
-class QuietHandler(http.server.SimpleHTTPRequestHandler):
-    def log_message(self, *_):
-        pass
-
-
-class Tab:
-    """A tab in a new Chromium, which reads DevTools messages from file 3 and writes to file 4."""
-
-    def __init__(self, profile):
-        named = os.environ.get("CHROME_PATH") or os.environ.get("CHROME")
-        program = named or shutil.which("chromium") or shutil.which("google-chrome")
-        if not program:
-            sys.exit("Chromium wasn't found. Set CHROME_PATH.")
-        flags = ["--headless", "--disable-background-networking", "--remote-debugging-pipe"]
-        flags.append(f"--user-data-dir={profile}")
-        if os.environ.get("STET_NO_BROWSER_SANDBOX") == "1":
-            flags.append("--no-sandbox")
-        self.process = subprocess.Popen(
-            ["sh", "-c", 'exec "$@" 3<&0 4>&1 >/dev/null 2>&1', "sh", program, *flags],
-            stdin=subprocess.PIPE,
-            stdout=subprocess.PIPE,
-        )
-        self.session = {}
-        target = self.call("Target.createTarget", url="about:blank")
-        self.session = self.call("Target.attachToTarget", flatten=True, **target)
-
-    def call(self, method, **params):
-        message = {"id": 1, "method": method, "params": params, **self.session}
-        self.process.stdin.write(json.dumps(message).encode() + b"\0")
-        self.process.stdin.flush()
-        while True:
-            reply = json.loads(b"".join(iter(self.read_byte, b"\0")))
-            if "id" in reply:
-                return reply["result"]
-
-    def read_byte(self):
-        return self.process.stdout.read(1) or sys.exit("Chromium stopped.")
-
-    def evaluate(self, expression):
-        return self.call("Runtime.evaluate", expression=expression)["result"].get("value")
-
-    def wait_until(self, condition):
-        deadline = time.monotonic() + 30
-        while not self.evaluate(f"Boolean({condition})"):
-            if time.monotonic() > deadline:
-                sys.exit(f"This never came true: {condition}")
-            time.sleep(0.1)
-
-    def click(self, label):
-        buttons = "[...document.querySelectorAll('button')]"
-        button = f"{buttons}.find(button => button.innerText.trim() == '{label}')"
-        self.wait_until(button)
-        self.evaluate(f"{button}.click()")
-
-    def expect_requests(self, count, when):
-        time.sleep(1)  # A request that shouldn't be made gets time to show itself.
-        found = self.evaluate("requests")
-        if found != count:
-            sys.exit(f"The browser had {found} requests {when}, and should have had {count}.")
-
-    def close(self):
-        self.process.stdin.close()  # Chromium quits when its pipe is closed.
-        self.process.wait()
+def expect_requests(tab, count, when):
+    time.sleep(1)  # A request that shouldn't be made gets time to show itself.
+    found = tab.evaluate("requests")
+    if found != count:
+        sys.exit(f"The browser had {found} requests {when}, and should have had {count}.")
 
 
 def main():
-    signal.signal(signal.SIGALRM, lambda *_: sys.exit("This took over two minutes."))
-    signal.alarm(120)
-    handler = functools.partial(QuietHandler, directory=os.environ["SITE"])
-    server = http.server.ThreadingHTTPServer(("127.0.0.1", 0), handler)
-    threading.Thread(target=server.serve_forever, daemon=True).start()
-    with tempfile.TemporaryDirectory(ignore_cleanup_errors=True) as profile:
-        tab = Tab(profile)
-        try:
-            tab.call("Page.enable")
-            tab.call("Page.addScriptToEvaluateOnNewDocument", source=COUNT_REQUESTS)
-            tab.call("Page.navigate", url=f"http://127.0.0.1:{server.server_port}/")
-            tab.click("Real time")
-            tab.expect_requests(0, "before the pour")
-            tab.click("Pour 50 ml")
-            tab.wait_until("document.querySelector('#water').innerText == '50 of 250 ml'")
-            tab.expect_requests(1, "after the pour")
-        finally:
-            tab.close()
+    address = chromium.serve_site()
+    with chromium.new_tab() as tab:
+        tab.visit(address, COUNT_REQUESTS)
+        tab.click("Real time")
+        expect_requests(tab, 0, "before the pour")
+        tab.click("Pour 50 ml")
+        tab.wait_until("document.querySelector('#water').innerText == '50 of 250 ml'")
+        expect_requests(tab, 1, "after the pour")
 
 
 main()
