@@ -27,12 +27,10 @@ SHOW_FIRST_CYCLE = """
   slider.dispatchEvent(new Event('input', { bubbles: true }))
 """
 
-CANVASES = ["sill", "spiral"]
-
 
 # Reading a canvas's own pixels could move it off the GPU, so this looks at the screen.
 def picture(tab, canvas):
-    box = f"document.getElementById('{canvas}').getBoundingClientRect()"
+    box = f"document.querySelectorAll('canvas')[{canvas}].getBoundingClientRect()"
     clip = {side: tab.evaluate(f"{box}.{side}") for side in ["x", "y", "width", "height"]}
     return tab.call("Page.captureScreenshot", clip={**clip, "scale": 1})["data"]
 
@@ -45,15 +43,17 @@ def still_picture(tab, canvas):
     return later
 
 
+# This finds the canvases on the page, so it covers any that's added later.
 def expect_to_outlast_restart(tab):
-    before = {canvas: still_picture(tab, canvas) for canvas in CANVASES}
+    canvases = range(tab.evaluate("document.querySelectorAll('canvas').length"))
+    before = [still_picture(tab, canvas) for canvas in canvases]
     tab.evaluate("restored = 0")
     tab.call("Browser.crashGpuProcess")
-    tab.wait_until(f"restored == {len(CANVASES)}")
+    tab.wait_until(f"restored == {len(canvases)}")
     time.sleep(2)
-    changed = [canvas for canvas in CANVASES if picture(tab, canvas) != before[canvas]]
+    changed = [canvas for canvas in canvases if picture(tab, canvas) != before[canvas]]
     if changed:
-        sys.exit(f"These don't look as they did before the graphics restarted: {changed}")
+        sys.exit(f"These canvases don't look as they did before the graphics restarted: {changed}")
 
 
 def main():
@@ -70,6 +70,11 @@ def main():
         caption = tab.evaluate("document.querySelector('figcaption').innerText")
         if caption != "As it came to you: 2 whorls, 0 scars":
             sys.exit(f"The slider has moved, and the spiral is now this: {caption}")
+
+        # Another plant gets new canvases, and the graphics may restart more than once.
+        tab.evaluate("document.querySelectorAll('[role=tab]')[1].click()")
+        tab.wait_until("document.querySelector('.history h2').innerText.startsWith('Iwahiba')")
+        expect_to_outlast_restart(tab)
 
 
 main()
