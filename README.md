@@ -8,7 +8,7 @@ It's a web page that draws on a 2D canvas, written in Stet. Stet's pages are exp
 one has been tried only in Chromium.
 
     stet run --watch      # serves the page
-    stet test --scripts   # runs the tests, which need Chromium, and Python for the one in test/
+    stet test --scripts   # runs the tests, which need Chromium, and Python for those in test/
     stet prove            # proves the claims
 
 ## Limits
@@ -216,6 +216,8 @@ careful forgery still gets in.
 - The page catches up when it's opened, shown again or woken from sleep, and when a copy is restored.
 - Care and choices outlast a killed browser.
 - The browser is asked to keep them. `test/asks_to_keep.py` counts the calls of its own `persist()`.
+- Both pictures are painted again as soon as a browser that has restarted its graphics gives them
+  back. `test/paints_again.py` crashes Chromium's.
 - Every save that couldn't be read is offered, an earlier release's included.
 - A sill reads back as it was saved, and so does one from the first release.
 - The forecast's pours and spill for each step, and that it's a plan's last pours that are held back.

@@ -41,6 +41,7 @@ view Spiral(plant: Plant) {
       height={picture_size * 2.0}
       role="img"
       aria-label="The open rosette from above"
+      on.mount={element.on_contextrestored(_ => repaint.restart())}
     ></canvas>
     <figcaption>"{@when}: {@fronds.size / fronds_per_whorl} whorls, {@scars}"</figcaption>
     if not plant.cycles.is_empty() {

@@ -17,6 +17,9 @@ var hovered = Part.nothing
 var is_saucer_pressed = false
 var grip: Grip? = none
 
+// A browser that restarts its graphics gives the canvas back with nothing on it.
+var is_blank = false
+
 pub view Stage() {
   <canvas
     id="sill"
@@ -86,13 +89,15 @@ fn wanted_pose() -> Pose {
 // A frame is painted only if something has changed, so a dormant plant costs almost nothing.
 fn animate(canvas: HTMLCanvasElement) {
   pen = canvas.get_context("2d") else return
+  canvas.on_contextrestored(_ => @is_blank = true)
   var glide = Glide(wanted_pose())
   var painted: (Pose, Pot)? = none, last_frame: F64? = none
   loop {
     was_wiped = brush.fit(pen, scene.width, scene.height)
-    if was_wiped or painted != some((glide.shown, home.pot)) {
+    if was_wiped or @is_blank or painted != some((glide.shown, home.pot)) {
       paint(pen, glide.shown)
       painted = (glide.shown, home.pot)
+      @is_blank = false
     }
 
     frame = await Window.next_frame()
