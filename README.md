@@ -14,7 +14,12 @@ one has been tried only in Chromium.
 ## Limits
 
 - The plants live in the browser, which may clear them. There's no server and no nagging.
-- The time-lapse runs while someone reads the guide or picks a file.
+- The 30 days overrule the pours that you chose, even where that costs scars. The preview shows it.
+- A draft keeps a step that's done while it's open, so setting it makes that step wait again.
+- "Stopped being green" doesn't wait again after a refill.
+- The time-lapse runs while someone reads the guide or picks a file, and only the window that keeps
+  time pauses it for a dialog.
+- Watching one plant hurries all three, and can scar one that's out of view.
 - A clock that's set back and then put right counts as an absence.
 - Every frond is painted, so a very old plant moves less smoothly.
 - A careful forgery can be restored.
@@ -215,6 +220,8 @@ careful forgery still gets in.
 - The numbers for the weather, the rigs and the species.
 - The page catches up when it's opened, shown again or woken from sleep, and when a copy is restored.
 - Care and choices outlast a killed browser.
+- After a crash, each window's welcome ends up as it would have been without one.
+- A double tap or an Escape that closes a dialog does nothing more.
 - The browser is asked to keep them. `test/asks_to_keep.py` counts the calls of its own `persist()`.
 - Both pictures are painted again as soon as a browser that has restarted its graphics gives them
   back. `test/paints_again.py` crashes Chromium's.
