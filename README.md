@@ -220,7 +220,7 @@ careful forgery still gets in.
 - The numbers for the weather, the rigs and the species.
 - The page catches up when it's opened, shown again or woken from sleep, and when a copy is restored.
 - Care and choices outlast a killed browser.
-- After a crash, each window's welcome ends up as it would have been without one.
+- After a crash, any welcome that's on show ends up as it would have been without one.
 - A double tap or an Escape that closes a dialog does nothing more.
 - The browser is asked to keep them. `test/asks_to_keep.py` counts the calls of its own `persist()`.
 - Both pictures are painted again as soon as a browser that has restarted its graphics gives them
