@@ -23,6 +23,9 @@ one has been tried only in Chromium.
 - A clock that's set back and then put right counts as an absence.
 - Every frond is painted, so a very old plant moves less smoothly.
 - A careful forgery can be restored.
+- On a touch screen that's 320 pixels wide, the page is a little too wide, and the water's figure is
+  cut off.
+- Escape closing only the top dialog needs a browser that has `closedby`.
 
 ## How to use it
 
