@@ -1,5 +1,6 @@
 import test_tabs { BrowserTab, css, role, wait }
-import ./helpers { color_at, fill_pan, open_sill, text_of }
+import ./helpers/browsing { fill_pan, open_sill, text_of }
+import ./helpers/pointing { color_at }
 
 with test_tabs
 

@@ -1,11 +1,10 @@
 import json
 import test_tabs { BrowserTab, css, open_blank_tab, wait }
-import ./helpers { fill_pan, offer_copy, open_in_real_time, open_sill, text_of }
+import ./helpers/browsing { fill_pan, offer_copy, open_in_real_time, open_sill, text_of }
+import ./helpers/samples { first_release }
 import ./sill { Sill }
 
 with test_tabs
-
-const first_release: [u8] = embed "golden/first_release.json"
 
 test "a saved copy brings the plants back, but only if the person agrees" {
   set_time_limit(120s)

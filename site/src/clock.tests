@@ -1,5 +1,5 @@
 import test_tabs { BrowserTab, css, wait }
-import ./helpers { fill_pan, hide_for, look_at, open_in_real_time, open_sill, text_of }
+import ./helpers/browsing { fill_pan, hide_for, look_at, open_in_real_time, open_sill, text_of }
 
 with test_tabs
 

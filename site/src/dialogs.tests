@@ -1,5 +1,6 @@
 import test_tabs { BoundingBox, BrowserTab, css, wait }
-import ./helpers { Hand, Spot, hide_for, middle_of, offer_copy, open_in_real_time, tap_at, text_of }
+import ./helpers/browsing { hide_for, offer_copy, open_in_real_time, text_of }
+import ./helpers/pointing { Hand, Spot, middle_of, tap_at }
 
 with test_tabs
 

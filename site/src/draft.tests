@@ -1,10 +1,8 @@
+import ./helpers/samples { gentle_rig, open_rig }
 import ./plan { Cue, Step }
 import ./pot { Care }
 import ./rig { Rig }
 import ./words
-
-const open_rig = Rig { saucer: :tin, wicks: 2, cover: :off }
-const gentle_rig = Rig { saucer: :clay, wicks: 1, cover: :ajar }
 
 fn at(day: Int, hour: Int) -> Cue { :at((day - 1) * 96 + hour * 4) }
 

@@ -1,5 +1,5 @@
 import test_tabs { BrowserTab, css }
-import ./helpers { fill_pan, open_sill, text_of }
+import ./helpers/browsing { fill_pan, open_sill, text_of }
 
 with test_tabs
 

@@ -1,6 +1,6 @@
 import random
 import test_tabs { BrowserTab, css, open_blank_tab, open_tab, wait }
-import ./helpers {
+import ./helpers/browsing {
   fill_pan, hide_for, look_at, offer_copy, open_in_real_time, open_sill, set_back, text_of,
 }
 import ./words

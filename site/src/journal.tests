@@ -1,4 +1,4 @@
-import ./helpers { veteran }
+import ./helpers/samples { veteran }
 
 test "each row has its own cycle's whorl and scars, when a cycle between two others added none" {
   rows = entries(veteran()).map(entry => "{entry.cycle}. {entry.whorl}, {entry.scars}")

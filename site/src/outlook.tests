@@ -1,6 +1,7 @@
 import json
 import test_tabs { BrowserTab, css }
-import ./helpers { fill_pan, look_at, offer_copy, open_in_real_time, text_of }
+import ./helpers/browsing { fill_pan, look_at, offer_copy, open_in_real_time, text_of }
+import ./helpers/samples { gentle_rig, open_rig }
 import ./plan { Draft }
 import ./rig { Rig }
 import ./sill { Sill }
@@ -38,12 +39,12 @@ test "the chart's days are labeled, and on a phone a long forecast's labels stay
   }
 }
 
-const gently = Step { cue: :ripe, rig: Rig { saucer: :clay, wicks: 1, cover: :ajar } }
+const gently = Step { cue: :ripe, rig: gentle_rig }
 
 // Rose of Jericho has a full tin pan, the cover off, and these steps waiting.
 fn open_with_steps(steps: List<Step>) -> BrowserTab {
   var sill = Sill()
-  sill.begin(Draft { species: :jericho, rig: Rig { saucer: :tin, cover: :off }, pours: 6, steps })
+  sill.begin(Draft { species: :jericho, rig: open_rig, pours: 6, steps })
   tab = open_in_real_time()
   offer_copy(tab, json.encode(sill))
   tab.click("Restore")

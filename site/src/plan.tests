@@ -1,13 +1,10 @@
 import json
 import ./forecast
-import ./helpers { before_pours }
+import ./helpers/samples { before_pours, gentle_rig, open_rig, shut_rig }
 import ./pot { Care, Deed, Pot, longest_goodbye }
 import ./rig { Rig, drops_per_ml }
 import ./sill { Sill, from_copy, from_save }
 import ./species { Species }
-
-const open_rig = Rig { saucer: :tin, wicks: 2, cover: :off }
-const gentle_rig = Rig { saucer: :clay, wicks: 1, cover: :ajar }
 
 fn watered(species: Species, start: Rig, pours: Int) -> Pot {
   var pot = Pot(species)
@@ -109,7 +106,6 @@ test "after a refill, a step that waits for an empty saucer waits until it's emp
   expect (pot.water, pot.rig, pot.steps.size) == (0, Rig {}, 0)
 }
 
-const shut_rig = Rig { saucer: :tin, wicks: 1, cover: :shut }
 const refill = Step { cue: :empty, rig: shut_rig, pours: 6 }
 
 // What hands would do, if they made every pour on the list.

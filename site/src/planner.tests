@@ -1,64 +1,22 @@
 import test_tabs { BrowserTab, css, wait }
-import ./helpers {
-  before_pours, color_at, hide_for, look_at, middle_of, offer_copy, open_in_real_time, open_sill,
-  set_back, start_drag, tap_at, text_of,
+import ./helpers/browsing {
+  hide_for, look_at, offer_copy, open_in_real_time, open_sill, set_back, text_of,
 }
+import ./helpers/drafting {
+  add_step, add_timed_step, choose_rig, draft_gentle_goodbye, draft_long_plan, draft_open_start,
+  draft_refill_plan, is_planning, previewed, set_refill_plan, step_notes, step_times,
+}
+import ./helpers/pointing { color_at, middle_of, start_drag, tap_at }
+import ./helpers/samples { before_pours, gentle_rig, open_rig }
 
 with test_tabs
 
-const open_rig: List<Text> = ["Tin pan", "Two", "Off"]
-const gentle_rig: List<Text> = ["Clay dish", "One", "Ajar"]
 const rig_fields: List<Text> = ["Saucer", "Wicks", "Cover"]
-
-// `owner` is "Start" or a step, such as "Step 1".
-fn choose_rig(tab: BrowserTab, owner: Str, choices: [Text]) {
-  for i, field in rig_fields { tab.type("{owner}: {field}", choices[i]) }
-}
-
-fn draft_open_start() -> BrowserTab {
-  tab = open_in_real_time()
-  tab.click("Plan a goodbye")
-  choose_rig(tab, "Start", open_rig)
-  tab.type("Start: Pours", "6")
-  tab
-}
-
-// Adds a step, and returns its name.
-fn add_step(tab: BrowserTab, moment: Str, choices: [Text]) -> Text {
-  tab.click("Add a step")
-  owner = "Step {tab.count(css(".step"))}"
-  tab.type("{owner}: When", moment)
-  choose_rig(tab, owner, choices)
-  owner
-}
-
-fn add_timed_step(tab: BrowserTab, day: Str, hour: Str, choices: [Text]) {
-  owner = add_step(tab, "A day and hour come", choices)
-  tab.type("{owner}: Day", day)
-  tab.type("{owner}: Hour", hour)
-}
-
-fn draft_gentle_goodbye() -> BrowserTab {
-  tab = draft_open_start()
-  _ = add_step(tab, "The new whorl is ripe", gentle_rig)
-  tab
-}
-
-// What each step says of itself.
-fn told(tab: BrowserTab) -> List<Text> { tab.texts(css(".step .told")) }
-
-fn times(tab: BrowserTab) -> List<Text> {
-  told(tab).map(line => line.cut_text(", and ").0.replace("Done at ", ""))
-}
 
 // What's chosen in the fields of the start or a step.
 fn chosen(tab: BrowserTab, owner: Str, fields: [Text]) -> Text {
   fields.map(field => tab.value("{owner}: {field}")).join(" ")
 }
-
-fn outcome(tab: BrowserTab) -> Text { text_of(tab, "#preview strong") }
-
-fn is_open(tab: BrowserTab) -> Bool { tab.count(css(".planner")) == 1 }
 
 // The plant in view: its sugar, its water and its rig.
 fn state(tab: BrowserTab) -> Text {
@@ -68,7 +26,7 @@ fn state(tab: BrowserTab) -> Text {
 test "the preview follows the start, and a draft that's canceled changes nothing" {
   set_time_limit(120s)
   tab = draft_open_start()
-  expect outcome(tab) == "no new whorl and 13 new scars."
+  expect previewed(tab) == "no new whorl and 13 new scars."
   expect tab.count(css(".planner polyline.strained")) == 1
   tab.type("Start: Cover", "Ajar")
   expect text_of(tab, "#preview")
@@ -78,7 +36,7 @@ test "the preview follows the start, and a draft that's canceled changes nothing
   expect text_of(tab, "#preview").starts_with("The plant stays dormant")
   tab.type("Start: Pours", "6")
   if each(false, true) { tab.click("Cancel") } else { tab.press("escape") }
-  expect not is_open(tab) and tab.is_focused("Plan a goodbye")
+  expect not is_planning(tab) and tab.is_focused("Plan a goodbye")
   expect text_of(tab, "[aria-selected=true] small") == "Dormant"
   expect state(tab) == "100% | 0 of 250 ml | Glazed bowl | Two | Raised"
 }
@@ -91,7 +49,7 @@ test "setting a draft does its start, and spills what it said" {
   expect text_of(tab, "#start .told") == "Done at once, and spills 50 ml."
   promised = text_of(tab, "#preview")
   tab.click("Set it")
-  expect not is_open(tab) and text_of(tab, "#forecast") == promised
+  expect not is_planning(tab) and text_of(tab, "#forecast") == promised
   expect state(tab) == "70% | 250 of 250 ml | Glazed bowl | Two | Off"
 }
 
@@ -101,7 +59,7 @@ test "the preview follows care that's given in another window" {
   open_sill().click("Pour 50 ml")
   expect text_of(tab, "#start .told") == "Done at once, and spills 50 ml."
   tab.click("Set it")
-  expect not is_open(tab) and state(tab) == "70% | 300 of 300 ml | Tin pan | Two | Off"
+  expect not is_planning(tab) and state(tab) == "70% | 300 of 300 ml | Tin pan | Two | Off"
 }
 
 test "if the preview has changed unheard, the dialog stays open with the new one" {
@@ -116,7 +74,7 @@ test "if the preview has changed unheard, the dialog stays open with the new one
   expect tab.is_visible("The preview has just changed, so nothing was set.")
   expect tab.stored(:unsent, "sill") == dry
   tab.click("Set it")
-  expect not is_open(tab) and state(tab) == "100% | 0 of 250 ml | Glazed bowl | Two | Ajar"
+  expect not is_planning(tab) and state(tab) == "100% | 0 of 250 ml | Glazed bowl | Two | Ajar"
 }
 
 test "a step is previewed at each moment, and the trip does what was set" {
@@ -128,7 +86,8 @@ test "a step is previewed at each moment, and the trip does what was set" {
     ("The new whorl is ripe", "Day 3, 10:30", 96),
   ] {
     tab.type("Step 1: When", moment)
-    expect times(tab) == [time] and outcome(tab) == "a new whorl at {size}% and no new scars."
+    expect step_times(tab) == [time]
+      and previewed(tab) == "a new whorl at {size}% and no new scars."
   }
 
   expect text_of(tab, ".planner .deed") == "1"
@@ -145,18 +104,19 @@ test "a step is previewed at each moment, and the trip does what was set" {
 test "steps keep their order, a new one copies the rig before it, and three is the most" {
   set_time_limit(120s)
   tab = draft_open_start()
-  add_timed_step(tab, "Day 3", "12:00", ["Tin pan", "Two", "Raised"])
+  add_timed_step(tab, "Day 3", "12:00", Rig { saucer: :tin, wicks: 2, cover: :raised })
   _ = add_step(tab, "The new whorl is ripe", gentle_rig)
-  expect times(tab) == ["Day 3, 12:00", "Day 3, 12:00"]
-  expect outcome(tab) == "a new whorl at 100% and no new scars."
+  expect step_times(tab) == ["Day 3, 12:00", "Day 3, 12:00"]
+  expect previewed(tab) == "a new whorl at 100% and no new scars."
   tab.type("Step 1: Hour", "06:00")
-  expect times(tab) == ["Day 3, 06:00", "Day 3, 11:30"]
-  expect outcome(tab) == "a new whorl at 96% and no new scars."
+  expect step_times(tab) == ["Day 3, 06:00", "Day 3, 11:30"]
+  expect previewed(tab) == "a new whorl at 96% and no new scars."
   tab.click("Add a step")
   expect chosen(tab, "Step 3", rig_fields) == "clay 1 ajar" and tab.is_disabled("Add a step")
 
   for step in ["Remove step 1", "Remove step 2"] { tab.click(step) }
-  expect times(tab) == ["Day 3, 10:30"] and chosen(tab, "Step 1", ["When", "Saucer"]) == "ripe clay"
+  expect step_times(tab) == ["Day 3, 10:30"]
+    and chosen(tab, "Step 1", ["When", "Saucer"]) == "ripe clay"
   for step in ["Remove step 1", "Add a step"] { tab.click(step) }
   expect chosen(tab, "Step 1", rig_fields) == "tin 2 off"
 }
@@ -165,10 +125,10 @@ test "a step that's due just as the plant goes dormant doesn't wake it again" {
   set_time_limit(120s)
   tab = draft_open_start()
   tab.type("Start: Cover", "Ajar")
-  add_timed_step(tab, "Day 1", "21:00", ["Tin pan", "None", "Ajar"])
-  add_timed_step(tab, "Day 4", "00:00", ["Tin pan", "Two", "Ajar"])
-  expect told(tab) == ["Done at Day 1, 21:00, and spills nothing.", "It would never be done."]
-  expect outcome(tab) == "no new whorl and no new scars."
+  add_timed_step(tab, "Day 1", "21:00", Rig { saucer: :tin, wicks: 0, cover: :ajar })
+  add_timed_step(tab, "Day 4", "00:00", Rig { saucer: :tin, wicks: 2, cover: :ajar })
+  expect step_notes(tab) == ["Done at Day 1, 21:00, and spills nothing.", "It would never be done."]
+  expect previewed(tab) == "no new whorl and no new scars."
   for step in ["Set it", "Leave for 3 months", "Leave", "Back to the sill"] { tab.click(step) }
   expect state(tab) == "92% | 0 of 300 ml | Tin pan | None | Ajar"
   expect text_of(tab, "figcaption").starts_with("After cycle 1:")
@@ -178,12 +138,12 @@ test "a step that's due just as the plant goes dormant doesn't wake it again" {
 test "a step says what it spills, and a second draft begins as the plan that's waiting" {
   set_time_limit(120s)
   tab = draft_open_start()
-  add_timed_step(tab, "Day 1", "12:00", ["Clay dish", "Two", "Ajar"])
-  expect told(tab) == ["Done at Day 1, 12:00, and spills 126 ml."]
-  expect outcome(tab) == "no new whorl and no new scars."
+  add_timed_step(tab, "Day 1", "12:00", Rig { saucer: :clay, wicks: 2, cover: :ajar })
+  expect step_notes(tab) == ["Done at Day 1, 12:00, and spills 126 ml."]
+  expect previewed(tab) == "no new whorl and no new scars."
   for step in ["Set it", "Plan a goodbye"] { tab.click(step) }
   expect chosen(tab, "Start", rig_fields + ["Pours"]) == "tin 2 off 0"
-  expect told(tab) == ["Done at Day 1, 12:00, and spills 126 ml."]
+  expect step_notes(tab) == ["Done at Day 1, 12:00, and spills 126 ml."]
   expect text_of(tab, ".step option:checked")
     == "A day and hour come | Day 1 | 12:00 | Clay dish | Two | Ajar | None"
   tab.type("Start: Saucer", "Clay dish")
@@ -196,7 +156,7 @@ test "a start that leaves the plant dormant keeps no steps" {
   set_time_limit(120s)
   tab = draft_gentle_goodbye()
   tab.type("Start: Wicks", "None")
-  expect told(tab) == ["It would never be done."]
+  expect step_notes(tab) == ["It would never be done."]
   tab.click("Set it")
   expect state(tab) == "100% | 300 of 300 ml | Tin pan | None | Off"
   expect tab.count(css(".waiting")) == 0
@@ -209,7 +169,8 @@ test "a draft stays with its plant, while time passes and another window looks e
   look_at(open_sill(), "Iwahiba")
   expect text_of(tab, ".planner h2") == "A goodbye for Rose of Jericho"
   expect chosen(tab, "Start", rig_fields + ["Pours"]) == "tin 2 off 6"
-  expect times(tab) == ["Day 3, 11:30"] and outcome(tab) == "a new whorl at 95% and no new scars."
+  expect step_times(tab) == ["Day 3, 11:30"]
+    and previewed(tab) == "a new whorl at 95% and no new scars."
   tab.click("Set it")
   expect text_of(tab, "[role=tab] small") == "Unfurling | Dormant | Dormant"
   look_at(tab, "Rose of Jericho")
@@ -223,17 +184,17 @@ test "a plan can be made and set by keyboard alone" {
   tab.press_in("Plan a goodbye", "enter")
   expect tab.is_focused("Start: Saucer")
   for key in ["up", "tab", "tab", "up", "tab", "end", "tab", "enter"] { tab.press(key) }
-  expect tab.is_focused("Step 1: When") and outcome(tab) == "no new whorl and 13 new scars."
+  expect tab.is_focused("Step 1: When") and previewed(tab) == "no new whorl and 13 new scars."
   for key in ["tab", "end", "tab", "up", "tab", "down", "down"] { tab.press(key) }
-  expect outcome(tab) == "a new whorl at 96% and no new scars."
+  expect previewed(tab) == "a new whorl at 96% and no new scars."
   for key in ["tab", "end"] { tab.press(key) }
   expect tab.is_focused("Step 1: Pours") and tab.value("Step 1: Pours") == "6"
-  expect told(tab) == ["Done at Day 3, 10:30, and spills 224 ml."]
+  expect step_notes(tab) == ["Done at Day 3, 10:30, and spills 224 ml."]
   tab.press("home")
 
   // A second step is added and removed, and the focus isn't lost with it.
   for key in ["tab", "tab", "enter", "tab", "tab", "tab", "tab", "tab", "enter"] { tab.press(key) }
-  expect tab.is_focused("Add a step") and times(tab) == ["Day 3, 10:30"]
+  expect tab.is_focused("Add a step") and step_times(tab) == ["Day 3, 10:30"]
   for key in ["tab", "tab", "tab", "enter"] { tab.press(key) }
   expect tab.is_focused("Plan a goodbye") and text_of(tab, ".waiting strong") == "Day 3, 10:30"
 }
@@ -302,7 +263,7 @@ test "a draft outlasts the welcome, and still shows an hour that has passed" {
   hide_for(tab, 24h)
   tab.click("Back to the sill")
   expect text_of(tab, ".step option:checked").contains("Day 1 | 12:00")
-  expect times(tab) == ["Day 2, 09:15"]
+  expect step_times(tab) == ["Day 2, 09:15"]
   tab.click("Set it")
   expect text_of(tab, ".waiting strong") == "Day 2, 09:15"
 }
@@ -317,13 +278,13 @@ test "Escape closes only the welcome, however often it comes over a draft" {
     hide_for(tab, 3h)
     expect tab.count(css(".welcome")) == 1
     tab.press("escape")
-    expect tab.count(css(".welcome")) == 0 and is_open(tab)
+    expect tab.count(css(".welcome")) == 0 and is_planning(tab)
   }
 
   expect text_of(tab, "#date") == "Day 2, 00:00"
   expect text_of(tab, ".planner option:checked") == drafted and tab.count(css(".step")) == 2
   tab.press("escape")
-  expect not is_open(tab) and text_of(tab, "#water") == "0 of 250 ml"
+  expect not is_planning(tab) and text_of(tab, "#water") == "0 of 250 ml"
 }
 
 test "time that has come due just as a draft is set is shown first" {
@@ -334,27 +295,19 @@ test "time that has come due just as a draft is set is shown first" {
   tab.click("Set it")
   expect text_of(tab, "#start legend, .sugar .figure") == "100% | Start at Day 1, 10:00"
   tab.click("Set it")
-  expect not is_open(tab) and text_of(tab, ".sugar .figure") == "70%"
-}
-
-fn draft_refill_plan() -> BrowserTab {
-  tab = draft_open_start()
-  tab.type("Start: Pours", "2")
-  tab.type("{add_step(tab, "The saucer is empty", open_rig)}: Pours", "4")
-  _ = add_step(tab, "The saucer is empty", gentle_rig)
-  tab
+  expect not is_planning(tab) and text_of(tab, ".sugar .figure") == "70%"
 }
 
 test "a step refills the saucer, the next waits until it's empty again, and the trip counts both" {
   set_time_limit(120s)
   tab = draft_refill_plan()
   expect tab.value("Step 2: Pours") == "0"
-  expect told(tab)
+  expect step_notes(tab)
     == ["Done at Day 1, 23:15, and spills nothing.", "Done at Day 4, 01:45, and spills nothing."]
-  expect outcome(tab) == "a new whorl at 100% and no new scars."
+  expect previewed(tab) == "a new whorl at 100% and no new scars."
   tab.type("Step 1: Pours", "0")
-  expect times(tab) == ["Day 1, 23:15", "Day 1, 23:15"]
-  expect outcome(tab) == "no new whorl and no new scars."
+  expect step_times(tab) == ["Day 1, 23:15", "Day 1, 23:15"]
+  expect previewed(tab) == "no new whorl and no new scars."
   tab.type("Step 1: Pours", "4")
   tab.click("Set it")
   expect text_of(tab, "#water") == "100 of 300 ml"
@@ -370,15 +323,15 @@ test "a step refills the saucer, the next waits until it's empty again, and the 
 test "a step spills what its own saucer has no room for" {
   set_time_limit(120s)
   tab = draft_open_start()
-  add_timed_step(tab, "Day 1", "12:00", ["Clay dish", "Two", "Ajar"])
+  add_timed_step(tab, "Day 1", "12:00", Rig { saucer: :clay, wicks: 2, cover: :ajar })
   tab.type("Step 1: Pours", "2")
-  expect told(tab) == ["Done at Day 1, 12:00, and spills 226 ml."]
-  choose_rig(tab, "Start", ["Clay dish", "Two", "Off"])
+  expect step_notes(tab) == ["Done at Day 1, 12:00, and spills 226 ml."]
+  choose_rig(tab, "Start", Rig { saucer: :clay, wicks: 2, cover: :off })
   choose_rig(tab, "Step 1", open_rig)
   for owner in ["Start", "Step 1"] { tab.type("{owner}: Pours", "3") }
-  expect told(tab) == ["Done at Day 1, 12:00, and spills nothing."]
+  expect step_notes(tab) == ["Done at Day 1, 12:00, and spills nothing."]
   tab.type("Step 1: Pours", "4")
-  expect told(tab) == ["Done at Day 1, 12:00, and spills 26 ml."]
+  expect step_notes(tab) == ["Done at Day 1, 12:00, and spills 26 ml."]
   tab.click("Set it")
   expect text_of(tab, ".waiting strong, .waiting small")
     == "Day 1, 12:00 | Tin pan, two wicks, cover off, then pours 200 ml"
@@ -388,39 +341,25 @@ test "a refill can save a cycle, but not once the plant has gone dormant" {
   set_time_limit(120s)
   tab = draft_open_start()
   tab.type("Start: Cover", "Ajar")
-  add_timed_step(tab, "Day 1", "21:00", ["Tin pan", "None", "Ajar"])
-  add_timed_step(tab, "Day 3", "23:00", ["Tin pan", "Two", "Ajar"])
+  add_timed_step(tab, "Day 1", "21:00", Rig { saucer: :tin, wicks: 0, cover: :ajar })
+  add_timed_step(tab, "Day 3", "23:00", Rig { saucer: :tin, wicks: 2, cover: :ajar })
   tab.type("Step 2: Pours", "6")
-  expect told(tab)[1] == "Done at Day 3, 23:00, and spills 199 ml."
-  expect outcome(tab) == "a new whorl at 91% and 1 new scar."
+  expect step_notes(tab)[1] == "Done at Day 3, 23:00, and spills 199 ml."
+  expect previewed(tab) == "a new whorl at 91% and 1 new scar."
   tab.type("Step 2: Day", "Day 4")
   tab.type("Step 2: Hour", "00:00")
-  expect told(tab)[1] == "It would never be done."
-  expect outcome(tab) == "no new whorl and no new scars."
+  expect step_notes(tab)[1] == "It would never be done."
+  expect previewed(tab) == "no new whorl and no new scars."
   for step in ["Set it", "Leave for 3 months", "Leave", "Back to the sill"] { tab.click(step) }
   expect state(tab) == "92% | 0 of 300 ml | Tin pan | None | Ajar"
   expect text_of(tab, "figcaption").starts_with("After cycle 1:")
   expect tab.count(css(".waiting")) == 0
 }
 
-fn draft_long_plan() -> BrowserTab {
-  tab = open_in_real_time()
-  look_at(tab, "Iwahiba")
-  tab.click("Plan a goodbye")
-  shut_rig: List<Text> = ["Tin pan", "One", "Shut"]
-  choose_rig(tab, "Start", shut_rig)
-  tab.type("Start: Pours", "6")
-  for _ in 0..3 {
-    tab.type("{add_step(tab, "The saucer is empty", shut_rig)}: Pours", "6")
-  }
-
-  tab
-}
-
 test "a draft that would overrun 30 days says what it holds back, and is dormant in time" {
   set_time_limit(120s)
   tab = draft_long_plan()
-  expect told(tab) == [
+  expect step_notes(tab) == [
     "Done at Day 8, 07:00, and spills nothing.",
     "Done at Day 15, 15:15, and spills nothing.",
     "Done at Day 22, 07:00, and spills nothing. It pours only 200 ml of its 300 ml, so that the "
@@ -490,18 +429,12 @@ test "a click on the glass doesn't undo a step that's done while the button is d
   set_time_limit(120s)
   tab = draft_open_start()
   tab.type("Start: Cover", "Shut")
-  add_timed_step(tab, "Day 1", "10:00", ["Tin pan", "Two", "Ajar"])
+  add_timed_step(tab, "Day 1", "10:00", Rig { saucer: :tin, wicks: 2, cover: :ajar })
   for step in ["Set it", "Fast"] { tab.click(step) }
   start_drag(tab, 400.0, 400.0)
   wait(300ms)
   tab.pointer_up()
   expect rig_and_steps(tab) == "Day 1, 10:00 | Tin pan | Two | Ajar"
-}
-
-fn set_refill_plan() -> BrowserTab {
-  tab = draft_refill_plan()
-  tab.click("Set it")
-  tab
 }
 
 fn water_and_steps(tab: BrowserTab) -> Text {

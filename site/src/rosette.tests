@@ -1,4 +1,4 @@
-import ./helpers { veteran }
+import ./helpers/samples { veteran }
 import ./plant { Conditions }
 
 fn tip(frond: Frond, moisture: F64) -> Point { frond.joints(moisture)[joints_per_frond - 1].to }

@@ -1,5 +1,6 @@
+import ./helpers/samples { first_release }
+
 const minute = 60_000
-const first_release: [u8] = embed "golden/first_release.json"
 
 test "real time passes in whole ticks, and the minutes left over aren't lost" {
   var sill = Sill()
@@ -33,8 +34,6 @@ test "a sill reads back as it was saved" (steps: List<(Species, Care, u8)>) {
   expect from_save(json.encode(sill)) == sill and from_copy(json.encode(sill)) == sill
 }
 
-// This was played, and not written by hand. Its old Sanjeevani was kept just green in a dry wind,
-// which leaves it with more strain than a scar takes.
 test "a save from the first release still reads, and loses nothing" {
   text = first_release.utf8_lossy()
   expect json.encode(json.decode<Sill>(text)) == text.trim()

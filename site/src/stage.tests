@@ -1,8 +1,6 @@
 import test_tabs { BrowserTab, css, wait }
-import ./helpers {
-  Hand, color_at, double_tap_at, middle_of, open_in_real_time, open_sill, point, start_drag, tap_at,
-  text_of,
-}
+import ./helpers/browsing { open_in_real_time, open_sill, text_of }
+import ./helpers/pointing { Hand, color_at, double_tap_at, middle_of, point, start_drag, tap_at }
 import ./species { Species }
 
 with test_tabs

@@ -1,0 +1,43 @@
+// Opening the page, using it, reading it and leaving it.
+import test_tabs { BrowserTab, css, open_tab, wait }
+
+// The canvas is repainted on every frame, so a low frame rate keeps long waits quick.
+pub fn open_sill() -> BrowserTab {
+  tab = open_tab("/")
+  tab.set_frame_rate(1)
+  tab
+}
+
+pub fn open_in_real_time() -> BrowserTab {
+  tab = open_sill()
+  tab.click("Real time")
+  tab
+}
+
+pub fn look_at(tab: BrowserTab, name: Str) { tab.click(css("[role=tab] span", text: name)) }
+
+pub fn hide_for(tab: BrowserTab, time: Duration) {
+  tab.hide()
+  wait(time)
+  tab.show()
+}
+
+// A test's clock can't jump, so this moves a save's back.
+pub fn set_back(save: Text?, time: Duration) -> Text {
+  text = save else panic("nothing is saved")
+  (front, rest) = text.cut_last(':')
+  settled_ms = rest?.strip_suffix("}")?.to_int() else panic("a save ends with its time")
+  "{front}:{settled_ms - time.ms()}\}"
+}
+
+pub fn offer_copy(tab: BrowserTab, text: Str) {
+  tab.add_file("copy.json", "application/json", text.bytes)
+  tab.type(css("#restore"), "copy.json")
+}
+
+pub fn text_of(tab: BrowserTab, selector: Str) -> Text { tab.texts(css(selector)).join(" | ") }
+
+pub fn fill_pan(tab: BrowserTab, cover: Str) {
+  for choice in ["Tin pan", cover] { tab.click(choice) }
+  for _ in 0..6 { tab.click("Pour 50 ml") }
+}
