@@ -1,5 +1,5 @@
 import test_tabs { BrowserTab, css, role, wait }
-import ./helpers/browsing { fill_pan, open_sill, text_of }
+import ./helpers/browsing { fill_pan, look_at, open_in_real_time, open_sill, text_of }
 import ./helpers/pointing { color_at }
 
 with test_tabs
@@ -107,12 +107,12 @@ test "each plant has its own rig and water, and the page remembers which one was
   tab = open_sill()
   fill_pan(tab, "Shut")
   wait(8s)
-  tab.click(css("[role=tab] span", text: "Sanjeevani"))
+  look_at(tab, "Sanjeevani")
   expect green_points(tab) == 0
   tab.click("Clay dish")
   tab.reload()
   expect text_of(tab, "[role=tab] small, #water") == "Green | Dormant | Dormant | 0 of 150 ml"
-  tab.click(css("[role=tab] span", text: "Rose of Jericho"))
+  look_at(tab, "Rose of Jericho")
   expect text_of(tab, ".choices [aria-pressed=true]") == "Tin pan | Two | Shut"
 }
 
@@ -149,8 +149,7 @@ test "the keyboard can find out which day the dry wind comes" {
 // This counts the page's tooltips, so one that's added later can't be left out.
 test "the keyboard can read whatever a tooltip tells the mouse" {
   set_time_limit(120s)
-  tab = open_sill()
-  tab.click("Real time")
+  tab = open_in_real_time()
   fill_pan(tab, "Shut")
   by_keyboard = tips_by_keyboard(tab)
   var tips = List<Text>()

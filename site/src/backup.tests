@@ -1,6 +1,7 @@
 import json
 import test_tabs { BrowserTab, css, open_blank_tab, wait }
-import ./helpers/browsing { fill_pan, offer_copy, open_in_real_time, open_sill, text_of }
+import ./helpers/browsing { fill_pan, look_at, offer_copy, open_in_real_time, open_sill, text_of }
+import ./helpers/pointing { pause_between_taps }
 import ./helpers/samples { first_release }
 import ./sill { Sill }
 
@@ -8,15 +9,14 @@ with test_tabs
 
 test "a saved copy brings the plants back, but only if the person agrees" {
   set_time_limit(120s)
-  tab = open_sill()
-  tab.click("Real time")
+  tab = open_in_real_time()
   fill_pan(tab, "Ajar")
   tab.click("Save a copy")
   tab.add_file("copy.json", "application/json", tab.downloads()[0].body)
   tab.click("Tip out")
   for (answer, water) in [("Cancel", "0"), ("Restore", "300")] {
     tab.type(css("#restore"), "copy.json")
-    wait(1s)  // Both answers at once would be a double click.
+    pause_between_taps()
     tab.click(answer)
     expect text_of(tab, "#water") == "{water} of 300 ml"
   }
@@ -129,7 +129,7 @@ test "a copy from the first release keeps its past, and lives through the time s
   expect tab.is_visible("You were away for 45 days")
   tab.click("Back to the sill")
   expect text_of(tab, "figcaption") == "After cycle 1: 2 whorls, 5 scars"
-  tab.click(css("[role=tab] span", text: "Sanjeevani"))
+  look_at(tab, "Sanjeevani")
   expect text_of(tab, ".history h2") == "Sanjeevani Selaginella bryopteris"
   expect text_of(tab, "figcaption").starts_with("After cycle 11: 12 whorls")
   tab.type("Cycle to show", "4")

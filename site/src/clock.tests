@@ -1,5 +1,6 @@
 import test_tabs { BrowserTab, css, wait }
 import ./helpers/browsing { fill_pan, hide_for, look_at, open_in_real_time, open_sill, text_of }
+import ./helpers/pointing { pause_between_taps }
 
 with test_tabs
 
@@ -28,7 +29,7 @@ test "leaving asks first if it would scar a plant that's out of view" {
     expect text_of(tab, "#date, #water") == "Day 1, 09:00 | 300 of 300 ml"
   }
 
-  wait(1s)  // Both answers at once would be a double click.
+  pause_between_taps()
   for step in ["Leave for 3 months", "Leave"] { tab.click(step) }
   expect text_of(tab, "#date") == "Day 91, 09:00" and lines(tab).is_empty()
   expect tab.texts(css(".welcome dd")) == [

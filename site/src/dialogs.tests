@@ -1,30 +1,14 @@
 import test_tabs { BoundingBox, BrowserTab, css, wait }
-import ./helpers/browsing { hide_for, offer_copy, open_in_real_time, text_of }
-import ./helpers/pointing { Hand, Spot, middle_of, tap_at }
+import ./helpers/browsing { Dialog, open_dialog, open_in_real_time, text_of }
+import ./helpers/pointing { Hand, Spot, middle_of, pause_between_taps, tap_at }
 
 with test_tabs
-
-table Dialog | buttons: Str {
-  leaving    | "Stay,Leave"
-  restoring  | "Cancel,Restore"
-  planning   | "Cancel,Set it"
-  welcome    | "Back to the sill"
-}
 
 // Its plant is awake, has room for a pour, and would be the worse for a trip.
 fn open_watered() -> BrowserTab {
   tab = open_in_real_time()
   for _ in 0..3 { tab.click("Pour 50 ml") }
   tab
-}
-
-fn open(tab: BrowserTab, dialog: Dialog) {
-  match dialog {
-    :leaving => tab.click("Leave for 3 months")
-    :restoring => offer_copy(tab, tab.stored(:unsent, "sill") else panic("care is saved"))
-    :planning => tab.click("Plan a goodbye")
-    :welcome => hide_for(tab, 2h)
-  }
 }
 
 // What's shown, what's saved, where the focus is, and how many lists have dropped down.
@@ -35,7 +19,7 @@ fn everything(tab: BrowserTab) -> (Text, Text?, List<BoundingBox>, Int) {
 
 // The second tap falls a little way from the first, as a finger's does.
 fn expect_second_tap_to_do_nothing(tab: BrowserTab, spot: Spot, hand: Hand) {
-  wait(1s)  // The dialog is read first.
+  pause_between_taps()
   covering = text_of(tab, "dialog[open] h2")
   tap_at(tab, spot, hand)
   expect text_of(tab, "dialog[open] h2") != covering
@@ -52,10 +36,11 @@ test "a double tap on any dialog's button does just what one tap does, at any si
   hand = each(Hand.mouse, Hand.finger)
   tab = open_watered()
   tab.resize(width, height)
-  for button in dialog.buttons.split(',') {
-    open(tab, dialog)
+  for way in [some(dialog.way_out), dialog.way_on] {
+    button = way else continue
+    open_dialog(tab, dialog)
     expect_second_tap_to_do_nothing(tab, middle_of(tab, button), hand)
-    wait(1s)
+    pause_between_taps()
   }
 }
 
@@ -67,14 +52,14 @@ test "a double tap that closes the welcome reaches no control, on the page or in
   tab = open_watered()
   (width, height) = if under is none { (820, 1180) } else { (1280, 800) }
   tab.resize(width, height)
-  if under is some(dialog) { open(tab, dialog) }
+  if under is some(dialog) { open_dialog(tab, dialog) }
   scope = if under is none { "main" } else { "dialog" }
   var tried = 0
   for box in tab.bounding_boxes(css("{scope} :is(button, select, canvas, label.button)")) {
     // On the sill's canvas, this is the saucer.
     spot = (box.x + box.width / 2.0, box.y + box.height * 0.8)
     if spot.1 > F64(height) { continue }
-    hide_for(tab, 2h)
+    open_dialog(tab, :welcome)
     if box.overlaps(tab.bounding_box(css(".welcome"))) {
       tab.press("enter")
     } else {
@@ -87,7 +72,7 @@ test "a double tap that closes the welcome reaches no control, on the page or in
 
   // On a phone, the welcome's own button is over the other dialog.
   tab.resize(390, 760)
-  hide_for(tab, 2h)
+  open_dialog(tab, :welcome)
   expect_second_tap_to_do_nothing(tab, middle_of(tab, "Back to the sill"), hand)
 }
 
@@ -125,10 +110,10 @@ test "one Escape closes just the dialog on top, however long it's held and howev
   under = each(Dialog.leaving, Dialog.restoring, Dialog.planning)
   repeats = each(0, 3)
   tab = open_watered()
-  open(tab, under)
+  open_dialog(tab, under)
   title = text_of(tab, "dialog[open] h2")
   for _ in 0..4 {
-    open(tab, :welcome)
+    open_dialog(tab, :welcome)
     expect tab.count(css("dialog[open]")) == 2
     hold(tab, "escape", repeats)
     expect text_of(tab, "dialog[open] h2") == title
@@ -141,7 +126,7 @@ test "one Escape closes just the dialog on top, however long it's held and howev
 test "a key that's held to close the welcome doesn't press what gets the focus back" {
   set_time_limit(120s)
   tab = open_watered()
-  open(tab, :welcome)
+  open_dialog(tab, :welcome)
   saved = tab.stored(:unsent, "sill")
   hold(tab, each("enter", "space", "escape"), 3)
   expect tab.is_focused("Pour 50 ml") and tab.stored(:unsent, "sill") == saved

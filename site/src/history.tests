@@ -1,5 +1,5 @@
 import test_tabs { BrowserTab, css }
-import ./helpers/browsing { fill_pan, open_sill, text_of }
+import ./helpers/browsing { fill_pan, look_at, open_sill, text_of }
 
 with test_tabs
 
@@ -26,7 +26,7 @@ test "the journal says how each cycle went" {
   expect text_of(tab, ".history tbody :is(td, th)")
     == "2 | never | None: sugar not repaid | 0 | 1 | 5 days | Added, at 78% | 0"
   expect text_of(tab, "figcaption") == "After cycle 2: 3 whorls, 0 scars"
-  tab.click(css("[role=tab] span", text: "Iwahiba"))
+  look_at(tab, "Iwahiba")
   expect text_of(tab, "figcaption") == "As it came to you: 2 whorls, 0 scars"
 }
 

@@ -1,7 +1,8 @@
 import random
 import test_tabs { BrowserTab, css, open_blank_tab, open_tab, wait }
 import ./helpers/browsing {
-  fill_pan, hide_for, look_at, offer_copy, open_in_real_time, open_sill, set_back, text_of,
+  Dialog, fill_pan, hide_for, look_at, offer_copy, open_dialog, open_in_real_time, open_sill,
+  plant_tab, set_back, text_of,
 }
 import ./words
 
@@ -104,7 +105,7 @@ test "the slowest goodbyes are over after 30 real days, even if someone looks in
   set_time_limit(120s)
   var tab = open_sill()
   for name in ["Rose of Jericho", "Iwahiba", "Sanjeevani"] {
-    tab.click(css("[role=tab] span", text: name))
+    look_at(tab, name)
     fill_pan(tab, "Shut")
   }
 
@@ -176,7 +177,7 @@ test "whatever a crash took, each welcome ends up as it is in a browser that did
     ("Ajar", ["Off"]),
     ("Off", ["Tip out"]),
     ("Ajar", ["Leave for 3 months"]),
-    ("Ajar", [css("[role=tab] span", text: "Iwahiba"), "Pour 50 ml"]),
+    ("Ajar", [plant_tab("Iwahiba"), "Pour 50 ml"]),
   )
 
   time_away = each(3h, 24h * 90)
@@ -218,13 +219,7 @@ test "a welcome that's true stays, whatever care and time follow in another wind
   told = text_of(tab, ".welcome")
   expect told.contains("6 new scars")
   other = open_sill()
-  for step in [
-    "Ajar",
-    "Pour 50 ml",
-    "Fast",
-    css("[role=tab] span", text: "Iwahiba"),
-    "Pour 50 ml",
-  ] {
+  for step in ["Ajar", "Pour 50 ml", "Fast", plant_tab("Iwahiba"), "Pour 50 ml"] {
     other.click(step)
     wait(1s)
   }
@@ -240,7 +235,7 @@ test "whatever was last done is still there after the browser is killed" {
     ["Tip out"],
     ["Clay dish", "Three", "Shut"],
     ["Leave for 3 months", "Leave", "Back to the sill"],
-    [css("[role=tab] span", text: "Iwahiba")],
+    [plant_tab("Iwahiba")],
   )
 
   shown = "#date, #water, .figure, figcaption, [aria-pressed=true], [aria-selected=true]"
@@ -346,7 +341,7 @@ test "looking at a dormant plant doesn't hurry another through the night" {
   tab = open_sill()
   fill_pan(tab, "Off")
   wait(11s)
-  tab.click(css("[role=tab] span", text: "Iwahiba"))
+  look_at(tab, "Iwahiba")
   wait(12s)
   expect text_of(tab, "#date") == "Day 1, 20:00"
 
@@ -409,13 +404,6 @@ test "an absence is as long as it really was, at any pace and however it began" 
   expect text_of(tab, "#date, .welcome h2") == "Day 1, 12:00 | You were away for 3 hours"
 }
 
-table Dialog | way_out: Str {
-  leaving    | "Stay"
-  restoring  | "Cancel"
-  welcome    | "Back to the sill"
-  planning   | "Cancel"
-}
-
 test "only real time passes behind any dialog, and then the chosen pace resumes" {
   set_time_limit(240s)
   dialog = Dialog.all[each(0..Dialog.all.size)]
@@ -423,14 +411,8 @@ test "only real time passes behind any dialog, and then the chosen pace resumes"
   tab = open_sill()
   fill_pan(tab, "Off")
   tab.click(label)
-  match dialog {
-    :leaving => tab.click("Leave for 3 months")
-    :restoring => offer_copy(tab, tab.stored(:unsent, "sill") else panic("care is saved"))
-    :welcome => hide_for(tab, 3h)
-    :planning => tab.click("Plan a goodbye")
-  }
-
-  hour = if dialog == :welcome { 12 } else { 9 }
+  open_dialog(tab, dialog)
+  hour = if dialog == :welcome { 11 } else { 9 }
   wait(30s)
   tab.click(dialog.way_out)
   expect text_of(tab, "#date") == "Day 1, {hour.zero_pad(2)}:00"

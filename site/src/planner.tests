@@ -6,7 +6,7 @@ import ./helpers/drafting {
   add_step, add_timed_step, choose_rig, draft_gentle_goodbye, draft_long_plan, draft_open_start,
   draft_refill_plan, is_planning, previewed, set_refill_plan, step_notes, step_times,
 }
-import ./helpers/pointing { color_at, middle_of, start_drag, tap_at }
+import ./helpers/pointing { color_at, middle_of, pause_between_taps, start_drag, tap_at }
 import ./helpers/samples { before_pours, gentle_rig, open_rig }
 
 with test_tabs
@@ -380,7 +380,7 @@ fn back_to_long_plan(after: Duration) -> BrowserTab {
   tab.click("Set it")
   hide_for(tab, after)
   tab.click("Back to the sill")
-  wait(1s)
+  pause_between_taps()
   tab
 }
 
@@ -484,7 +484,7 @@ test "a refill that's dropped pours nothing" {
 test "a step in an older copy has no pours, and a copy with seven is refused" {
   set_time_limit(120s)
   tab = set_refill_plan()
-  wait(1s)  // The next button scrolls to where Set it was.
+  pause_between_taps()  // The next button scrolls to where Set it was.
   tab.click("Save a copy")
   offer_copy(tab, before_pours.utf8_lossy())
   tab.click("Restore")

@@ -1,6 +1,9 @@
 import test_tabs { BrowserTab, css, wait }
-import ./helpers/browsing { open_in_real_time, open_sill, text_of }
-import ./helpers/pointing { Hand, color_at, double_tap_at, middle_of, point, start_drag, tap_at }
+import ./helpers/browsing { look_at, open_in_real_time, open_sill, text_of }
+import ./helpers/pointing {
+  Hand, color_at, double_tap_at, middle_of, pause_between_taps, point, spot_in_scene, start_drag,
+  tap_at,
+}
 import ./species { Species }
 
 with test_tabs
@@ -79,12 +82,10 @@ test "a double tap on the saucer pours twice, unless it closes the welcome" {
   hand = each(Hand.mouse, Hand.finger)
   tab = open_in_real_time()
   tab.click("Leave for 3 months")
-  picture = tab.bounding_box(css("#sill"))
-  scale = picture.width / 900.0
-  saucer = (picture.x + 300.0 * scale, picture.y + 630.0 * scale)
+  saucer = spot_in_scene(tab, 300.0, 630.0)
   double_tap_at(tab, saucer, hand)
   expect tab.count(css("dialog[open]")) == 0 and text_of(tab, "#water") == "0 of 250 ml"
-  wait(1s)
+  pause_between_taps()
   tap_at(tab, saucer, hand)
   expect text_of(tab, "#water") == "50 of 250 ml"
   double_tap_at(tab, saucer, hand)
@@ -99,7 +100,7 @@ fn is_can_in_view(tab: BrowserTab) -> Bool {
 test "the can doesn't follow to a plant that wasn't watered" {
   tab = open_sill()
   tab.click("Pour 50 ml")
-  tab.click(css("[role=tab] span", text: "Iwahiba"))
+  look_at(tab, "Iwahiba")
   expect not is_can_in_view(tab)
 }
 
@@ -107,10 +108,10 @@ test "the can is shown at just the pot that it's pouring into" {
   set_time_limit(120s)
   tab = open_sill()
   for watered in Species.all {
-    tab.click(css("[role=tab] span", text: watered.label))
+    look_at(tab, watered.label)
     tab.click("Pour 50 ml")
     for seen in Species.all.filter(other => other != watered) + [watered] {
-      tab.click(css("[role=tab] span", text: seen.label))
+      look_at(tab, seen.label)
       expect is_can_in_view(tab) == (seen == watered)
     }
   }

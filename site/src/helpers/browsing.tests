@@ -14,7 +14,10 @@ pub fn open_in_real_time() -> BrowserTab {
   tab
 }
 
-pub fn look_at(tab: BrowserTab, name: Str) { tab.click(css("[role=tab] span", text: name)) }
+// What to click to look at a plant.
+pub fn plant_tab(name: Str) -> Text { css("[role=tab] span", text: name) }
+
+pub fn look_at(tab: BrowserTab, name: Str) { tab.click(plant_tab(name)) }
 
 pub fn hide_for(tab: BrowserTab, time: Duration) {
   tab.hide()
@@ -40,4 +43,22 @@ pub fn text_of(tab: BrowserTab, selector: Str) -> Text { tab.texts(css(selector)
 pub fn fill_pan(tab: BrowserTab, cover: Str) {
   for choice in ["Tin pan", cover] { tab.click(choice) }
   for _ in 0..6 { tab.click("Pour 50 ml") }
+}
+
+// Every dialog that the page has. `way_out` closes it with no more done, and `way_on` agrees to it.
+pub table Dialog | way_out: Str       | way_on: Str? {
+  leaving        | "Stay"             | "Leave"
+  restoring      | "Cancel"           | "Restore"
+  planning       | "Cancel"           | "Set it"
+  welcome        | "Back to the sill" | none
+}
+
+// A plant has to be awake, and the worse for a trip. The welcome takes two hours to come.
+pub fn open_dialog(tab: BrowserTab, dialog: Dialog) {
+  match dialog {
+    :leaving => tab.click("Leave for 3 months")
+    :restoring => offer_copy(tab, tab.stored(:unsent, "sill") else panic("care is saved"))
+    :planning => tab.click("Plan a goodbye")
+    :welcome => hide_for(tab, 2h)
+  }
 }

@@ -6,15 +6,25 @@ pub type Hand = mouse | finger
 // A point of the window, in pixels.
 pub type Spot = (F64, F64)
 
-// The color at a point of the scene, which is 900 wide.
-pub fn color_at(tab: BrowserTab, x: F64, y: F64) -> TestColor {
+// Where a point of the scene, which is 900 wide, is on its canvas.
+fn on_canvas(tab: BrowserTab, x: F64, y: F64) -> (F64, F64) {
   scale = tab.bounding_box(css("#sill")).width / 900.0
-  tab.color_at(css("#sill"), x * scale, y * scale)
+  (x * scale, y * scale)
+}
+
+pub fn spot_in_scene(tab: BrowserTab, x: F64, y: F64) -> Spot {
+  (canvas, (across, down)) = (tab.bounding_box(css("#sill")), on_canvas(tab, x, y))
+  (canvas.x + across, canvas.y + down)
+}
+
+pub fn color_at(tab: BrowserTab, x: F64, y: F64) -> TestColor {
+  (across, down) = on_canvas(tab, x, y)
+  tab.color_at(css("#sill"), across, down)
 }
 
 pub fn point(tab: BrowserTab, x: F64, y: F64) {
-  scale = tab.bounding_box(css("#sill")).width / 900.0
-  tab.point_at(css("#sill"), x * scale, y * scale)
+  (across, down) = on_canvas(tab, x, y)
+  tab.point_at(css("#sill"), across, down)
 }
 
 pub fn start_drag(tab: BrowserTab, from_y: F64, to_y: F64) {
@@ -51,3 +61,6 @@ pub fn double_tap_at(tab: BrowserTab, spot: Spot, hand: Hand) {
   wait(100ms)
   tap_at(tab, spot, hand)
 }
+
+// A test's presses take no time, so two in one place would otherwise be a double tap.
+pub fn pause_between_taps() { wait(1s) }
