@@ -1,6 +1,10 @@
 import test_tabs { BrowserTab, css, role, wait }
-import ./helpers/browsing { fill_pan, look_at, open_in_real_time, open_sill, text_of }
+import ./helpers/browsing {
+  come_back_after, fill_pan, hide_for, look_at, open_in_real_time, open_sill, text_of,
+}
+import ./helpers/drafting { add_step, draft_open_start }
 import ./helpers/pointing { color_at }
+import ./helpers/samples { gentle_rig }
 
 with test_tabs
 
@@ -62,6 +66,21 @@ test "waking costs what the page said, once, and only when a wick is wet" {
   expect (tab.attribute(css(".sugar .track span"), "style") else "").contains("width: 70%")
 }
 
+test "water that no wick carries dries up, and then has nothing to wake the plant with" {
+  set_time_limit(120s)
+  tab = open_in_real_time()
+  for step in ["None", "Pour 50 ml"] { tab.click(step) }
+  hide_for(tab, 48h)
+  expect tab.texts(css(".welcome dd")) == List.filled(3, "Just as you left it.")
+  tab.click("Back to the sill")
+  expect text_of(tab, "#water") == "26 of 250 ml"
+  come_back_after(tab, 52h)
+  expect text_of(tab, "#water") == "0 of 250 ml"
+  tab.click("Two")
+  expect text_of(tab, "[aria-label=Wicks] [aria-pressed=true]") == "Two"
+  expect text_of(tab, "[aria-selected=true] small, .sugar .figure") == "Dormant | 100%"
+}
+
 test "a plant in the open goes through each phase in turn, and buds only on a full store" {
   set_time_limit(120s)
   tab = open_sill()
@@ -84,6 +103,22 @@ test "a plant in the open goes through each phase in turn, and buds only on a fu
 
   for choice in ["Clay dish", "Ajar"] { tab.click(choice) }
   expect text_of(tab, ".phase h2") == "Curling up gently"
+}
+
+test "the sky, the heading, the gauges and the tab each say how a planned cycle stands" {
+  set_time_limit(120s)
+  tab = draft_open_start()
+  _ = add_step(tab, "The saucer is empty", gentle_rig)
+  tab.click("Set it")
+  come_back_after(tab, 12h)
+  expect text_of(tab, "#date, #weather, .sugar .figure, .sugar .note")
+    == "Day 1, 21:00 | Clear | 90% | Has to refill first"
+  come_back_after(tab, 60h)
+  expect text_of(tab, "#date, .phase h2, .moisture .figure, .sugar .note")
+    == "Day 4, 09:00 | The new whorl is full grown | 74% | Waking is repaid"
+  come_back_after(tab, 12h)
+  expect text_of(tab, "[aria-selected=true] small, #date, .moisture .figure")
+    == "Curling | Day 4, 21:00 | 40%"
 }
 
 test "the forecast and its chart follow the rig" {

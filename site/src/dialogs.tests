@@ -95,6 +95,19 @@ test "a press that's somewhere else, half a second later or by a key isn't a dou
   expect text_of(tab, "#water") == "150 of 250 ml"
 }
 
+test "a second tap on the saucer is ignored at 90 pixels from the first, and pours at 110" {
+  set_time_limit(120s)
+  (gap, water) = each((90.0, 0), (110.0, 50))
+  tab = open_in_real_time()
+  tab.resize(820, 1180)
+  tab.click("Leave for 3 months")
+  (x, y) = middle_of(tab, "Back to the sill")
+  tap_at(tab, (x, y), :mouse)
+  wait(100ms)
+  tap_at(tab, (x - gap, y), :mouse)
+  expect tab.count(css("dialog[open]")) == 0 and text_of(tab, "#water") == "{water} of 250 ml"
+}
+
 fn hold(tab: BrowserTab, key: Str, repeats: Int) {
   tab.key_down(key)
   for _ in 0..repeats {

@@ -73,6 +73,14 @@ test "behind another tab an hour takes an hour, and the sill waits while the new
   expect text_of(tab, "#date") == "Day 1, 12:00"
 }
 
+test "an absence of two hours gets a welcome, and a shorter one doesn't" {
+  tab = open_in_real_time()
+  hide_for(tab, 105m)
+  expect text_of(tab, "#date") == "Day 1, 10:45" and tab.count(css(".welcome")) == 0
+  hide_for(tab, 2h)
+  expect text_of(tab, "#date, .welcome h2") == "Day 1, 12:45 | You were away for 2 hours"
+}
+
 test "a cycle that ends in view is announced, and its sugar stays spent" {
   tab = open_sill()
   for step in ["Pour 50 ml", "Tip out"] { tab.click(step) }

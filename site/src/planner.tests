@@ -1,6 +1,6 @@
 import test_tabs { BrowserTab, css, wait }
 import ./helpers/browsing {
-  hide_for, look_at, offer_copy, open_in_real_time, open_sill, set_back, text_of,
+  come_back_after, hide_for, look_at, offer_copy, open_in_real_time, open_sill, set_back, text_of,
 }
 import ./helpers/drafting {
   add_step, add_timed_step, choose_rig, draft_gentle_goodbye, draft_long_plan, draft_open_start,
@@ -260,12 +260,28 @@ test "a draft outlasts the welcome, and still shows an hour that has passed" {
   set_time_limit(120s)
   tab = draft_open_start()
   add_timed_step(tab, "Day 1", "12:00", gentle_rig)
-  hide_for(tab, 24h)
-  tab.click("Back to the sill")
+  come_back_after(tab, 24h)
   expect text_of(tab, ".step option:checked").contains("Day 1 | 12:00")
   expect step_times(tab) == ["Day 2, 09:15"]
   tab.click("Set it")
   expect text_of(tab, ".waiting strong") == "Day 2, 09:15"
+}
+
+test "a draft keeps a step that's done while it's open, and setting it makes that step wait again" {
+  set_time_limit(120s)
+  tab = set_refill_plan()
+  come_back_after(tab, 14h)
+  tab.click("Plan a goodbye")
+  hide_for(tab, 15m)
+  expect text_of(tab, "#date, #water") == "Day 1, 23:15 | 200 of 300 ml"
+  expect tab.count(css(".step")) == 2
+  tab.click("Set it")
+  expect tab.texts(css(".waiting strong, .waiting small")) == [
+    "Day 4, 01:45",
+    "When the saucer is empty: tin pan, two wicks, cover off, then pours 200 ml",
+    "Day 5, 17:00",
+    "When the saucer is empty: clay dish, one wick, cover ajar",
+  ]
 }
 
 test "Escape closes only the welcome, however often it comes over a draft" {
@@ -300,7 +316,8 @@ test "time that has come due just as a draft is set is shown first" {
 
 test "a step refills the saucer, the next waits until it's empty again, and the trip counts both" {
   set_time_limit(120s)
-  tab = draft_refill_plan()
+  tab = open_in_real_time()
+  draft_refill_plan(tab)
   expect tab.value("Step 2: Pours") == "0"
   expect step_notes(tab)
     == ["Done at Day 1, 23:15, and spills nothing.", "Done at Day 4, 01:45, and spills nothing."]
@@ -318,6 +335,38 @@ test "a step refills the saucer, the next waits until it's empty again, and the 
 
   tab.click("Leave for 3 months")
   expect tab.texts(css(".welcome dd"))[0] == "Curled up, with a new whorl at 100% and no new scars."
+}
+
+test "each plant follows its own plan, and a trip that they all gain by doesn't ask" {
+  set_time_limit(240s)
+  tab = open_in_real_time()
+  for (name, times) in [
+    ("Rose of Jericho", "Day 1, 23:15 | Day 4, 01:45"),
+    ("Iwahiba", "Day 2, 01:15 | Day 4, 08:00"),
+    ("Sanjeevani", "Day 1, 21:30 | Day 3, 16:15"),
+  ] {
+    look_at(tab, name)
+    draft_refill_plan(tab)
+    tab.click("Set it")
+    expect text_of(tab, ".waiting strong") == times
+    pause_between_taps()
+  }
+
+  tab.click("Leave for 3 months")
+  expect tab.count(css(".leaving")) == 0
+  expect tab.texts(css(".welcome dd"))
+    == [100, 100, 84].map(size => "Curled up, with a new whorl at {size}% and no new scars.")
+}
+
+test "a refill doesn't make a plant green at once, so two steps that wait for it to fade come together" {
+  set_time_limit(120s)
+  tab = draft_open_start()
+  tab.type("Start: Pours", "2")
+  tab.type("{add_step(tab, "It has stopped being green", open_rig)}: Pours", "6")
+  _ = add_step(tab, "It has stopped being green", gentle_rig)
+  expect step_notes(tab)
+    == ["Done at Day 2, 08:00, and spills nothing.", "Done at Day 2, 08:00, and spills 150 ml."]
+  expect previewed(tab) == "a new whorl at 81% and no new scars."
 }
 
 test "a step spills what its own saucer has no room for" {
@@ -358,7 +407,8 @@ test "a refill can save a cycle, but not once the plant has gone dormant" {
 
 test "a draft that would overrun 30 days says what it holds back, and is dormant in time" {
   set_time_limit(120s)
-  tab = draft_long_plan()
+  tab = open_in_real_time()
+  draft_long_plan(tab)
   expect step_notes(tab) == [
     "Done at Day 8, 07:00, and spills nothing.",
     "Done at Day 15, 15:15, and spills nothing.",
@@ -375,11 +425,24 @@ test "a draft that would overrun 30 days says what it holds back, and is dormant
   expect text_of(open_sill(), "[role=tab] small") == "Dormant | Dormant | Dormant"
 }
 
-fn back_to_long_plan(after: Duration) -> BrowserTab {
-  tab = draft_long_plan()
+test "the 30 days hold back a pour even where that costs scars, as the preview says" {
+  set_time_limit(120s)
+  tab = open_in_real_time()
+  come_back_after(tab, 24h * 10)
+  draft_long_plan(tab)
+  expect text_of(tab, "#date") == "Day 11, 09:00" and step_times(tab)[2] == "Day 32, 07:45"
+  expect step_notes(tab)[2].contains("pours only 250 ml of its 300 ml")
+  expect previewed(tab) == "a new whorl at 60% and 5 new scars."
   tab.click("Set it")
-  hide_for(tab, after)
-  tab.click("Back to the sill")
+  hide_for(tab, 24h * 30)
+  expect tab.texts(css(".welcome dd"))[1] == "Curled up, with a new whorl at 60% and 5 new scars."
+}
+
+fn back_to_long_plan(after: Duration) -> BrowserTab {
+  tab = open_in_real_time()
+  draft_long_plan(tab)
+  tab.click("Set it")
+  come_back_after(tab, after)
   pause_between_taps()
   tab
 }

@@ -25,6 +25,12 @@ pub fn hide_for(tab: BrowserTab, time: Duration) {
   tab.show()
 }
 
+// Stays away for long enough to be welcomed, and closes the welcome.
+pub fn come_back_after(tab: BrowserTab, time: Duration) {
+  hide_for(tab, time)
+  tab.click("Back to the sill")
+}
+
 // A test's clock can't jump, so this moves a save's back.
 pub fn set_back(save: Text?, time: Duration) -> Text {
   text = save else panic("nothing is saved")

@@ -12,6 +12,13 @@ pub fn choose_rig(tab: BrowserTab, owner: Str, arranged: Rig) {
   tab.type("{owner}: Cover", arranged.cover.label)
 }
 
+// Opens the dialog for the plant in view.
+fn draft_start(tab: BrowserTab, arranged: Rig, pours: Int) {
+  tab.click("Plan a goodbye")
+  choose_rig(tab, "Start", arranged)
+  tab.type("Start: Pours", "{pours}")
+}
+
 // Adds a step, and returns its name.
 pub fn add_step(tab: BrowserTab, moment: Str, arranged: Rig) -> Text {
   tab.click("Add a step")
@@ -29,9 +36,7 @@ pub fn add_timed_step(tab: BrowserTab, day: Str, hour: Str, arranged: Rig) {
 
 pub fn draft_open_start() -> BrowserTab {
   tab = open_in_real_time()
-  tab.click("Plan a goodbye")
-  choose_rig(tab, "Start", open_rig)
-  tab.type("Start: Pours", "6")
+  draft_start(tab, open_rig, 6)
   tab
 }
 
@@ -41,31 +46,26 @@ pub fn draft_gentle_goodbye() -> BrowserTab {
   tab
 }
 
-pub fn draft_refill_plan() -> BrowserTab {
-  tab = draft_open_start()
-  tab.type("Start: Pours", "2")
+pub fn draft_refill_plan(tab: BrowserTab) {
+  draft_start(tab, open_rig, 2)
   tab.type("{add_step(tab, "The saucer is empty", open_rig)}: Pours", "4")
   _ = add_step(tab, "The saucer is empty", gentle_rig)
-  tab
 }
 
 pub fn set_refill_plan() -> BrowserTab {
-  tab = draft_refill_plan()
+  tab = open_in_real_time()
+  draft_refill_plan(tab)
   tab.click("Set it")
   tab
 }
 
-pub fn draft_long_plan() -> BrowserTab {
-  tab = open_in_real_time()
+// All of its pours would keep the Iwahiba awake for over 30 days.
+pub fn draft_long_plan(tab: BrowserTab) {
   look_at(tab, "Iwahiba")
-  tab.click("Plan a goodbye")
-  choose_rig(tab, "Start", shut_rig)
-  tab.type("Start: Pours", "6")
+  draft_start(tab, shut_rig, 6)
   for _ in 0..3 {
     tab.type("{add_step(tab, "The saucer is empty", shut_rig)}: Pours", "6")
   }
-
-  tab
 }
 
 // What each step says of itself.
