@@ -20,6 +20,7 @@ import ./stage { Stage }
 import ./trip
 import ./vitals { Vitals }
 import ./weather { ticks_per_hour }
+import ./welcome { Welcome }
 
 with Lasting = ThisBrowser {}
 
@@ -68,7 +69,7 @@ view Page() {
     </header>
     <tabs.Panel id="plants">
       <div class="bench">
-        <div class="stage"><Stage key={home.chosen}/><ClockBar/></div>
+        <div class="stage"><Stage key={home.chosen}/><ClockBar/><Welcome/></div>
         <div class="panel"><Vitals/><Controls/><Outlook/></div>
       </div>
       <History plant={home.pot.plant}/>

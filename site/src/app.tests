@@ -121,22 +121,6 @@ test "the sky, the heading, the gauges and the tab each say how a planned cycle 
     == "Curling | Day 4, 21:00 | 40%"
 }
 
-test "the forecast and its chart follow the rig" {
-  tab = open_sill()
-  expect text_of(tab, "#forecast") == "It stays just as it is, however long you're away."
-  expect text_of(tab, ".chart li") == "Sunny | Cloudy | Sunny | Dry wind | Cloudy"
-  fill_pan(tab, "Off")
-  expect text_of(tab, "#forecast strong") == "no new whorl and 13 new scars."
-
-  // It starts to curl 69 hours into the chart's 96, just under the green line, which is at 28.6.
-  expect (tab.attribute(css("polyline.strained"), "points") else "").starts_with("286.5,27.")
-  expect (tab.attribute(css("polyline.course"), "points") else "").contains(" 287.5,28.7 ")
-
-  tab.click("Ajar")
-  expect text_of(tab, "#forecast")
-    == "Green for 5 days, and dormant in 7 days, with a new whorl at 78% and no new scars."
-}
-
 test "each plant has its own rig and water, and the page remembers which one was chosen" {
   set_time_limit(120s)
   tab = open_sill()

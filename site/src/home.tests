@@ -20,24 +20,6 @@ test "each pace is as fast as it says, and a dormant plant's day isn't hurried" 
   }
 }
 
-test "a trip ends as it was forecast to, and a second one changes nothing" {
-  set_time_limit(120s)
-  tab = open_sill()
-  fill_pan(tab, "Ajar")
-  promised = text_of(tab, "#forecast strong")
-  tab.click("Leave for 3 months")
-  expect tab.is_visible("You were away for 3 months")
-  expect tab.texts(css(".welcome dd"))[0] == "Curled up, with {promised}"
-  tab.click("Back to the sill")
-  expect text_of(tab, "#date, #weather, .sugar .note")
-    == "Day 91, 09:00 | Cloudy | Waking costs 32%"
-
-  tab.click("Leave for 3 months")
-  expect tab.texts(css(".welcome dd")) == List.filled(3, "Just as you left it.")
-  tab.press("escape")
-  expect text_of(tab, ".figure") == "0% | 100% | 0%"
-}
-
 test "a plant finishes its cycle while the page is closed for years" {
   set_time_limit(120s)
   first = open_sill()

@@ -1,8 +1,8 @@
 // The dialog for planning a goodbye. Its draft is its own, so closing it leaves nothing behind.
 import widgets/dialog
 import ./draft { Preview }
+import ./forecast_views { Chart, Sentence }
 import ./home
-import ./outlook { Chart, Sentence }
 import ./plan { Cue, Draft, Hour, Pours, Step, most_pours, most_steps }
 import ./pot { Deed, pour_ml }
 import ./rig { Cover, Rig, Saucer, most_wicks }

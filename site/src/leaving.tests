@@ -7,6 +7,24 @@ with test_tabs
 // Each plant's line in the question about leaving, or none if that isn't being asked.
 fn lines(tab: BrowserTab) -> List<Text> { tab.texts(css(".leaving dd")) }
 
+test "a trip ends as it was forecast to, and a second one changes nothing" {
+  set_time_limit(120s)
+  tab = open_sill()
+  fill_pan(tab, "Ajar")
+  promised = text_of(tab, "#forecast strong")
+  tab.click("Leave for 3 months")
+  expect tab.is_visible("You were away for 3 months")
+  expect tab.texts(css(".welcome dd"))[0] == "Curled up, with {promised}"
+  tab.click("Back to the sill")
+  expect text_of(tab, "#date, #weather, .sugar .note")
+    == "Day 91, 09:00 | Cloudy | Waking costs 32%"
+
+  tab.click("Leave for 3 months")
+  expect tab.texts(css(".welcome dd")) == List.filled(3, "Just as you left it.")
+  tab.press("escape")
+  expect text_of(tab, ".figure") == "0% | 100% | 0%"
+}
+
 test "leaving asks first if it would scar a plant that's out of view" {
   set_time_limit(120s)
   tab = open_in_real_time()

@@ -1,0 +1,26 @@
+// The question that "Leave for 3 months" asks, if a plant would be the worse for it.
+import widgets/dialog
+import ./news
+import ./species { Species }
+import ./trip { Fate }
+
+// `on.leave` is given the fates that were on show when it was pressed.
+pub view Leaving(fates: List<Fate>, on.leave: List<Fate>, on.stay) {
+  <dialog.AlertDialog
+    class="leaving"
+    aria-label="Leave for 3 months?"
+    aria-describedby="fates"
+    on.close={on.stay()}
+  >
+    <h2>"Leave for 3 months?"</h2>
+    <dl id="fates" aria-live="polite">
+      for i, fate in fates key i {
+        <div><dt>{Species.all[i].label}</dt><dd>{news.of_fate(fate)}</dd></div>
+      }
+    </dl>
+    <div class="confirm-buttons">
+      <button autofocus on.click={on.stay()}>"Stay"</button>
+      <button class="danger" on.click={on.leave(fates)}>"Leave"</button>
+    </div>
+  </dialog.AlertDialog>
+}
