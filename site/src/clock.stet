@@ -12,7 +12,7 @@ pub view ClockBar() {
   live today = weather.on_day(home.now / ticks_per_day)
   live is_clear_night = @today == :sunny and weather.sun_height(home.now) == 0
 
-  fn leave(agreed: List<Fate>?) { @is_asking = not home.take_trip(agreed) }
+  fn leave(agreed: List<Fate>?) { @is_asking = not leaving.take_trip(agreed) }
 
   <div class="clock">
     <p>

@@ -1,5 +1,6 @@
 // The controls for watering a plant and arranging its rig.
 import icons { Icon }
+import ./care
 import ./home
 import ./pot { pour_ml }
 import ./rig { Cover, Saucer, Wicks, drops_per_ml }
@@ -31,29 +32,29 @@ pub view Controls() {
   live arranged = home.pot.rig
 
   <div class="watering">
-    <button class="primary" aria-disabled={home.pot.is_full()} on.click={home.tend(:pour)}>
+    <button class="primary" aria-disabled={home.pot.is_full()} on.click={care.tend(:pour)}>
       <Icon name={icons.droplet}/>"Pour {pour_ml} ml"
     </button>
-    <button disabled={home.pot.water == 0} on.click={home.tend(:tip_out)}>"Tip out"</button>
+    <button disabled={home.pot.water == 0} on.click={care.tend(:tip_out)}>"Tip out"</button>
     <span id="water">"{home.pot.water.ceil_div(drops_per_ml)} of {@arranged.saucer.ml} ml"</span>
   </div>
   <Choices title="Saucer" hint={saucer_hint(@arranged.saucer)}>
     for saucer in Saucer.all {
-      <button aria-pressed={saucer == @arranged.saucer} on.click={home.tend(:saucer(saucer))}>
+      <button aria-pressed={saucer == @arranged.saucer} on.click={care.tend(:saucer(saucer))}>
         {saucer.label}
       </button>
     }
   </Choices>
   <Choices title="Wicks" hint={wicks_hint(@arranged.wicks)}>
     for wicks in wick_counts {
-      <button aria-pressed={wicks == @arranged.wicks} on.click={home.tend(:wicks(wicks))}>
+      <button aria-pressed={wicks == @arranged.wicks} on.click={care.tend(:wicks(wicks))}>
         {words.wick_count(wicks)}
       </button>
     }
   </Choices>
   <Choices title="Cover" hint={cover_hint(@arranged.cover)}>
     for cover in Cover.all {
-      <button aria-pressed={cover == @arranged.cover} on.click={home.tend(:cover(cover))}>
+      <button aria-pressed={cover == @arranged.cover} on.click={care.tend(:cover(cover))}>
         {cover.label}
       </button>
     }

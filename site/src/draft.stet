@@ -22,9 +22,11 @@ pub fn preview(sill: Sill, draft: Draft) -> Preview {
   Preview { spilled: poured_in - pot.water, ahead: forecast.of(pot, sill.now) }
 }
 
-// The sill may have changed since the preview was shown, so it's worked out again here.
-pub fn set(edit sill: Sill, draft: Draft, shown: Preview) {
+// The sill may have changed since the preview was shown, so it's worked out again here. Returns
+// false, and sets nothing, if it's out of date.
+pub fn set(edit sill: Sill, draft: Draft, shown: Preview) -> Bool {
   spec is_current = shown == preview(old sill, draft)
+  claim result == is_current
   claim if is_current { began_as_drafted(sill, old sill, draft) } else { identical(sill, old sill) }
 
   // The plant's own forecast is then the one that was shown, and the start spilled what it said.
@@ -45,5 +47,7 @@ pub fn set(edit sill: Sill, draft: Draft, shown: Preview) {
       and end.plant.whorls.get(earlier.plant.whorls.size)?.size == shown.ahead.whorl
   }
 
-  if shown == preview(sill, draft) { sill.begin(draft) }
+  if shown != preview(sill, draft) { return false }
+  sill.begin(draft)
+  true
 }

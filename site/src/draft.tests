@@ -57,7 +57,7 @@ test "a start is just what hands would do" (past: List<(Care, u8)>, draft: Draft
   start = [Care.saucer(draft.rig.saucer), :wicks(draft.rig.wicks), :cover(draft.rig.cover)]
   for care in start + List.filled(draft.pours, Care.pour) { by_hand.tend(draft.species, care) }
   shown = preview(sill, draft)
-  set(edit sill, draft, shown)
+  expect set(edit sill, draft, shown)
   expect sill.pot(draft.species).steps == (if shown.ahead.ticks() == 0 { [] } else { draft.steps })
   sill.drop_plan(draft.species)
   expect sill == by_hand
@@ -69,6 +69,6 @@ test "a draft isn't set if its preview is out of date" {
   shown = preview(sill, draft)
   if each(false, true) { sill.pass(1) } else { sill.tend(:jericho, :pour) }
   before = copy sill
-  set(edit sill, draft, shown)
+  expect not set(edit sill, draft, shown)
   expect sill == before
 }

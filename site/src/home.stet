@@ -2,14 +2,10 @@
 import json { Json }
 import storage
 import widgets/toasts
-import ./draft { Preview }
 import ./news { Away }
-import ./plan { Draft }
-import ./pot { Care }
 import ./settings { Setting }
 import ./sill { Sill, from_save }
 import ./species { Species }
-import ./trip { Fate }
 import ./turns
 import ./weather { Ticks, ticks_per_hour }
 
@@ -37,8 +33,6 @@ live saved = storage.slot("sill", @older.value, from_text: from_save, area: :uns
 live saved_choice = storage.slot("chosen", @older_choice.value, area: :unsent)
 live saved_pace = storage.slot("pace", Pace.lapse, area: :unsent)
 
-var watered: Species? = none
-
 // An absence, until the news of it has been read.
 var away: Away? = none
 
@@ -48,7 +42,6 @@ pub live pace = @saved_pace.value
 pub live now = @sill.now
 pub live pot = @sill.pot(@chosen)
 pub live absence = @away.map(unread => news.of_absence(unread.left, unread.found))
-pub live is_pouring = @watered == @chosen
 pub live is_unreadable = @saved.is_unreadable
 pub live is_older_unreadable = @older.is_unreadable
 
@@ -57,43 +50,6 @@ live is_lapsing = @absence is none and @sill.may_hurry(@chosen)
 pub fn choose(species: Species) { settings.save(@saved_choice, species) }
 
 pub fn set_pace(next: Pace) { settings.save(@saved_pace, next) }
-
-pub fn tend(care: Care) {
-  catch_up()
-  if care == :pour and not @pot.is_full() { hold_can(@chosen) }
-  target = @chosen
-  _ = change_sill(it => it.tend(target, care))
-}
-
-// Returns false, and sets nothing, if the draft would no longer do what was shown.
-pub fn set_plan(drafted: Draft, shown: Preview) -> Bool {
-  catch_up()
-  (before, _) = change_sill(it => draft.set(edit it, drafted, shown))
-  draft.preview(before, drafted) == shown
-}
-
-pub fn drop_plan() {
-  catch_up()
-  target = @chosen
-  _ = change_sill(it => it.drop_plan(target))
-}
-
-// The watering can is in that plant's picture for as long as this runs.
-action hold_can(species: Species) {
-  restart if running
-
-  @watered = species
-  await sleep(1s)
-  @watered = none
-}
-
-// Returns false, without leaving, if the person has yet to agree to what that would do.
-pub fn take_trip(agreed: List<Fate>?) -> Bool {
-  catch_up()
-  (before, after) = change_sill(it => trip.leave(edit it, agreed))
-  report(before, after)
-  after.now > before.now
-}
 
 // The copy then lives through the real time since it was saved.
 pub fn restore(copied: Sill) {
@@ -134,22 +90,22 @@ task keep_time {
 // This asks the document, so no dialog has to remember to stop the time-lapse.
 fn is_any_dialog_open() -> Bool { not Window.find("dialog[open]", "").is_empty() }
 
-fn catch_up() {
+pub fn catch_up() {
   if @sill.is_behind(Clock.now().ms()) { pass(0) }
 }
 
 // Lets the real time that's due pass, and then some more ticks, and says what came of them.
 fn pass(ticks: Ticks) {
   real_ms = Clock.now().ms()
-  (before, after) = change_sill(it => {
+  change = change_sill(it => {
     it.catch_up(real_ms)
     it.pass(ticks)
   })
 
-  report(before, after)
+  report(change.before, change.after)
 }
 
-fn report(before: Sill, after: Sill) {
+pub fn report(before: Sill, after: Sill) {
   // Unread news is added to, unless the sill has been changed since, as by another window.
   if @away is some(unread) and unread.found == before {
     @away = Away(unread.left, after)
@@ -160,14 +116,19 @@ fn report(before: Sill, after: Sill) {
   }
 }
 
-// Every change but a restore is saved here. Returns the sill as it was before, and as it is after.
-fn change_sill(change: pure fn(edit Sill)) -> (Sill, Sill) {
+// The sill before a change and after it, and what that change returned.
+pub data Change<T> { before: Sill, after: Sill, answer: T }
+
+// Every change but a restore is saved here. It's made to the newest save, which another window may
+// have written since this one last heard.
+pub fn change_sill<T: Owned>(change: pure fn(edit Sill) -> T) -> Change<T> {
   @saved.change(it => {
     before = copy it
-    change(edit it)
+    answer = change(edit it)
     about_to_save(before, it)
+    Change { before, after: it, answer }
   })
 }
 
 // This gives the page's claim, in app.stet, a call that has both sills.
-fn about_to_save(take before: Sill, take after: Sill) -> (Sill, Sill) { (before, after) }
+fn about_to_save(_before: Sill, _after: Sill) {}

@@ -1,8 +1,17 @@
-// The question that "Leave for 3 months" asks, if a plant would be the worse for it.
+// "Leave for 3 months", and the question that it asks if a plant would be the worse for it.
 import widgets/dialog
+import ./home
 import ./news
 import ./species { Species }
 import ./trip { Fate }
+
+// Returns false, without leaving, if the person has yet to agree to what that would do.
+pub fn take_trip(agreed: List<Fate>?) -> Bool {
+  home.catch_up()
+  change = home.change_sill(it => trip.leave(edit it, agreed))
+  home.report(change.before, change.after)
+  change.after.now > change.before.now
+}
 
 // `on.leave` is given the fates that were on show when it was pressed.
 pub view Leaving(fates: List<Fate>, on.leave: List<Fate>, on.stay) {

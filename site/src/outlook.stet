@@ -1,4 +1,5 @@
 // What will become of the plant in view, the steps that it's waiting for, and the way to plan more.
+import ./care
 import ./forecast
 import ./forecast_views { Chart, Sentence }
 import ./home
@@ -49,7 +50,7 @@ view Waiting(steps: List<Step>, deeds: List<Deed>) {
     </ol>
     <button
       on.click={
-        home.drop_plan()
+        care.drop_plan()
         Window.focus("plan")
       }
     >

@@ -1,5 +1,6 @@
 // The dialog for planning a goodbye. Its draft is its own, so closing it leaves nothing behind.
 import widgets/dialog
+import ./care
 import ./draft { Preview }
 import ./forecast_views { Chart, Sentence }
 import ./home
@@ -34,7 +35,7 @@ view Editor(edit drafted: Draft, shown: Preview, on.close) {
   var refused: Draft? = none
 
   fn set() {
-    if home.set_plan(@drafted, shown) { on.close() } else { @refused = @drafted }
+    if care.set_plan(@drafted, shown) { on.close() } else { @refused = @drafted }
   }
 
   fn add_step() {

@@ -2,6 +2,7 @@
 import browser
 import ./blend { mix }
 import ./brush { Pen }
+import ./care
 import ./gesture { Grip, Part }
 import ./home
 import ./paint_can
@@ -12,6 +13,7 @@ import ./pot { Pot }
 import ./rosette
 import ./scene { Glide, Pose }
 import ./sky
+import ./watering_can
 
 var hovered = Part.nothing
 var is_saucer_pressed = false
@@ -66,9 +68,9 @@ fn release(event: PointerEvent) {
     if held.pointer != event.id { return }
 
     // A step may have moved the cover meanwhile, and a mere click mustn't put it back.
-    if held.resting_place() != held.cover { home.tend(:cover(held.resting_place())) }
+    if held.resting_place() != held.cover { care.tend(:cover(held.resting_place())) }
   } else if @is_saucer_pressed and @hovered == :saucer {
-    home.tend(:pour)
+    care.tend(:pour)
   }
 
   let_go()
@@ -83,7 +85,8 @@ fn let_go() {
 fn wanted_pose() -> Pose {
   pose = scene.pose_of(home.pot, home.now)
   if @grip is some(held) { return Pose { ..pose, lift: held.lift() } }
-  if home.is_pouring { Pose { ..pose, lift: max(pose.lift, 150.0), pouring: 1.0 } } else { pose }
+  if not watering_can.is_in_view { return pose }
+  Pose { ..pose, lift: max(pose.lift, 150.0), pouring: 1.0 }
 }
 
 // A frame is painted only if something has changed, so a dormant plant costs almost nothing.

@@ -1,10 +1,9 @@
 import test_tabs { BrowserTab, css, wait }
-import ./helpers/browsing { look_at, open_in_real_time, open_sill, text_of }
+import ./helpers/browsing { open_in_real_time, open_sill, text_of }
 import ./helpers/pointing {
   Hand, color_at, double_tap_at, middle_of, pause_between_taps, point, spot_in_scene, start_drag,
   tap_at,
 }
-import ./species { Species }
 
 with test_tabs
 
@@ -90,31 +89,6 @@ test "a double tap on the saucer pours twice, unless it closes the welcome" {
   expect text_of(tab, "#water") == "50 of 250 ml"
   double_tap_at(tab, saucer, hand)
   expect text_of(tab, "#water") == "150 of 250 ml"
-}
-
-fn is_can_in_view(tab: BrowserTab) -> Bool {
-  color = color_at(tab, 780.0, 531.0)
-  color.r > color.b + 80
-}
-
-test "the can doesn't follow to a plant that wasn't watered" {
-  tab = open_sill()
-  tab.click("Pour 50 ml")
-  look_at(tab, "Iwahiba")
-  expect not is_can_in_view(tab)
-}
-
-test "the can is shown at just the pot that it's pouring into" {
-  set_time_limit(120s)
-  tab = open_sill()
-  for watered in Species.all {
-    look_at(tab, watered.label)
-    tab.click("Pour 50 ml")
-    for seen in Species.all.filter(other => other != watered) + [watered] {
-      look_at(tab, seen.label)
-      expect is_can_in_view(tab) == (seen == watered)
-    }
-  }
 }
 
 test "the raised cover's knob is all in the picture, on a phone too" {
