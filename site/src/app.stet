@@ -17,6 +17,7 @@ import ./settings
 import ./sill { Sill, keeps_past }
 import ./species { Species }
 import ./stage { Stage }
+import ./timekeeper
 import ./trip
 import ./vitals { Vitals }
 import ./weather { ticks_per_hour }
@@ -38,20 +39,20 @@ claim never uses Storage.set except [
 claim before home.restore(_) { dialog.confirm returned true }
 
 // Time catches up first, or an absence would use up the water that's poured on coming back.
-claim before Sill.tend(_, _, _) { home.catch_up returned _ }
-claim before Sill.drop_plan(_, _) { home.catch_up returned _ }
-claim before draft.set(_, _, _) { home.catch_up returned _ }
+claim before Sill.tend(_, _, _) { timekeeper.catch_up returned _ }
+claim before Sill.drop_plan(_, _) { timekeeper.catch_up returned _ }
+claim before draft.set(_, _, _) { timekeeper.catch_up returned _ }
 
 // No draft is set without its preview being checked.
 claim never uses Sill.begin except [draft.set]
 
 // Nothing runs ahead of real time by more than an hour at a stroke, so harm can be seen coming. The
 // one exception is a trip, which has its own rules.
-claim never uses Sill.pass except [home.pass, trip.fates, trip.leave]
-claim before home.pass(ticks) { ticks <= ticks_per_hour }
+claim never uses Sill.pass except [timekeeper.pass_real_time, trip.fates, trip.leave]
+claim before timekeeper.pass_real_time(ticks) { ticks <= ticks_per_hour }
 
 // Nor does that hour pass without a look for open dialogs, of any kind, that has found none.
-claim before home.pass(ticks) {
+claim before timekeeper.pass_real_time(ticks) {
   ticks == 0
     or any Window.find(selector, _) returned dialogs {
       selector == "dialog[open]" and dialogs.is_empty()

@@ -6,6 +6,7 @@ import widgets/dialog
 import widgets/toasts
 import ./home
 import ./sill { from_copy }
+import ./timekeeper
 import ./unreadable
 
 // The browser's promise not to clear this site's storage when the device is short of room.
@@ -62,6 +63,9 @@ action restore(file: File) {
     is_destructive: true,
   ) {
     home.restore(sill)
+
+    // The copy lives through the real time since it was saved.
+    timekeeper.catch_up()
   }
 }
 

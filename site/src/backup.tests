@@ -157,19 +157,6 @@ test "the browser is asked to keep the plants, once a visit, if any has been wok
   expect Lasting.ask.calls.size == 2
 }
 
-test "a plant isn't hurried while the question about restoring is open" {
-  set_time_limit(120s)
-  tab = open_in_real_time()
-  fill_pan(tab, "Off")
-  for step in ["Save a copy", "Fast"] { tab.click(step) }
-  offer_copy(tab, tab.downloads()[0].body.utf8_lossy())
-  wait(30s)
-  tab.click("Cancel")
-  expect text_of(tab, "#date, figcaption") == "Day 1, 09:00 | As it came to you: 2 whorls, 0 scars"
-  wait(1s)
-  expect text_of(tab, "#date") == "Day 1, 13:00"
-}
-
 // Downloads each unreadable save that's offered, and returns what the files hold.
 fn download_unreadable(tab: BrowserTab) -> List<Text> {
   earlier = tab.downloads().size

@@ -6,15 +6,13 @@ import ./news { Away }
 import ./settings { Setting }
 import ./sill { Sill, from_save }
 import ./species { Species }
-import ./turns
 import ./weather { Ticks, ticks_per_hour }
-
-const beat = 250ms
 
 // A shorter absence than this isn't worth a welcome back.
 const shortest_absence = 2 * ticks_per_hour
 
-// Real time always passes. While someone watches, a pace adds this many ticks on each beat.
+// Real time always passes. While someone watches, a pace adds this many ticks on each of the
+// timekeeper's beats.
 pub table Pace | label: Str   | ticks: Ticks | hint: Str {
   real         | "Real time"  | 0            | "An hour takes an hour, as it does while you're away"
   lapse        | "Time-lapse" | 1            | "An hour a second, while this plant is awake"
@@ -42,20 +40,16 @@ pub live pace = @saved_pace.value
 pub live now = @sill.now
 pub live pot = @sill.pot(@chosen)
 pub live absence = @away.map(unread => news.of_absence(unread.left, unread.found))
+pub live has_save = @saved.found is not none
+pub live has_older_save = @older.found is not none
 pub live is_unreadable = @saved.is_unreadable
 pub live is_older_unreadable = @older.is_unreadable
-
-live is_lapsing = @absence is none and @sill.may_hurry(@chosen)
 
 pub fn choose(species: Species) { settings.save(@saved_choice, species) }
 
 pub fn set_pace(next: Pace) { settings.save(@saved_pace, next) }
 
-// The copy then lives through the real time since it was saved.
-pub fn restore(copied: Sill) {
-  @saved.set(copied)
-  catch_up()
-}
+pub fn restore(copied: Sill) { @saved.set(copied) }
 
 pub fn dismiss_absence() { @away = none }
 
@@ -65,44 +59,6 @@ task keep_news_true {
   restart on @sill
 
   @away = @away?.follow(@sill)
-}
-
-task keep_time {
-  if @is_unreadable or (@saved.found is none and @is_older_unreadable) {
-    these = if @older.found is none { "new" } else { "from an earlier save" }
-    notice = "Your saved plants couldn't be read, so these are {these}."
-    remedy = "You can download the unreadable save below, or restore a copy."
-    toasts.show("{notice} {remedy}", kind: :error, duration: 0s)
-  }
-
-  loop {
-    await until turns.is_ours
-    catch_up()
-    await sleep(beat)
-    if not turns.is_ours { continue }
-
-    // The device may have slept too, and the welcome for that comes before any more hurrying.
-    catch_up()
-    if @is_lapsing and @pace.ticks > 0 and not is_any_dialog_open() { pass(@pace.ticks) }
-  }
-}
-
-// This asks the document, so no dialog has to remember to stop the time-lapse.
-fn is_any_dialog_open() -> Bool { not Window.find("dialog[open]", "").is_empty() }
-
-pub fn catch_up() {
-  if @sill.is_behind(Clock.now().ms()) { pass(0) }
-}
-
-// Lets the real time that's due pass, and then some more ticks, and says what came of them.
-fn pass(ticks: Ticks) {
-  real_ms = Clock.now().ms()
-  change = change_sill(it => {
-    it.catch_up(real_ms)
-    it.pass(ticks)
-  })
-
-  report(change.before, change.after)
 }
 
 pub fn report(before: Sill, after: Sill) {

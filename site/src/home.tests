@@ -1,35 +1,9 @@
-import random
 import test_tabs { BrowserTab, css, open_blank_tab, open_tab, wait }
 import ./helpers/browsing {
-  Dialog, fill_pan, hide_for, look_at, offer_copy, open_dialog, open_in_real_time, open_sill,
-  plant_tab, set_back, text_of,
+  fill_pan, hide_for, look_at, offer_copy, open_in_real_time, open_sill, plant_tab, text_of,
 }
-import ./words
 
 with test_tabs
-
-test "each pace is as fast as it says, and a dormant plant's day isn't hurried" {
-  tab = open_sill()
-  wait(2s)
-  expect text_of(tab, "#date, #weather") == "Day 1, 09:00 | Sunny"
-  tab.click("Pour 50 ml")
-  for (pace, time) in [("Time-lapse", "11:00"), ("Real time", "11:00"), ("Fast", "19:00")] {
-    tab.click(pace)
-    wait(2s)
-    expect text_of(tab, "#date") == "Day 1, {time}"
-  }
-}
-
-test "a plant finishes its cycle while the page is closed for years" {
-  set_time_limit(120s)
-  first = open_sill()
-  fill_pan(first, "Off")
-  first.close()
-  wait(24h * 1100)
-  tab = open_sill()
-  expect tab.is_visible("You were away for 3 years")
-  expect tab.is_visible("Curled up, with no new whorl and 13 new scars.")
-}
 
 test "old scars aren't reported as new" {
   set_time_limit(120s)
@@ -41,18 +15,6 @@ test "old scars aren't reported as new" {
 
   for step in ["Leave for 3 months", "Leave"] { tab.click(step) }
   expect tab.is_visible("Curled up, with no new whorl and no new scars.")
-}
-
-test "behind another tab an hour takes an hour, and the sill waits while the news is read" {
-  tab = open_sill()
-  fill_pan(tab, "Off")
-  tab.hide()
-  wait(3h)
-  tab.show()
-  wait(2s)
-  expect tab.is_visible("Still awake, with 33% moisture and no new scars.")
-  tab.click("Back to the sill")
-  expect text_of(tab, "#date") == "Day 1, 12:00"
 }
 
 test "an absence of two hours gets a welcome, and a shorter one doesn't" {
@@ -261,86 +223,6 @@ test "every choice is still made when the page is next opened, even after a cras
   }
 }
 
-test "with two windows in view, an hour still takes a second" {
-  (one, two) = (open_sill(), open_sill())
-  one.click("Pour 50 ml")
-  wait(2s)
-  for tab in [one, two] { expect text_of(tab, "#date") == "Day 1, 11:00" }
-}
-
-type Move = press | hide | show | reload | close
-
-test "however windows come and go, an hour passes each second that any is in view" {
-  set_time_limit(480s)
-  var moves = random.new(1)
-  var windows = Map<Int, BrowserTab>(), in_view = Set.of([0]), ticks = 9 * ticks_per_hour
-  windows[0] = open_sill()
-  fill_pan(windows[0], "Shut")
-  for _ in 0..50 {
-    number = moves.below(3)
-    if not windows.has(number) {
-      windows[number] = open_sill()
-      in_view.add(number)
-    }
-
-    tab = copy windows[number]
-    move = Move.all[moves.below(Move.all.size)]
-    match move {
-      :press => if in_view.has(number) { tab.click("Shut") }
-      :reload => if in_view.has(number) { tab.reload() }
-      :hide => tab.hide()
-      :show => tab.show()
-      :close => tab.close()
-    }
-
-    if move == :show { in_view.add(number) }
-    if move is :hide | :close { in_view.swap_remove(number) }
-    if move == :close { _ = windows.swap_remove(number) }
-    wait(1s)
-    if not in_view.is_empty() { ticks += ticks_per_hour }
-    for seen in in_view { expect text_of(windows[seen], "#date") == words.clock(ticks) }
-  }
-}
-
-// A cycle's end is announced by the window that saved its last tick.
-test "the window that was last used keeps time, so no other saves over it" {
-  set_time_limit(120s)
-  windows = [open_sill(), open_sill()]
-  used = each(0, 1)
-  for step in ["Pour 50 ml", "Tip out"] { windows[used].click(step) }
-  wait(1s)
-  for number, tab in windows { expect tab.count(css(".toast")) == Int(number == used) }
-}
-
-test "a window takes its turn, and gives it up, even with no room to save that" {
-  tab = open_blank_tab()
-  tab.store(:local, "turn", `"a window that crashed"`)
-  tab.set_storage_full(true)
-  tab.visit("/")
-  tab.set_frame_rate(1)
-  tab.click("Pour 50 ml")
-  wait(1s)
-  tab.hide()
-  wait(1s)
-  tab.show()
-  expect text_of(tab, "#date") == "Day 1, 10:00"
-}
-
-test "looking at a dormant plant doesn't hurry another through the night" {
-  set_time_limit(120s)
-  tab = open_sill()
-  fill_pan(tab, "Off")
-  wait(11s)
-  look_at(tab, "Iwahiba")
-  wait(12s)
-  expect text_of(tab, "#date") == "Day 1, 20:00"
-
-  // Once they're all dormant, it does run on to the morning.
-  for step in ["Leave for 3 months", "Leave", "Back to the sill"] { tab.click(step) }
-  wait(13s)
-  expect text_of(tab, "#date") == "Day 92, 07:30"
-}
-
 test "news that nobody has read isn't replaced by the next absence's" {
   set_time_limit(120s)
   tab = open_sill()
@@ -359,55 +241,6 @@ test "the welcome is the same, whether or not the page was in view along the way
   unseen.show()
   expect text_of(unseen, ".welcome").starts_with("You were away")
   expect text_of(glimpsed, ".welcome") == text_of(unseen, ".welcome")
-}
-
-// A device that sleeps wakes partway through a beat, with its clock far past the save's.
-fn sleep_device(tab: BrowserTab, time: Duration) {
-  tab.store(:unsent, "sill", set_back(tab.stored(:unsent, "sill"), time))
-}
-
-test "an hour's sleep isn't called two" {
-  tab = open_sill()
-  for step in ["Fast", "Pour 50 ml"] { tab.click(step) }
-  sleep_device(tab, 1h)
-  wait(1s)
-  expect text_of(tab, "#date, .welcome h2") == "Day 1, 14:00"
-}
-
-type Leaving = hiding | closing | sleeping
-
-test "an absence is as long as it really was, at any pace and however it began" {
-  set_time_limit(120s)
-  var tab = open_sill()
-  for step in [Pace.all[each(0..Pace.all.size)].label, "Pour 50 ml"] { tab.click(step) }
-  match Leaving.all[each(0..Leaving.all.size)] {
-    :hiding => hide_for(tab, 3h)
-    :sleeping => sleep_device(tab, 3h)
-    :closing => {
-      tab.close()
-      wait(3h)
-      tab = open_sill()
-    }
-  }
-
-  wait(1s)
-  expect text_of(tab, "#date, .welcome h2") == "Day 1, 12:00 | You were away for 3 hours"
-}
-
-test "only real time passes behind any dialog, and then the chosen pace resumes" {
-  set_time_limit(240s)
-  dialog = Dialog.all[each(0..Dialog.all.size)]
-  (label, hours_a_second) = each(("Time-lapse", 1), ("Fast", 4))
-  tab = open_sill()
-  fill_pan(tab, "Off")
-  tab.click(label)
-  open_dialog(tab, dialog)
-  hour = if dialog == :welcome { 11 } else { 9 }
-  wait(30s)
-  tab.click(dialog.way_out)
-  expect text_of(tab, "#date") == "Day 1, {hour.zero_pad(2)}:00"
-  wait(1s)
-  expect text_of(tab, "#date") == "Day 1, {hour + hours_a_second}:00"
 }
 
 test "no choice, change of window or reload takes away a plant's past" {

@@ -3,11 +3,12 @@ import widgets/dialog
 import ./home
 import ./news
 import ./species { Species }
+import ./timekeeper
 import ./trip { Fate }
 
 // Returns false, without leaving, if the person has yet to agree to what that would do.
 pub fn take_trip(agreed: List<Fate>?) -> Bool {
-  home.catch_up()
+  timekeeper.catch_up()
   change = home.change_sill(it => trip.leave(edit it, agreed))
   home.report(change.before, change.after)
   change.after.now > change.before.now
