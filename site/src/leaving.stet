@@ -5,12 +5,13 @@ import ./news
 import ./species { Species }
 import ./timekeeper
 import ./trip { Fate }
+import ./welcome
 
 // Returns false, without leaving, if the person has yet to agree to what that would do.
 pub fn take_trip(agreed: List<Fate>?) -> Bool {
   timekeeper.catch_up()
   change = home.change_sill(it => trip.leave(edit it, agreed))
-  home.report(change.before, change.after)
+  welcome.report(change.before, change.after)
   change.after.now > change.before.now
 }
 

@@ -6,30 +6,31 @@ import ./trip { Fate }
 import ./words
 
 pub data Item { key species: Species, text: Text }
-pub data Absence { span: Text, items: List<Item> }
 
 // The sill as it was left, as it was found after an absence, and as it has last been seen.
-pub type Away { pub readonly left: Sill, pub readonly found: Sill, latest: Sill }
+pub type Absence { pub readonly left: Sill, pub readonly found: Sill, latest: Sill }
   // The plants still have every whorl and scar that they were found with.
   claim keeps_past(@latest, @found)
 
-pub fn Away.new(take left: Sill, take found: Sill) -> Away { Away { left, found, latest: found } }
+pub fn Absence.new(take left: Sill, take found: Sill) -> Absence {
+  Absence { left, found, latest: found }
+}
 
 // Returns none if this absence isn't part of that sill's past.
-pub fn Away.follow(self, sill: Sill) -> Away? {
+pub fn Absence.follow(self, sill: Sill) -> Absence? {
   claim if result is some(kept) {
     kept.left == @left and kept.found == @found and kept.latest == sill
   }
 
-  if sill.could_follow(@latest) { Away { ..self, latest: sill } } else { none }
+  if sill.could_follow(@latest) { Absence { ..self, latest: sill } } else { none }
 }
 
-pub fn of_absence(before: Sill, after: Sill) -> Absence {
-  items = Species.all.map(species => {
-    Item { species, text: while_away(before.pot(species).plant, after.pot(species).plant) }
-  })
+pub fn Absence.span(self) -> Text { words.span(@found.now - @left.now) }
 
-  Absence { span: words.span(after.now - before.now), items }
+pub fn Absence.items(self) -> List<Item> {
+  Species.all.map(species => {
+    Item { species, text: while_away(@left.pot(species).plant, @found.pot(species).plant) }
+  })
 }
 
 fn while_away(before: Plant, after: Plant) -> Text {

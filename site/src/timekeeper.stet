@@ -2,10 +2,11 @@
 import ./home
 import ./turns
 import ./weather { Ticks }
+import ./welcome
 
 const beat = 250ms
 
-live is_lapsing = home.absence is none and home.sill.may_hurry(home.chosen)
+live is_lapsing = not welcome.is_open and home.sill.may_hurry(home.chosen)
 
 task keep_time {
   loop {
@@ -38,5 +39,5 @@ fn pass_real_time(plus: Ticks = 0) {
     it.pass(plus)
   })
 
-  home.report(change.before, change.after)
+  welcome.report(change.before, change.after)
 }

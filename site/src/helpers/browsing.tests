@@ -1,5 +1,5 @@
 // Opening the page, using it, reading it and leaving it.
-import test_tabs { BrowserTab, css, open_tab, wait }
+import test_tabs { BrowserTab, css, open_blank_tab, open_tab, wait }
 
 // The canvas is repainted on every frame, so a low frame rate keeps long waits quick.
 pub fn open_sill() -> BrowserTab {
@@ -67,4 +67,16 @@ pub fn open_dialog(tab: BrowserTab, dialog: Dialog) {
     :planning => tab.click("Plan a goodbye")
     :welcome => hide_for(tab, 2h)
   }
+}
+
+// Takes some steps, and then ends as a killed browser does, whose local storage forgets them. A
+// blank tab sees all of that storage as `:local`, whichever area the page meant.
+pub fn crash_after(tab: BrowserTab, steps: fn()) {
+  blank = open_blank_tab()
+  on_disk = Map.of(blank.stored_keys(:local), key => (key, blank.stored(:local, key) else ""))
+  expect on_disk.any((key, _) => key.ends_with("sill"))
+  steps()
+  tab.close()
+  for key in blank.stored_keys(:local) { blank.store(:local, key, on_disk.get(key)) }
+  blank.close()
 }
