@@ -14,7 +14,7 @@ part pot_water, pot_steps, pot_deadline, pot_time, pot_proofs
 
 pub const pour_ml = 50
 
-// `untended` is how many ticks have passed since a person last changed a pot whose plan pours.
+// `untended` counts the ticks since a person last changed the pot, as pot_deadline.stet explains.
 pub type Pot {
   pub readonly plant: Plant,
   pub readonly rig: Rig,
@@ -54,7 +54,7 @@ pub fn Pot.tend(edit self, care: Care) {
 
   before = (@rig, @water)
   @receive(care)
-  if (@rig, @water) != before { @untended = 0 }
+  if (@rig, @water) != before { @restart_days() }
 }
 
 // What care does, whether it's from a person or a step.
@@ -84,7 +84,7 @@ fn Pot.arrange(edit self, next: Rig, pours: Pours) {
 // Replaces the waiting steps. A dormant plant keeps none.
 pub fn Pot.set_steps(edit self, steps: Steps) {
   @steps = if @plant.is_dormant() { [] } else { steps }
-  @untended = 0
+  @restart_days()
 }
 
 pub fn Pot.begin(edit self, draft: Draft) {

@@ -1,6 +1,9 @@
-// What the claims about time are written in, and their lemmas. The page runs none of this.
+// The terms that the claims about time are stated in, and their lemmas. The page runs none of this.
 part of pot
 
+// A claim can't call a method that edits, so these three return what `live`, `do_steps` and `tick`
+// make of a copy. They always have an answer, but without the optionals, `Pot.tick` takes far
+// longer to prove.
 fn lived(pot: Pot, now: Ticks) -> Pot? {
   var next = copy pot
   next.live(now)

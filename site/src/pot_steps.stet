@@ -62,6 +62,13 @@ spec fn rig_after(pot: Pot, done: Int) -> Rig {
   if 0 < done <= pot.steps.size { pot.steps[done - 1].rig } else { pot.rig }
 }
 
+// A tick ends with just the steps that are then due, unless the plant has gone dormant.
+spec fn ended_with_due_steps(later: Pot, earlier: Pot, deeds: [Deed], end: Int) -> Bool {
+  if later.plant.is_dormant() { return later.rig == earlier.rig and deeds.is_empty() }
+  deeds.size == earlier.steps.size - later.steps.size
+    and did_what_was_due(later, earlier.steps, deeds, end)
+}
+
 // Each step that has gone was due, with the water that those before it had left. It poured no more
 // than was chosen, and spilled just what its own saucer had no room for. The next one isn't due.
 spec fn did_what_was_due(pot: Pot, waiting: [Step], deeds: [Deed], now: Int) -> Bool {

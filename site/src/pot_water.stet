@@ -18,8 +18,8 @@ fn Pot.live(edit self, now: Ticks) {
     // Even a step that's due is dropped, or its wicks could wake the plant again.
     @steps = []
     @untended = 0
-  } else if @is_counting_days() {
-    @untended = min(@untended + 1, longest_goodbye)
+  } else {
+    @count_tick()
   }
 }
 
@@ -42,4 +42,13 @@ spec fn all_water(pot: Pot) -> Int { pot.water + pot.plant.moisture() }
 // All the water that a plant has, or that its waiting steps could still bring it.
 pub spec fn water_to_come(pot: Pot) -> Int {
   all_water(pot) + pours_in(pot.steps) * 50 * drops_per_ml
+}
+
+// What a tick does to the water. Some is lost, only a step's pours add any, and a plant that has
+// none goes dormant.
+spec fn lost_water(later: Pot, earlier: Pot, deeds: [Deed]) -> Bool {
+  all_water(later)
+      <= max(0, all_water(earlier) - least_loss) + pours_made(deeds) * 50 * drops_per_ml
+    and water_to_come(later) <= water_to_come(earlier)
+    and (if all_water(earlier) == 0 { later.plant.is_dormant() })
 }
