@@ -3,10 +3,8 @@ import icons { Icon }
 import ./care
 import ./home
 import ./pot { pour_ml }
-import ./rig { Cover, Saucer, Wicks, drops_per_ml }
+import ./rig { Cover, Saucer, Wicks, drops_per_ml, most_wicks }
 import ./words
-
-const wick_counts: List<Wicks> = [0, 1, 2, 3]
 
 table saucer_hint(saucer: Saucer) -> Str {
   :tin  => "Holds the most, and runs dry all at once."
@@ -46,7 +44,7 @@ pub view Controls() {
     }
   </Choices>
   <Choices title="Wicks" hint={wicks_hint(@arranged.wicks)}>
-    for wicks in wick_counts {
+    for wicks in 0..=most_wicks {
       <button aria-pressed={wicks == @arranged.wicks} on.click={care.tend(:wicks(wicks))}>
         {words.wick_count(wicks)}
       </button>

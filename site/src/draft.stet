@@ -1,7 +1,7 @@
 // Trying out a plan before it costs anything, and setting it.
 import ./forecast { Forecast }
 import ./plan { Draft }
-import ./pot { left_for, pour_ml }
+import ./pot { left_for }
 import ./rig { drops_per_ml }
 import ./sill { Sill, began_as_drafted }
 import ./species { Species }
@@ -17,9 +17,8 @@ pub fn of(sill: Sill, species: Species) -> Draft {
 
 pub fn preview(sill: Sill, draft: Draft) -> Preview {
   var pot = sill.pot(draft.species)
-  poured_in = pot.water + draft.pours * pour_ml * drops_per_ml
-  pot.begin(draft)
-  Preview { spilled: poured_in - pot.water, ahead: forecast.of(pot, sill.now) }
+  spilled = pot.begin(draft)
+  Preview { spilled, ahead: forecast.of(pot, sill.now) }
 }
 
 // The sill may have changed since the preview was shown, so it's worked out again here. Returns

@@ -71,8 +71,8 @@ pub fn of(pot: Pot, now: Ticks) -> Forecast {
   Forecast {
     moistures,
     strained,
-    whorl: future.plant.whorls.get(pot.plant.whorls.size)?.size,
-    scars: future.plant.scars.size - pot.plant.scars.size,
+    whorl: future.plant.new_whorl(pot.plant),
+    scars: future.plant.new_scars(pot.plant),
     deeds,
   }
 }

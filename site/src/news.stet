@@ -1,5 +1,5 @@
 // What to tell someone about the time between two states of the sill.
-import ./plant { Level, Plant }
+import ./plant { Plant }
 import ./sill { Sill, keeps_past }
 import ./species { Species }
 import ./trip { Fate }
@@ -35,9 +35,9 @@ pub fn Absence.items(self) -> List<Item> {
 
 fn while_away(before: Plant, after: Plant) -> Text {
   if before.is_dormant() { return "Just as you left it." }
-  scars = after.scars.size - before.scars.size
+  scars = after.new_scars(before)
   if after.is_dormant() {
-    return "Curled up, with {words.outcome(new_whorl(before, after), scars)}."
+    return "Curled up, with {words.outcome(after.new_whorl(before), scars)}."
   }
 
   "Still awake, with {words.percent(after.moisture())} moisture and {words.new_scars(scars)}."
@@ -56,11 +56,9 @@ pub fn of_cycles(before: Sill, after: Sill) -> List<Text> {
   for species in Species.all {
     (earlier, later) = (before.pot(species).plant, after.pot(species).plant)
     if later.cycles.size == earlier.cycles.size { continue }
-    outcome = words.outcome(new_whorl(earlier, later), later.scars_from(later.cycles.size))
+    outcome = words.outcome(later.new_whorl(earlier), later.scars_from(later.cycles.size))
     sentences.push("{species.label} has curled up, with {outcome}.")
   }
 
   sentences
 }
-
-fn new_whorl(before: Plant, after: Plant) -> Level? { after.whorls.get(before.whorls.size)?.size }

@@ -126,6 +126,11 @@ pub spec fn time_green(plant: Plant) -> Int {
 
 pub fn Plant.scars_from(self, cycle: Int) -> Int { @scars.count(scar => scar.cycle == cycle) }
 
+// The size of the first whorl that it has added since it was that plant, if it has added any.
+pub fn Plant.new_whorl(self, since: Plant) -> Level? { @whorls.get(since.whorls.size)?.size }
+
+pub fn Plant.new_scars(self, since: Plant) -> Int { @scars.size - since.scars.size }
+
 // The whorls and the scars that it had at the end of a cycle.
 pub fn Plant.whorls_after(self, cycle: Int) -> List<Whorl> {
   @whorls.filter(whorl => whorl.cycle <= cycle)

@@ -73,12 +73,14 @@ fn Pot.receive(edit self, care: Care) {
   if @water > 0 and @rig.wicks > 0 { @plant.wake() }
 }
 
-// The rig comes first, so the pours go into the new saucer.
-fn Pot.arrange(edit self, next: Rig, pours: Pours) {
+// The rig comes first, so the pours go into the new saucer. Returns the water that's spilled.
+fn Pot.arrange(edit self, next: Rig, pours: Pours) -> Int {
+  offered = @water + pours * pour_ml * drops_per_ml
   @receive(:saucer(next.saucer))
   @receive(:wicks(next.wicks))
   @receive(:cover(next.cover))
   for _ in 0..pours { @receive(:pour) }
+  offered - @water
 }
 
 // Replaces the waiting steps. A dormant plant keeps none.
@@ -87,11 +89,13 @@ pub fn Pot.set_steps(edit self, steps: Steps) {
   @restart_days()
 }
 
-pub fn Pot.begin(edit self, draft: Draft) {
+// Does a draft's start, and sets its steps. Returns the water that the start spills.
+pub fn Pot.begin(edit self, draft: Draft) -> Int {
   claim @ticks_left() == longest_goodbye
 
-  @arrange(draft.rig, draft.pours)
+  spilled = @arrange(draft.rig, draft.pours)
   @set_steps(draft.steps)
+  spilled
 }
 
 pub fn Pot.is_full(self) -> Bool { @water == @rig.saucer.capacity() }

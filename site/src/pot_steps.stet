@@ -23,9 +23,8 @@ fn Pot.do_steps(edit self, now: Ticks, edit allowed: Int) -> List<Deed> {
     step = @steps.remove(0)
     pours: Pours = min(step.pours, allowed)
     allowed -= pours
-    poured_in = @water + pours * pour_ml * drops_per_ml
-    @arrange(step.rig, pours)
-    deeds.push(Deed { at: now, pours, spilled: poured_in - @water })
+    spilled = @arrange(step.rig, pours)
+    deeds.push(Deed { at: now, pours, spilled })
   }
 
   deeds

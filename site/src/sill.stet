@@ -122,7 +122,7 @@ pub fn Sill.begin(edit self, draft: Draft) {
   claim @now == old @now
   claim began_as_drafted(self, old self, draft)
 
-  @pots[Int(draft.species)].begin(draft)
+  _ = @pots[Int(draft.species)].begin(draft)
 }
 
 // The saucer is changed before any water is poured, and the wicks too. So the plant wakes, and pays

@@ -23,7 +23,7 @@ pub fn fates(sill: Sill) -> List<Fate> {
 
 fn fate_of(later: Plant, earlier: Plant) -> Fate {
   if earlier.is_dormant() { return :unchanged }
-  :curls_up(later.whorls.get(earlier.whorls.size)?.size, later.scars.size - earlier.scars.size)
+  :curls_up(later.new_whorl(earlier), later.new_scars(earlier))
 }
 
 fn Fate.is_costly(self) -> Bool {
