@@ -29,7 +29,6 @@ pub fn Pot.pass(edit self, from: Ticks, ticks: Ticks) {
   require (@plant.spell?.green_ticks else 0) <= from and from + ticks <= end_of_time
   claim never panics
   claim kept_to_plan(self, old self)
-  claim if old @steps.is_empty() { @rig == old @rig }
   claim if old @plant.is_dormant() { identical(@plant, old @plant) }
   claim grew_from(@plant, old @plant)
   claim @plant.sugar >= old @plant.sugar

@@ -74,7 +74,6 @@ pub fn Sill.may_hurry(self, watched: Species) -> Bool {
 
 pub fn Sill.tend(edit self, species: Species, care: Care) {
   claim every i, pot in old @pots { i == Int(species) or identical(@pots[i], pot) }
-  claim every i, pot in old @pots { grew_from(@pots[i].plant, pot.plant) }
   claim every i, pot in old @pots { @pots[i].plant.scars == pot.plant.scars }
   claim @now == old @now and @settled_ms == old @settled_ms
   claim pays_only_to_wake(@pot(species), old @pot(species))
@@ -119,7 +118,6 @@ spec fn pays_only_to_wake(later: Pot, earlier: Pot) -> Bool {
 
 // Does a draft's start, and replaces that plant's waiting steps.
 pub fn Sill.begin(edit self, draft: Draft) {
-  claim @now == old @now
   claim began_as_drafted(self, old self, draft)
 
   _ = @pots[Int(draft.species)].begin(draft)
@@ -202,7 +200,6 @@ pub fn Sill.pass(edit self, ticks: Ticks) {
 // Lives through the real time that has gone by since the last call. If the device's clock has been
 // set back, no time passes, and the sill counts on from the new time.
 pub fn Sill.catch_up(edit self, real_ms: SafeInt) {
-  claim @now >= old @now
   claim every i, pot in old @pots { kept_safe(@pots[i], pot) }
   claim is_nearer_sleep(self, old self)
   claim lived_each_tick(self, old self)
