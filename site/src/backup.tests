@@ -1,8 +1,11 @@
 import json
 import test_tabs { BrowserTab, css, open_blank_tab, wait }
-import ./helpers/browsing { fill_pan, look_at, offer_copy, open_in_real_time, open_sill, text_of }
+import ./helpers/browsing {
+  fill_pan, look_at, offer_copy, open_in_real_time, open_sill, text_of, water_and_steps,
+}
+import ./helpers/drafting { set_refill_plan }
 import ./helpers/pointing { pause_between_taps }
-import ./helpers/samples { first_release }
+import ./helpers/samples { before_pours, first_release }
 import ./sill { Sill }
 
 with test_tabs
@@ -238,4 +241,22 @@ test "unreadable saves are numbered from the oldest, however many there are" {
     wait(1s)  // A browser drops downloads that come too quickly.
     expect tab.downloads()[i].body.utf8() == text
   }
+}
+
+test "a step in an older copy has no pours, and a copy with seven is refused" {
+  set_time_limit(120s)
+  tab = set_refill_plan()
+  pause_between_taps()  // The next button scrolls to where Set it was.
+  tab.click("Save a copy")
+  offer_copy(tab, before_pours.utf8_lossy())
+  tab.click("Restore")
+  expect water_and_steps(tab)
+    == "Day 1, 09:00 | 300 of 300 ml | a new whorl at 96% and no new scars. | Day 3, 10:30"
+  expect text_of(tab, ".waiting small")
+    == "When the new whorl is ripe: clay dish, one wick, cover ajar"
+
+  stored = tab.stored(:unsent, "sill")
+  offer_copy(tab, tab.downloads()[0].body.utf8_lossy().replace(`"pours":4`, `"pours":7`))
+  expect tab.is_visible("That isn't a copy of a sill, so nothing has changed.")
+  expect tab.stored(:unsent, "sill") == stored
 }

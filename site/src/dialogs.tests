@@ -1,6 +1,9 @@
 import test_tabs { BoundingBox, BrowserTab, css, wait }
-import ./helpers/browsing { Dialog, open_dialog, open_in_real_time, text_of }
-import ./helpers/pointing { Hand, Spot, middle_of, pause_between_taps, tap_at }
+import ./helpers/browsing { Dialog, hide_for, open_dialog, open_in_real_time, text_of }
+import ./helpers/drafting { draft_open_start, is_planning }
+import ./helpers/pointing {
+  Hand, Spot, double_tap_at, middle_of, pause_between_taps, spot_in_scene, tap_at,
+}
 
 with test_tabs
 
@@ -9,6 +12,55 @@ fn open_watered() -> BrowserTab {
   tab = open_in_real_time()
   for _ in 0..3 { tab.click("Pour 50 ml") }
   tab
+}
+
+// Double taps.
+
+test "a double tap on Back to the sill doesn't wake the plant under it" {
+  set_time_limit(120s)
+  tab = open_in_real_time()
+  tab.resize(820, 1180)
+  tab.click("Leave for 3 months")
+  double_tap_at(tab, middle_of(tab, "Back to the sill"), each(Hand.mouse, Hand.finger))
+  expect tab.count(css("dialog[open]")) == 0
+  expect text_of(tab, "[aria-selected=true] small, .sugar .figure, #water")
+    == "Dormant | 100% | 0 of 250 ml"
+}
+
+test "a double tap on Stay doesn't pour into the saucer under it" {
+  set_time_limit(120s)
+  tab = open_in_real_time()
+  tab.resize(820, 1180)
+  for step in ["Pour 50 ml", "Pour 50 ml", "Leave for 3 months"] { tab.click(step) }
+  double_tap_at(tab, middle_of(tab, "Stay"), each(Hand.mouse, Hand.finger))
+  expect tab.count(css("dialog[open]")) == 0
+  expect text_of(tab, "#water, #forecast strong")
+    == "100 of 250 ml | no new whorl and no new scars."
+}
+
+test "a double tap on the saucer pours twice, unless it closes the welcome" {
+  set_time_limit(120s)
+  hand = each(Hand.mouse, Hand.finger)
+  tab = open_in_real_time()
+  tab.click("Leave for 3 months")
+  saucer = spot_in_scene(tab, 300.0, 630.0)
+  double_tap_at(tab, saucer, hand)
+  expect tab.count(css("dialog[open]")) == 0 and text_of(tab, "#water") == "0 of 250 ml"
+  pause_between_taps()
+  tap_at(tab, saucer, hand)
+  expect text_of(tab, "#water") == "50 of 250 ml"
+  double_tap_at(tab, saucer, hand)
+  expect text_of(tab, "#water") == "150 of 250 ml"
+}
+
+// On a screen of this size, Leave appears just where the first click fell.
+test "a double click doesn't agree to a question that nobody has read" {
+  set_time_limit(120s)
+  tab = open_in_real_time()
+  tab.resize(390, 760)
+  tab.click("Pour 50 ml")
+  tab.double_click("Leave for 3 months")
+  expect text_of(tab, "#date") == "Day 1, 09:00" and tab.is_visible("Stay")
 }
 
 // What's shown, what's saved, where the focus is, and how many lists have dropped down.
@@ -106,6 +158,27 @@ test "a second tap on the saucer is ignored at 90 pixels from the first, and pou
   wait(100ms)
   tap_at(tab, (x - gap, y), :mouse)
   expect tab.count(css("dialog[open]")) == 0 and text_of(tab, "#water") == "{water} of 250 ml"
+}
+
+// Escape, and keys that are held.
+
+test "Escape closes only the welcome, however often it comes over a draft" {
+  set_time_limit(120s)
+  tab = draft_open_start()
+  tab.type("Start: Pours", "2")
+  for _ in 0..2 { tab.click("Add a step") }
+  drafted = text_of(tab, ".planner option:checked")
+  for _ in 0..5 {
+    hide_for(tab, 3h)
+    expect tab.count(css(".welcome")) == 1
+    tab.press("escape")
+    expect tab.count(css(".welcome")) == 0 and is_planning(tab)
+  }
+
+  expect text_of(tab, "#date") == "Day 2, 00:00"
+  expect text_of(tab, ".planner option:checked") == drafted and tab.count(css(".step")) == 2
+  tab.press("escape")
+  expect not is_planning(tab) and text_of(tab, "#water") == "0 of 250 ml"
 }
 
 fn hold(tab: BrowserTab, key: Str, repeats: Int) {

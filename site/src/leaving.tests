@@ -146,13 +146,3 @@ test "scars that come while the question is open are no longer put down to leavi
   tab.click("Leave")
   expect tab.texts(css(".welcome dd"))[0] == "Curled up, with no new whorl and 7 new scars."
 }
-
-// On a screen of this size, Leave appears just where the first click fell.
-test "a double click doesn't agree to a question that nobody has read" {
-  set_time_limit(120s)
-  tab = open_in_real_time()
-  tab.resize(390, 760)
-  tab.click("Pour 50 ml")
-  tab.double_click("Leave for 3 months")
-  expect text_of(tab, "#date") == "Day 1, 09:00" and tab.is_visible("Stay")
-}

@@ -1,6 +1,7 @@
 import json
 import test_tabs { BrowserTab, css }
 import ./helpers/browsing { look_at, offer_copy, open_in_real_time, text_of }
+import ./helpers/drafting { set_refill_plan }
 import ./helpers/samples { gentle_rig, open_rig }
 import ./plan { Draft }
 import ./rig { Rig }
@@ -63,6 +64,15 @@ test "care by hand leaves a step waiting, and dropping the plan changes nothing 
     == "300 of 300 ml | Tin pan | Two | Off"
   tab.click("Leave for 3 months")
   expect tab.texts(css(".leaving dd"))[0] == "Would curl up, with no new whorl and 13 new scars."
+}
+
+test "a refill that's dropped pours nothing" {
+  set_time_limit(120s)
+  tab = set_refill_plan()
+  tab.click("Drop the plan")
+  expect text_of(tab, "#water") == "100 of 300 ml"
+  tab.click("Leave for 3 months")
+  expect tab.texts(css(".leaving dd"))[0] == "Would curl up, with no new whorl and 4 new scars."
 }
 
 test "the question about leaving counts the waiting steps" {

@@ -1,9 +1,8 @@
 import test_tabs { BrowserTab, css, wait }
-import ./helpers/browsing { open_in_real_time, open_sill, text_of }
-import ./helpers/pointing {
-  Hand, color_at, double_tap_at, middle_of, pause_between_taps, point, spot_in_scene, start_drag,
-  tap_at,
-}
+import ./helpers/browsing { open_sill, rig_and_steps, text_of }
+import ./helpers/drafting { add_timed_step, draft_open_start }
+import ./helpers/pointing { color_at, point, start_drag }
+import ./rig { Rig }
 
 with test_tabs
 
@@ -19,6 +18,18 @@ test "a click on the saucer pours, and one on the glass or the wall does nothing
     tab.pointer_up()
     expect water_and_cover(tab) == "50 of 250 ml | Raised"
   }
+}
+
+test "a click on the glass doesn't undo a step that's done while the button is down" {
+  set_time_limit(120s)
+  tab = draft_open_start()
+  tab.type("Start: Cover", "Shut")
+  add_timed_step(tab, "Day 1", "10:00", Rig { saucer: :tin, wicks: 2, cover: :ajar })
+  for step in ["Set it", "Fast"] { tab.click(step) }
+  start_drag(tab, 400.0, 400.0)
+  wait(300ms)
+  tab.pointer_up()
+  expect rig_and_steps(tab) == "Day 1, 10:00 | Tin pan | Two | Ajar"
 }
 
 test "a dragged cover settles at the nearest height, and a drag that ends on the saucer doesn't pour" {
@@ -52,43 +63,6 @@ test "a finger that scrolls the page moves nothing in the picture" {
   tab.pointer_down()
   tab.pointer_up()
   expect water_and_cover(tab) == "50 of 250 ml | Raised"
-}
-
-test "a double tap on Back to the sill doesn't wake the plant under it" {
-  set_time_limit(120s)
-  tab = open_in_real_time()
-  tab.resize(820, 1180)
-  tab.click("Leave for 3 months")
-  double_tap_at(tab, middle_of(tab, "Back to the sill"), each(Hand.mouse, Hand.finger))
-  expect tab.count(css("dialog[open]")) == 0
-  expect text_of(tab, "[aria-selected=true] small, .sugar .figure, #water")
-    == "Dormant | 100% | 0 of 250 ml"
-}
-
-test "a double tap on Stay doesn't pour into the saucer under it" {
-  set_time_limit(120s)
-  tab = open_in_real_time()
-  tab.resize(820, 1180)
-  for step in ["Pour 50 ml", "Pour 50 ml", "Leave for 3 months"] { tab.click(step) }
-  double_tap_at(tab, middle_of(tab, "Stay"), each(Hand.mouse, Hand.finger))
-  expect tab.count(css("dialog[open]")) == 0
-  expect text_of(tab, "#water, #forecast strong")
-    == "100 of 250 ml | no new whorl and no new scars."
-}
-
-test "a double tap on the saucer pours twice, unless it closes the welcome" {
-  set_time_limit(120s)
-  hand = each(Hand.mouse, Hand.finger)
-  tab = open_in_real_time()
-  tab.click("Leave for 3 months")
-  saucer = spot_in_scene(tab, 300.0, 630.0)
-  double_tap_at(tab, saucer, hand)
-  expect tab.count(css("dialog[open]")) == 0 and text_of(tab, "#water") == "0 of 250 ml"
-  pause_between_taps()
-  tap_at(tab, saucer, hand)
-  expect text_of(tab, "#water") == "50 of 250 ml"
-  double_tap_at(tab, saucer, hand)
-  expect text_of(tab, "#water") == "150 of 250 ml"
 }
 
 test "the raised cover's knob is all in the picture, on a phone too" {

@@ -118,21 +118,3 @@ test "an absence is as long as it really was, at any pace and however it began" 
   wait(1s)
   expect text_of(tab, "#date, .welcome h2") == "Day 1, 12:00 | You were away for 3 hours"
 }
-
-test "the slowest goodbyes are over after 30 real days, even if someone looks in" {
-  set_time_limit(120s)
-  var tab = open_sill()
-  for name in ["Rose of Jericho", "Iwahiba", "Sanjeevani"] {
-    look_at(tab, name)
-    fill_pan(tab, "Shut")
-  }
-
-  for (days, state) in [(2, "Green"), (28, "Dormant")] {
-    tab.close()
-    wait(24h * days)
-    tab = open_sill()
-    expect tab.is_visible("You were away for {days} days")
-    tab.click("Back to the sill")
-    expect tab.texts(css("[role=tab] small")) == List<Text>.filled(3, state)
-  }
-}

@@ -46,6 +46,19 @@ pub fn offer_copy(tab: BrowserTab, text: Str) {
 
 pub fn text_of(tab: BrowserTab, selector: Str) -> Text { tab.texts(css(selector)).join(" | ") }
 
+// The plant in view: its sugar, its water and its rig.
+pub fn pot_state(tab: BrowserTab) -> Text {
+  text_of(tab, ".sugar .figure, #water, .choices [aria-pressed=true]")
+}
+
+pub fn rig_and_steps(tab: BrowserTab) -> Text {
+  text_of(tab, "#date, .choices [aria-pressed=true], .waiting strong")
+}
+
+pub fn water_and_steps(tab: BrowserTab) -> Text {
+  text_of(tab, "#date, #water, #forecast strong, .waiting strong")
+}
+
 pub fn fill_pan(tab: BrowserTab, cover: Str) {
   for choice in ["Tin pan", cover] { tab.click(choice) }
   for _ in 0..6 { tab.click("Pour 50 ml") }
