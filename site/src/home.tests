@@ -1,7 +1,9 @@
 import test_tabs { css, wait }
 import ./helpers/browsing {
-  crash_after, fill_pan, hide_for, look_at, open_in_real_time, open_sill, plant_tab, text_of,
+  crash_after, fill_pan, hide_for, look_at, open_in_real_time, open_sill, open_with_older_save,
+  plant_tab, text_of,
 }
+import ./helpers/samples { first_release }
 
 with test_tabs
 
@@ -121,4 +123,22 @@ test "no choice, change of window or reload takes away a plant's past" {
     tab.reload()
     for seen in [one, two] { expect text_of(seen, "figcaption") == past }
   }
+}
+
+// An earlier release's save.
+
+test "an earlier release's save is carried on from, and is left as it was" {
+  set_time_limit(120s)
+  text = first_release.utf8_lossy()
+  tab = open_with_older_save(text)
+  expect text_of(tab, "figcaption") == "After cycle 1: 2 whorls, 5 scars"
+  for step in ["Back to the sill", "Pour 50 ml", "Leave for 3 months", "Leave"] { tab.click(step) }
+  tab.reload()
+  expect text_of(tab, "figcaption").starts_with("After cycle 2:")
+  expect tab.stored(:local, "sill") == text
+
+  tab.store(:unsent, "sill", "damaged")
+  tab.reload()
+  expect tab.has_text(css(".toasts"), "couldn't be read, so these are from an earlier save")
+  expect text_of(tab, "figcaption") == "After cycle 1: 2 whorls, 5 scars"
 }

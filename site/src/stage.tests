@@ -1,10 +1,54 @@
 import test_tabs { BrowserTab, css, wait }
 import ./helpers/browsing { open_sill, rig_and_steps, text_of }
 import ./helpers/drafting { add_timed_step, draft_open_start }
-import ./helpers/pointing { color_at, point, start_drag }
+import ./helpers/pointing { color_at, green_points, point, start_drag }
 import ./rig { Rig }
 
 with test_tabs
+
+// What is painted.
+
+test "water turns the brown ball green" {
+  tab = open_sill()
+  expect green_points(tab) == 0
+  for _ in 0..3 { tab.click("Pour 50 ml") }
+  wait(9s)
+  expect green_points(tab) >= 5
+}
+
+test "the window is blue in the morning and dark at midnight" {
+  tab = open_sill()
+  expect color_at(tab, 640.0, 170.0).b > 180
+  tab.click("Pour 50 ml")
+  wait(15s)
+  expect color_at(tab, 640.0, 170.0).b < 90
+}
+
+test "the rig and its water are drawn, and are still there after a reload" {
+  tab = open_sill()
+  for choice in ["Clay dish", "None", "Ajar"] { tab.click(choice) }
+  wait(2s)
+  dry = color_at(tab, 540.0, 640.0)
+  expect dry.r > dry.b + 60
+  tab.click("Pour 50 ml")
+  tab.reload()
+  expect text_of(tab, ".choices [aria-pressed=true]") == "Clay dish | None | Ajar"
+  wet = color_at(tab, 540.0, 640.0)
+  expect wet.b > wet.r + 30
+}
+
+test "the raised cover's knob is all in the picture, on a phone too" {
+  set_time_limit(120s)
+  tab = open_sill()
+  tab.resize(each(1280, 360), 800)
+  wait(1s)
+
+  // These are beside the cord. The knob is brass, and the wall above it is green.
+  (knob, above) = (color_at(tab, 442.0, 36.0), color_at(tab, 442.0, 8.0))
+  expect knob.r > knob.b + 60 and above.g > above.r
+}
+
+// Presses and drags. Double taps are in dialogs.tests.
 
 fn water_and_cover(tab: BrowserTab) -> Text {
   text_of(tab, "#water, [aria-label=Cover] [aria-pressed=true]")
@@ -63,15 +107,4 @@ test "a finger that scrolls the page moves nothing in the picture" {
   tab.pointer_down()
   tab.pointer_up()
   expect water_and_cover(tab) == "50 of 250 ml | Raised"
-}
-
-test "the raised cover's knob is all in the picture, on a phone too" {
-  set_time_limit(120s)
-  tab = open_sill()
-  tab.resize(each(1280, 360), 800)
-  wait(1s)
-
-  // These are beside the cord. The knob is brass, and the wall above it is green.
-  (knob, above) = (color_at(tab, 442.0, 36.0), color_at(tab, 442.0, 8.0))
-  expect knob.r > knob.b + 60 and above.g > above.r
 }

@@ -14,6 +14,13 @@ pub fn open_in_real_time() -> BrowserTab {
   tab
 }
 
+pub fn open_with_older_save(text: Str) -> BrowserTab {
+  blank = open_blank_tab()
+  blank.store(:local, "sill", text)
+  blank.close()
+  open_sill()
+}
+
 // What to click to look at a plant.
 pub fn plant_tab(name: Str) -> Text { css("[role=tab] span", text: name) }
 

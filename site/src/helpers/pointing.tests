@@ -22,6 +22,12 @@ pub fn color_at(tab: BrowserTab, x: F64, y: F64) -> TestColor {
   tab.color_at(css("#sill"), across, down)
 }
 
+// How many of seven points across the plant's middle are green.
+pub fn green_points(tab: BrowserTab) -> Int {
+  colors = List.filled_by(7, i => color_at(tab, 405.0 + 15.0 * F64(i), 415.0))
+  colors.count(color => color.g > color.r + 10 and color.g > color.b + 10)
+}
+
 pub fn point(tab: BrowserTab, x: F64, y: F64) {
   (across, down) = on_canvas(tab, x, y)
   tab.point_at(css("#sill"), across, down)

@@ -1,6 +1,8 @@
 // Rigs, plants and saves that several files' tests start from.
+import json
 import ../plant { Conditions, Level, Plant, full }
 import ../rig { Rig }
+import ../sill { Sill }
 
 pub const open_rig = Rig { saucer: :tin, wicks: 2, cover: :off }
 pub const gentle_rig = Rig { saucer: :clay, wicks: 1, cover: :ajar }
@@ -25,4 +27,17 @@ pub fn veteran() -> Plant {
   var plant = Plant(:jericho)
   for loss in [75, 147, 50] { run_cycle(edit plant, loss) }
   plant
+}
+
+pub fn new_sill_with(part: Str, replacement: Str) -> Text {
+  json.encode(Sill()).replace(part, replacement)
+}
+
+pub fn impossible_sills() -> List<Text> {
+  [
+    new_sill_with("jericho", "iwahiba"),
+    new_sill_with(`"now":36`, `"now":9223372036854775800`),
+    new_sill_with(`"now":36`, `"now":36,"settled_ms":9223372036854775800`),
+    new_sill_with(`"now":36`, `"now":36,"settled_ms":-9223372036854775800`),
+  ]
 }
