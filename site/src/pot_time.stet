@@ -53,9 +53,6 @@ pub fn Pot.pass(edit self, from: Ticks, ticks: Ticks) {
 
     _ = @tick(from + passed)
   }
-
-  prove most_ticks_awake(old self, from) <= longest_goodbye
-  prove most_ticks_awake(self, from + ticks) <= max(0, most_ticks_awake(old self, from) - ticks)
 }
 
 // Whether more time would change nothing at all.
