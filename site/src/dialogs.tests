@@ -193,7 +193,8 @@ fn hold(tab: BrowserTab, key: Str, repeats: Int) {
 
 test "one Escape closes just the dialog on top, however long it's held and however often" {
   set_time_limit(240s)
-  under = each(Dialog.leaving, Dialog.restoring, Dialog.planning)
+  others = Dialog.all.filter(dialog => dialog != :welcome)
+  under = others[each(0..others.size)]
   repeats = each(0, 3)
   tab = open_watered()
   open_dialog(tab, under)
