@@ -4,6 +4,22 @@ import ./helpers/pointing { green_points }
 
 with test_tabs
 
+test "a first cycle goes as README.md says" {
+  set_time_limit(120s)
+  tab = open_in_real_time()
+  expect text_of(tab, "[aria-selected=true] span, #date") == "Rose of Jericho | Day 1, 09:00"
+  fill_pan(tab, "Off")
+  expect text_of(tab, ".sugar .figure, .outlook h3, #forecast strong")
+    == "70% | If you leave it now | no new whorl and 13 new scars."
+  tab.click("Ajar")
+  expect text_of(tab, "#forecast")
+    == "Green for 5 days, and dormant in 7 days, with a new whorl at 78% and no new scars."
+  tab.click("Leave for 3 months")
+  expect tab.is_visible("Curled up, with a new whorl at 78% and no new scars.")
+  tab.click("Back to the sill")
+  expect text_of(tab, "figcaption") == "After cycle 1: 3 whorls, 0 scars"
+}
+
 test "each plant has its own rig and water, and the page remembers which one was chosen" {
   set_time_limit(120s)
   tab = open_sill()
