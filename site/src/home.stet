@@ -1,6 +1,7 @@
 // What the browser keeps: the sill, which is saved at every change, the plant in view and the pace.
 import json { Json }
 import storage
+import widgets/toasts
 import ./settings { Setting }
 import ./sill { Sill, from_save }
 import ./species { Species }
@@ -31,10 +32,18 @@ pub live chosen = @saved_choice.value
 pub live pace = @saved_pace.value
 pub live now = @sill.now
 pub live pot = @sill.pot(@chosen)
-pub live has_save = @saved.found is not none
-pub live has_older_save = @older.found is not none
 pub live is_unreadable = @saved.is_unreadable
 pub live is_older_unreadable = @older.is_unreadable
+
+// This file's tasks start before those of any that imports it, so nothing has been saved over yet.
+task tell_if_unreadable {
+  if @is_unreadable or (@saved.found is none and @is_older_unreadable) {
+    these = if @older.found is none { "new" } else { "from an earlier save" }
+    notice = "Your saved plants couldn't be read, so these are {these}."
+    remedy = "You can download the unreadable save below, or restore a copy."
+    toasts.show("{notice} {remedy}", kind: :error, duration: 0s)
+  }
+}
 
 pub fn choose(species: Species) { settings.save(@saved_choice, species) }
 

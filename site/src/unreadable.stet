@@ -1,26 +1,13 @@
-// Finds the saves that couldn't be read, and says if the page opened on one. Before the sill's slot
-// saves over one, it sets that aside under "sill.unread", and any more under "sill.unread.2" and so
-// on.
+// Finds the saves that couldn't be read. Before the sill's slot saves over one, it sets that aside
+// under "sill.unread", and any more under "sill.unread.2" and so on.
 import page { StorageArea }
 import storage
-import widgets/toasts
 import ./home
 
 // The text of each, with an earlier release's first.
 pub var saves = List<Text>()
 
 live other_windows = storage.watch("sill", on.outside_change: find_saves.restart())
-
-// A var gets its first value before any task runs, so the timekeeper hasn't yet saved over it.
-var was_opened_on_one = home.is_unreadable or (not home.has_save and home.is_older_unreadable)
-
-task give_notice {
-  if not @was_opened_on_one { return }
-  these = if home.has_older_save { "from an earlier save" } else { "new" }
-  notice = "Your saved plants couldn't be read, so these are {these}."
-  remedy = "You can download the unreadable save below, or restore a copy."
-  toasts.show("{notice} {remedy}", kind: :error, duration: 0s)
-}
 
 task find_saves {
   // Any save of this window's may have set one aside.
